@@ -1,0 +1,19 @@
+# Notes
+
+## Open questions
+SPEC.md is a short brief. These are the choices that it left open, and that the owner may want to change.
+
+- **What does a plan "cost" a family?** The premiums that the family pays, plus its share of the bills. The employer's part of the premium, and taxes, are left out.
+- **When has one plan overtaken another?** When it has cost less so far at the end of a day, and it had cost more the last time that the two differed. Drawing level isn't overtaking, and nor is leading from the start.
+- **Who pays a fraction of a cent?** In each part of a bill, the family's share is rounded to the nearest cent, with a half going up. The plan pays the rest.
+- **Where does a percentage stage end?** At the cent of the bill that's nearest to the exact point where a counter fills. With $100 of room at 20%, that's $500.00 of the bill, though rounding would already make the share of $499.98 come to $100.
+- **Who makes up the years?** The broker, who writes them down. Nothing is drawn at random. A plan year is a calendar year.
+
+## Rules that must always hold
+1. The family's share and the plan's share add up to each bill exactly, and neither is negative.
+2. A limit that's reached partway through a bill takes effect at that cent. The rest of the bill goes to the next stage.
+3. Money advances only the counters that its clause names, and only for the person, family, year or bill that it belongs to.
+4. No counter ever goes beyond its limit.
+5. Each part of a bill is shared by its stage's percentages, to the nearest cent.
+6. Every time that one plan overtakes another is reported, and no other.
+7. A description with a mistake in it, such as a misspelled name, is refused with its file and line. It never gives numbers.
