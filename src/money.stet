@@ -1,0 +1,43 @@
+// Amounts of money, and the two ways in which a percentage meets them: sharing an amount out, and
+// finding how much can be shared before a share fills the room that a limit has left.
+
+pub type Dollars = Decimal(2)
+pub type Money = Dollars where it >= 0
+
+pub type Hundredths = Decimal(2)
+pub type Percent = Hundredths where 0 <= it <= 100
+
+// 100%, in a Percent's units.
+pub const whole = 10_000
+
+pub data Shares { family: Money, plan: Money }
+
+// Whether `share` is that percentage of `amount`, to the nearest cent.
+pub spec fn is_nearest_cent(share: Money, percent: Percent, amount: Money) -> Bool {
+  -whole <= 2 * (share.units * whole - amount.units * percent.units) <= whole
+}
+
+// Only the family's share is rounded. The plan pays the rest, so no cent is made or lost.
+pub fn share_out(amount: Money, family_percent: Percent) -> Shares {
+  claim result.family + result.plan == amount
+  claim is_nearest_cent(result.family, family_percent, amount)
+  claim is_nearest_cent(result.plan, 100 - family_percent, amount)
+
+  family = amount.mul_div(family_percent.units, whole, :half_up) else never
+  Shares { family, plan: amount - family }
+}
+
+// Returns the part of `amount` that passes before `percent` of it has used up `room`, to the
+// nearest cent. That's all of it if the room is never used up, and nothing if there's no room.
+pub fn portion_that_fits(amount: Money, percent: Percent, room: Money) -> Money {
+  claim result <= amount
+
+  if room == 0 { return 0 }
+
+  // At 0% the room is never used up, and nor is it if that would take more than any amount.
+  filling_point = room.mul_div(whole, percent.units, :half_up) else return amount
+  min(amount, filling_point)
+}
+
+// As in $1,250.00.
+pub fn show(amount: Money) -> Text { "${amount.text().with_commas()}" }
