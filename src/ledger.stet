@@ -25,6 +25,17 @@ pub fn Occasion.account(self, scope: Scope) -> Account {
   }
 }
 
+// Two bills meet in an account just when the limit's words say that they should.
+pub proof fn accounts_follow_scopes(a: Occasion, b: Occasion) {
+  claim (a.account(:per_bill) == b.account(:per_bill)) == (a.bill_number == b.bill_number)
+  claim (a.account(:per_person) == b.account(:per_person))
+    == (a.person == b.person and a.year == b.year)
+  claim (a.account(:per_family) == b.account(:per_family)) == (a.year == b.year)
+  claim (a.account(:per_person_for_life) == b.account(:per_person_for_life))
+    == (a.person == b.person)
+  claim a.account(:per_family_for_life) == b.account(:per_family_for_life)
+}
+
 // What has been counted against one limit.
 pub type Meter { pub readonly limit: Limit, totals: Map<Account, Money> }
   // No counter ever goes beyond its limit.
@@ -44,6 +55,7 @@ fn Meter.allows(self, stage: Stage, occasion: Occasion, amount: Money) -> Money 
 
 fn Meter.advance(edit self, occasion: Occasion, amount: Money) {
   proved require amount <= @room(occasion)
+  claim has_advanced(old self, self, occasion, amount.units)
 
   account = occasion.account(@limit.scope)
   @totals[account] = @total(account) + amount
@@ -62,6 +74,10 @@ pub fn Ledger.new(limits: [Limit]) -> Ledger {
 
 // Returns how much of `amount` the stage can take before a counter that it names is full.
 fn Ledger.portion_for(self, stage: Stage, occasion: Occasion, amount: Money) -> Money {
+  claim result <= amount
+  claim every meter in @meters { result <= meter.allows(stage, occasion, amount) }
+  claim result == amount or any meter in @meters { result == meter.allows(stage, occasion, amount) }
+
   var portion = amount
   for meter in @meters {
     portion = min(portion, meter.allows(stage, occasion, amount))
@@ -70,9 +86,17 @@ fn Ledger.portion_for(self, stage: Stage, occasion: Occasion, amount: Money) -> 
   portion
 }
 
-// Lets one stage take what it can of `amount`.
-fn Ledger.run_stage(edit self, stage: Frozen<Stage>, occasion: Occasion, amount: Money) -> Part {
-  shares = money.share_out(@portion_for(stage, occasion, amount), stage.family_percent)
+// Advances each counter by the money whose clause names it. Returns the limits that this reached.
+fn Ledger.count(edit self, stage: Stage, occasion: Occasion, shares: Shares) -> List<Limit> {
+  proved require every meter in @meters {
+    named_money(stage, shares, meter.limit.counter) <= meter.room(occasion).units
+  }
+
+  claim @meters.size == old @meters.size
+  claim every at, before in old @meters {
+    has_advanced(before, @meters[at], occasion, named_money(stage, shares, before.limit.counter))
+  }
+
   var filled = List<Limit>()
   for edit meter in @meters {
     counted = stage.amount_toward(meter.limit.counter, shares)
@@ -81,12 +105,58 @@ fn Ledger.run_stage(edit self, stage: Frozen<Stage>, occasion: Occasion, amount:
     if meter.room(occasion) == 0 { filled.push(meter.limit) }
   }
 
-  Part { stage, shares, filled }
+  filled
+}
+
+// Lets one stage take what it can of `amount`.
+fn Ledger.run_stage(edit self, stage: Frozen<Stage>, occasion: Occasion, amount: Money) -> Part {
+  claim result.stage == stage and result.amount() <= amount and follows_percentages(result)
+  claim @meters.size == old @meters.size
+  claim every at, before in old @meters {
+    has_advanced(before, @meters[at], occasion, result.cents_toward(before.limit.counter))
+  }
+
+  claim every meter in old @meters {
+    result.stays_within(meter.limit.counter, meter.room(occasion).units)
+  }
+
+  claim result.amount() == amount or any meter in old @meters {
+    result.ends_by_filling(meter.limit.counter, meter.room(occasion).units)
+  }
+
+  shares = money.share_out(@portion_for(stage, occasion, amount), stage.family_percent)
+  Part { stage, shares, filled: @count(stage, occasion, shares) }
 }
 
 // Passes a bill through the stages in order. Returns a part for each stage, which is empty if the
 // stage took nothing.
 pub fn Ledger.pay(edit self, stages: Stages, occasion: Occasion, amount: Money) -> List<Part> {
+  // The family's and the plan's shares add up to the bill exactly.
+  claim total_paid(result) == amount.units
+
+  claim result.size == stages.size
+  claim every at, part in result { part.stage == stages[at] and follows_percentages(part) }
+
+  // Each counter advances by just the money whose clause names it.
+  claim @meters.size == old @meters.size
+  claim every at, before in old @meters {
+    has_advanced(before, @meters[at], occasion, total_toward(result, before.limit.counter))
+  }
+
+  // No stage runs past the cent at which a counter that it names fills.
+  claim every at, part in result {
+    every meter in old @meters {
+      part.stays_within(meter.limit.counter, meter.room_after(occasion, result[..at]))
+    }
+  }
+
+  // A stage leaves something for the next one only at such a cent.
+  claim every at, part in result {
+    total_paid(result[..at]) + part.amount().units == amount.units or any meter in old @meters {
+      part.ends_by_filling(meter.limit.counter, meter.room_after(occasion, result[..at]))
+    }
+  }
+
   var parts = List<Part>(), unpaid = amount
   for stage in stages {
     part = @run_stage(stage, occasion, unpaid)
@@ -95,4 +165,55 @@ pub fn Ledger.pay(edit self, stages: Stages, occasion: Occasion, amount: Money) 
   }
 
   parts
+}
+
+// The rest of this file gives the terms that the claims use.
+
+spec fn total_paid(parts: [Part]) -> Int {
+  parts.sum(part => part.shares.family.units + part.shares.plan.units)
+}
+
+// The cents of these shares whose clause names the counter.
+spec fn named_money(stage: Stage, shares: Shares, counter: Text) -> Int {
+  (if stage.family_toward.has(counter) { shares.family.units } else { 0 })
+    + (if stage.plan_toward.has(counter) { shares.plan.units } else { 0 })
+}
+
+spec fn Part.cents_toward(self, counter: Text) -> Int { named_money(@stage, @shares, counter) }
+
+spec fn total_toward(parts: [Part], counter: Text) -> Int {
+  parts.sum(part => part.cents_toward(counter))
+}
+
+spec fn Meter.room_after(self, occasion: Occasion, parts: [Part]) -> Int {
+  @room(occasion).units - total_toward(parts, @limit.counter)
+}
+
+spec fn Part.is_bound_by(self, counter: Text) -> Bool {
+  @stage.family_toward.has(counter) or @stage.plan_toward.has(counter)
+}
+
+spec fn Part.stays_within(self, counter: Text, room: Int) -> Bool {
+  if @is_bound_by(counter) {
+    not money.is_past_filling(@amount(), @stage.percent_toward(counter), room)
+  }
+}
+
+spec fn Part.ends_by_filling(self, counter: Text, room: Int) -> Bool {
+  @is_bound_by(counter)
+    and @cents_toward(counter) == room
+    and money.is_filling_point(@amount(), @stage.percent_toward(counter), room)
+}
+
+// Whether the occasion's account went up by `cents`, and nothing else changed.
+spec fn has_advanced(before: Meter, after: Meter, occasion: Occasion, cents: Int) -> Bool {
+  after.limit == before.limit and every account: Account {
+    after.total(account).units
+      == before.total(account).units
+        + if account == occasion.account(before.limit.scope) { cents } else { 0 }
+  }
+}
+
+spec fn follows_percentages(part: Part) -> Bool {
+  money.is_nearest_cent(part.shares.family, part.stage.family_percent, part.amount())
 }

@@ -27,10 +27,23 @@ pub fn share_out(amount: Money, family_percent: Percent) -> Shares {
   Shares { family, plan: amount - family }
 }
 
+// Whether `percent` of `portion` uses up `room` cents more than half a cent before the portion
+// ends. With no room, any portion is too much.
+pub spec fn is_past_filling(portion: Money, percent: Percent, room: Int) -> Bool {
+  if room == 0 { portion > 0 } else { (2 * portion.units - 1) * percent.units > 2 * room * whole }
+}
+
+// Whether `percent` of `portion` uses up `room` cents within half a cent of the portion's end.
+pub spec fn is_filling_point(portion: Money, percent: Percent, room: Int) -> Bool {
+  not is_past_filling(portion, percent, room)
+    and (room == 0 or (2 * portion.units + 1) * percent.units > 2 * room * whole)
+}
+
 // Returns the part of `amount` that passes before `percent` of it has used up `room`, to the
 // nearest cent. That's all of it if the room is never used up, and nothing if there's no room.
 pub fn portion_that_fits(amount: Money, percent: Percent, room: Money) -> Money {
-  claim result <= amount
+  claim result <= amount and not is_past_filling(result, percent, room.units)
+  claim result == amount or is_filling_point(result, percent, room.units)
 
   if room == 0 { return 0 }
 
