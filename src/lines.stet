@@ -1,0 +1,159 @@
+// Reads the words, names and numbers on one line of a description, and says where a mistake is.
+import scan
+import ./money { Dollars, Hundredths, Money, Percent }
+
+pub data Mistake { file: Text, line: Int, column: Int, message: Text }
+
+pub fn Mistake.text(self) -> Text { "{@file}:{@line}:{@column}: {@message}" }
+
+// `start` is where the latest thing that was looked for begins, which is where a mistake points.
+pub type Line { file: Str, number: Int, scanner: scan.Scanner, start: Size = 0 }
+
+const punctuation = ascii_set(",:;#\"$%")
+const digits = ascii_set("0123456789")
+
+// Returns the lines that have more than a comment on them.
+pub fn split(file: Str, text: Str) -> List<Line> {
+  var lines = List<Line>()
+  for index, source in text.trim_prefix("\u{FEFF}").lines() {
+    var line = Line { file, number: index + 1, scanner: scan.new(source) }
+    line.refuse_control_characters()
+    if not line.is_at_end() { lines.push(line) }
+  }
+
+  lines
+}
+
+// Names and notes are printed, so they mustn't be able to send commands to a terminal.
+fn Line.refuse_control_characters(self) {
+  var ahead = copy self
+  _ = ahead.scanner.eat_chars_while(c => c == '\t' or not c.is_unsafe_to_print())
+  ahead.start = ahead.scanner.offset()
+  if not ahead.scanner.is_at_end() { fail ahead.mistake("there's a control character here") }
+}
+
+pub fn Line.mistake(self, message: Str) -> Mistake {
+  Mistake {
+    file: @file,
+    line: @number,
+    column: scan.position(@scanner.text, @start).column,
+    message,
+  }
+}
+
+fn Line.skip_spaces(edit self) {
+  _ = @scanner.eat_chars_while(c => c.is_space())
+  @start = @scanner.offset()
+}
+
+fn Line.is_at_end(edit self) -> Bool {
+  @skip_spaces()
+  @scanner.peek() is none | some('#')
+}
+
+pub fn Line.expect_end(edit self) {
+  if not @is_at_end() { fail @mistake("expected the end of the line") }
+}
+
+fn is_in_word(c: Char) -> Bool {
+  not c.is_space() and not (u8.of(Int(c)) is some(byte) and punctuation.has(byte))
+}
+
+// Returns an empty word if there's none here.
+fn Line.word(edit self) -> Text {
+  @skip_spaces()
+  @scanner.eat_chars_while(is_in_word)
+}
+
+// Consumes these words if they all come next.
+pub fn Line.eat(edit self, phrase: Str) -> Bool {
+  @skip_spaces()
+  var ahead = copy self
+  for wanted in phrase.words() {
+    if ahead.word() != wanted { return false }
+  }
+
+  @scanner = ahead.scanner
+  true
+}
+
+pub fn Line.expect_words(edit self, phrase: Str) {
+  if not @eat(phrase) { fail @mistake("expected \"{phrase}\"") }
+}
+
+pub fn Line.eat_symbol(edit self, symbol: Str) -> Bool {
+  @skip_spaces()
+  @scanner.eat(symbol)
+}
+
+pub fn Line.expect_symbol(edit self, symbol: Str) {
+  if not @eat_symbol(symbol) { fail @mistake("expected \"{symbol}\"") }
+}
+
+// Reads one word. `what` says what it's the name of, as in "a counter".
+pub fn Line.name(edit self, what: Str) -> Text {
+  name = @word()
+  if name.is_empty() { fail @mistake("expected the name of {what}") }
+  name
+}
+
+// Reads a name that has to be one of `known`, and returns its position there.
+pub fn Line.choice(edit self, what: Str, known: [Text]) -> Size {
+  name = @name(what)
+  known.find(name) else {
+    choices = if known.is_empty() { "none is declared" } else { "try {known.join(", ")}" }
+    fail @mistake("\"{name}\" isn't {what} ({choices})")
+  }
+}
+
+// Reads names with commas between them. If `known` is given, each has to be one of those.
+pub fn Line.names(edit self, what: Str, known: [Text]? = none) -> List<Text> {
+  var names = List<Text>()
+  loop {
+    name = if known is some(choices) { choices[@choice(what, choices)] } else { @name(what) }
+    if names.has(name) { fail @mistake("\"{name}\" is listed twice") }
+    names.push(name)
+    if not @eat_symbol(",") { return names }
+  }
+}
+
+// Reads the rest of the line as a name, which may have spaces in it.
+pub fn Line.title(edit self, what: Str) -> Text {
+  if @is_at_end() { fail @mistake("expected the name of {what}") }
+  @scanner.eat_until('#').words().list().join(" ")
+}
+
+// Reads an amount such as $1,500 or $19.99.
+pub fn Line.money(edit self) -> Money {
+  has_sign = @eat_symbol("$")
+  written = @scanner.eat_chars_while(c => c == ',' or is_in_word(c))
+  if not has_sign or not is_well_written(written) {
+    fail @mistake("expected an amount, such as $1,500 or $19.99")
+  }
+
+  Dollars.read(written.replace(",", "")) else fail @mistake("this amount is too large")
+}
+
+// Commas and cents have to be in their usual places, so that $1,50 or $1.500 is never guessed at.
+fn is_well_written(amount: Str) -> Bool {
+  (dollars, cents) = amount.cut('.')
+  plain = dollars.replace(",", "")
+  is_digits(plain)
+    and (dollars == plain or dollars == plain.with_commas())
+    and (cents is none or (cents is some(two) and two.size == 2 and is_digits(two)))
+}
+
+fn is_digits(text: Str) -> Bool { not text.is_empty() and text.bytes.all(b => digits.has(b)) }
+
+// Reads a percentage such as 20% or 12.5%.
+pub fn Line.percent(edit self) -> Percent {
+  written = @word()
+  if is_digits(written.replace(".", ""))
+      and Hundredths.read(written) is some(number)
+      and Percent.of(number) is some(percent)
+      and @scanner.eat("%") {
+    return percent
+  }
+
+  fail @mistake("expected a percentage from 0% to 100%, with at most two decimal places")
+}

@@ -1,0 +1,73 @@
+fn line(text: Str) -> Line { split("test", text)[0] }
+
+fn read_money(text: Str) -> Money {
+  var reading = line(text)
+  reading.money()
+}
+
+fn read_percent(text: Str) -> Percent {
+  var reading = line(text)
+  reading.percent()
+}
+
+expect read_money("$0") == 0
+expect read_money("$1500") == 1500
+expect read_money("$1,234,567.89 per person") == 1_234_567.89
+expect read_money("$92,233,720,368,547,758.07").units == Int.max_value()
+
+expect read_money("$92,233,720,368,547,758.08") fails Mistake {
+  message: "this amount is too large",
+  ..,
+}
+
+test "an amount that could be misread is refused" {
+  text =
+    each("5", "$", "$ 5", "$-5", "$+5", "$1,50", "$,150", "$1.5", "$1.500", "$.50", "$1e3", "$5k")
+  expect read_money(text) fails Mistake {
+    column: 1,
+    message: "expected an amount, such as $1,500 or $19.99",
+    ..,
+  }
+}
+
+test "an amount reads back as it's shown" (amount: Money) {
+  expect read_money(money.show(amount)) == amount
+}
+
+expect read_percent("100%") == 100
+expect read_percent("12.5%") == 12.5
+
+expect read_percent(each("20", "20 %", "%", "-0%", "1e1%", "100.01%", "33.333%")) fails Mistake {
+  ..,
+}
+
+test "blank lines and comments are left out, and the rest keep their numbers" {
+  expect split("test", "\u{FEFF}# a\r\n\r\n b # c\r\n\t\nd").map(each_line => each_line.number)
+    == [3, 5]
+}
+
+test "a control character is refused" {
+  expect split("test", "fine\nné \u{1b}[2J") fails Mistake { line: 2, column: 4, .. }
+}
+
+test "a phrase is eaten whole or not at all" {
+  var reading = line("per  person fortnight")
+  expect not reading.eat("per person for")
+  expect reading.eat("per person")
+  expect reading.expect_end() fails Mistake { column: 13, .. }
+}
+
+test "names may be in any script, and can't repeat" {
+  var reading = line("José,out-of-pocket , 美"), repeating = line("a, b, a")
+  expect reading.names("a person") == ["José", "out-of-pocket", "美"]
+  expect repeating.names("a person") fails Mistake {
+    column: 7,
+    message: "\"a\" is listed twice",
+    ..,
+  }
+}
+
+test "a title runs to the comment" {
+  var reading = line("The  Parks, 2027 # of four")
+  expect reading.title("a family") == "The Parks, 2027"
+}
