@@ -1,0 +1,218 @@
+// A benefit plan, and how one is read from its lines.
+import ./lines { Line }
+import ./money { Money, Percent }
+import ./stages { Limit, Scope, Stage, Stages }
+
+// A plan has stages for every kind of care, and a limit for every counter that they name.
+pub type Plan {
+  pub readonly name: Text,
+  pub readonly monthly_premium: Money,
+  pub readonly limits: List<Limit>,
+  stages_by_care: Map<Text, Stages>,
+}
+
+pub fn Plan.stages_for(self, care: Str) -> read Stages {
+  @stages_by_care.get(care) else panic("plans and bills are read with the same kinds of care")
+}
+
+// A plan whose lines are still being read. It keeps some of them, to point at a mistake later.
+type Draft {
+  premium: Money? = none,
+  limits: List<Limit> = [],
+  counter_lines: Map<Text, Line> = Map(),
+  rules: List<Rule> = [],
+}
+
+// A `for` line and its stages. `care` is none for "anything else".
+type Rule { care: List<Text>?, stages: List<Frozen<Stage>> = [], last_line: Line }
+
+// Reads the lines below `heading`. `care` lists all the kinds of care.
+pub fn read(name: Str, heading: Line, body: [Line], care: [Text]) -> Plan {
+  var draft = Draft {}
+  for source in body {
+    var line = copy source
+    if line.eat("premium") {
+      draft.read_premium(edit line)
+    } else if line.eat("counter") {
+      draft.read_counter(edit line)
+    } else if line.eat("for") {
+      draft.read_rule(edit line, care)
+    } else if line.eat("stage") {
+      draft.read_stage(edit line)
+    } else {
+      fail line.mistake("a line of a plan begins with premium, counter, for or stage")
+    }
+
+    line.expect_end()
+  }
+
+  monthly_premium = draft.premium
+    else fail heading.mistake("this plan needs a premium, even if it's \"premium $0 a month\"")
+  stages_by_care = draft.stages_by_care(heading, care)
+  draft.refuse_unused_counters()
+  Plan { name, monthly_premium, limits: draft.limits, stages_by_care }
+}
+
+// premium $250 a month
+fn Draft.read_premium(edit self, edit line: Line) {
+  if @premium is not none { fail line.mistake("this plan already has a premium") }
+  @premium = line.money()
+  line.expect_words("a month")
+}
+
+// counter deductible: $1,500 per person, $3,000 per family
+fn Draft.read_counter(edit self, edit line: Line) {
+  counter = line.name("a counter")
+  if @counter_lines.has(counter) { fail line.mistake("\"{counter}\" is already a counter") }
+  @counter_lines[counter] = line
+  line.expect_symbol(":")
+  @limits.append(read_limits(edit line, counter))
+}
+
+fn read_limits(edit line: Line, counter: Str) -> List<Limit> {
+  var limits = List<Limit>()
+  loop {
+    amount = line.money()
+    scope = read_scope(edit line)
+    if limits.any(limit => limit.scope == scope) {
+      fail line.mistake("this counter already has a limit {scope.words}")
+    }
+
+    limits.push(Limit { counter, amount, scope })
+    if not line.eat_symbol(",") { return limits }
+  }
+}
+
+fn read_scope(edit line: Line) -> Scope {
+  // In reverse, so that "per person for life" is tried before "per person".
+  for scope in reverse Scope.all {
+    if line.eat(scope.words) { return scope }
+  }
+
+  fail line.mistake("expected \"per bill\", \"per person\" or \"per family\"")
+}
+
+// for hospital, imaging
+fn Draft.read_rule(edit self, edit line: Line, all_care: [Text]) {
+  if line.eat("anything else") {
+    if @rules.any(rule => rule.care is none) {
+      fail line.mistake("this plan already has stages for anything else")
+    }
+
+    @rules.push(Rule { care: none, last_line: line })
+    return
+  }
+
+  care = line.names("a kind of care", all_care)
+  for kind in care {
+    if @rules.any(rule => rule.lists(kind)) {
+      fail line.mistake("this plan already has stages for {kind}")
+    }
+  }
+
+  @rules.push(Rule { care, last_line: line })
+}
+
+fn Rule.lists(self, kind: Str) -> Bool { @care is some(kinds) and kinds.has(kind) }
+
+// stage coinsurance: family pays 20% toward out-of-pocket; plan pays 80% toward yearly-maximum
+fn Draft.read_stage(edit self, edit line: Line) {
+  counters = @counter_lines.keys()
+  edit rule = @rules.last()
+    else fail line.mistake("a stage goes below a \"for\" line, which says what care it's for")
+  if rule.stages.last() is some(previous) and previous.is_unlimited() {
+    fail line.mistake("no money gets here, since the stage above names no counter to end it")
+  }
+
+  rule.last_line = line
+  name = line.name("a stage")
+  line.expect_symbol(":")
+  first = read_clause(edit line, counters)
+  second = if line.eat_symbol(";") {
+    read_other_clause(edit line, counters, first)
+  } else {
+    first.rest()
+  }
+
+  (family, plan) = if first.payer == :family { (first, second) } else { (second, first) }
+  rule.stages.push(Frozen.of(Stage {
+    name,
+    family_percent: family.percent,
+    family_toward: family.toward,
+    plan_toward: plan.toward,
+  }))
+}
+
+type Payer = family | plan
+type Clause { payer: Payer, percent: Percent, toward: List<Text> }
+
+// What a stage's only clause leaves unsaid: the other payer pays the rest, toward nothing.
+fn Clause.rest(self) -> Clause {
+  Clause {
+    payer: if @payer == :family { :plan } else { :family },
+    percent: 100 - @percent,
+    toward: [],
+  }
+}
+
+fn read_clause(edit line: Line, counters: [Text]) -> Clause {
+  payer: Payer = if line.eat("family pays") {
+    :family
+  } else if line.eat("plan pays") {
+    :plan
+  } else {
+    fail line.mistake("expected \"family pays\" or \"plan pays\"")
+  }
+
+  percent = line.percent()
+  toward = if line.eat("toward") { line.names("a counter of this plan", counters) } else { [] }
+  Clause { payer, percent, toward }
+}
+
+fn read_other_clause(edit line: Line, counters: [Text], first: Clause) -> Clause {
+  start = line
+  clause = read_clause(edit line, counters)
+  rest = first.rest()
+  if clause.payer != rest.payer or clause.percent != rest.percent {
+    percent = rest.percent.text().without_trailing_zeros()
+    fail start.mistake(
+      "to make up the whole bill, this has to be \"{rest.payer.name} pays {percent}%\""
+    )
+  }
+
+  clause
+}
+
+fn Draft.stages_by_care(self, heading: Line, care: [Text]) -> Map<Text, Stages> {
+  // This checks every rule, even an "anything else" that has no care left for it.
+  for rule in @rules { _ = rule.finished_stages() }
+
+  var stages_by_care = Map<Text, Stages>()
+  for kind in care {
+    rule = @rules.first_where(each_rule => each_rule.lists(kind))
+      else @rules.first_where(each_rule => each_rule.care is none)
+      else fail heading.mistake("this plan needs stages \"for {kind}\" or \"for anything else\"")
+    stages_by_care[kind] = rule.finished_stages()
+  }
+
+  stages_by_care
+}
+
+fn Rule.finished_stages(self) -> Stages {
+  if @stages.is_empty() {
+    fail @last_line.mistake("this needs at least one stage below it")
+  }
+
+  Stages.of(@stages) else fail @last_line.mistake(
+    "who pays once this stage ends? Add a last stage that names no counter"
+  )
+}
+
+// A limit that no money can reach is most likely one that was left out of a clause.
+fn Draft.refuse_unused_counters(self) {
+  for counter, line in @counter_lines {
+    if not @rules.any(rule => rule.stages.any(stage => stage.names(counter))) {
+      fail line.mistake("no stage pays toward \"{counter}\"")
+    }
+  }
+}

@@ -1,0 +1,84 @@
+// Reads a plan's lines, which are given with | between them. The heading is line 1.
+fn plan(body: Str) -> Plan {
+  text = "plan Test\n" + body.replace("|", "\n")
+  all_lines = lines.split("test", text)
+  care: List<Text> = ["office", "hospital"]
+  read("Test", all_lines[0], all_lines[1..], care)
+}
+
+fn mistake(body: Str) -> Text {
+  _ = plan(body) catch e { return "{e.line}: {e.message}" }
+  "no mistake"
+}
+
+// The mistake in a plan whose line 5 is this stage.
+fn stage_mistake(stage: Str) -> Text {
+  mistake("premium $0 a month|counter c: $5 per bill|for anything else|stage s: {stage}")
+}
+
+test "a plan has its premium, its limits and the stages for each kind of care" {
+  silver = plan("""
+    premium $250.50 a month
+    counter deductible: $1,500 per person, $3,000 per family
+    counter benefit: $9 per person for life, $8 per family for life, $7 per bill
+    for anything else
+      stage first: family pays 100% toward deductible
+      stage second: plan pays 87.5% toward benefit; family pays 12.5% toward deductible, benefit
+      stage third: family pays 100%
+    for office
+      stage free: plan pays 100%
+    """)
+  expect silver.monthly_premium == 250.50
+  expect silver.limits == [
+    Limit { counter: "deductible", amount: 1500, scope: :per_person },
+    Limit { counter: "deductible", amount: 3000, scope: :per_family },
+    Limit { counter: "benefit", amount: 9, scope: :per_person_for_life },
+    Limit { counter: "benefit", amount: 8, scope: :per_family_for_life },
+    Limit { counter: "benefit", amount: 7, scope: :per_bill },
+  ]
+  expect silver.stages_for("office") == [Frozen.of(Stage { name: "free", family_percent: 0 })]
+  expect silver.stages_for("hospital").map(stage => stage.name) == ["first", "second", "third"]
+  expect silver.stages_for("hospital")[1] == Frozen.of(Stage {
+    name: "second",
+    family_percent: 12.5,
+    family_toward: ["deductible", "benefit"],
+    plan_toward: ["benefit"],
+  })
+}
+
+test "mistakes in premiums and counters" {
+  expect mistake("") == `1: this plan needs a premium, even if it's "premium $0 a month"`
+  expect mistake("premium $1 a year") == `2: expected "a month"`
+  expect mistake("premium $1 a month each") == "2: expected the end of the line"
+  expect mistake("premium $1 a month|premium $2 a month") == "3: this plan already has a premium"
+  expect mistake("deductible $5")
+    == "2: a line of a plan begins with premium, counter, for or stage"
+  expect mistake("counter c: $5") == `2: expected "per bill", "per person" or "per family"`
+  expect mistake("counter c: $5 per bill, $6 per bill")
+    == "2: this counter already has a limit per bill"
+  expect mistake("counter c: $5 per bill|counter c: $6 per family") == `3: "c" is already a counter`
+  expect stage_mistake("plan pays 100%") == `3: no stage pays toward "c"`
+}
+
+test "each kind of care needs exactly one list of stages" {
+  expect mistake("for ofice") == `2: "ofice" isn't a kind of care (try office, hospital)`
+  expect mistake("for office|for hospital, office") == "3: this plan already has stages for office"
+  expect mistake("for anything else|for anything else")
+    == "3: this plan already has stages for anything else"
+  expect mistake("premium $0 a month|for office") == "3: this needs at least one stage below it"
+  expect mistake("premium $0 a month|for office|stage s: plan pays 100%")
+    == `1: this plan needs stages "for hospital" or "for anything else"`
+}
+
+test "stages have to place every cent once" {
+  expect mistake("stage s: plan pays 100%")
+    == `2: a stage goes below a "for" line, which says what care it's for`
+  expect stage_mistake("family pays 20% toward c")
+    == "5: who pays once this stage ends? Add a last stage that names no counter"
+  expect stage_mistake("family pays 20%|stage t: plan pays 100%")
+    == "6: no money gets here, since the stage above names no counter to end it"
+  expect stage_mistake(each("family pays 20%; plan pays 70%", "family pays 20%; family pays 80%"))
+    == `5: to make up the whole bill, this has to be "plan pays 80%"`
+  expect stage_mistake("employer pays 20%") == `5: expected "family pays" or "plan pays"`
+  expect stage_mistake("family pays 20% toward d") == `5: "d" isn't a counter of this plan (try c)`
+}
