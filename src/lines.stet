@@ -157,3 +157,18 @@ pub fn Line.percent(edit self) -> Percent {
 
   fail @mistake("expected a percentage from 0% to 100%, with at most two decimal places")
 }
+
+// Reads a number that has only digits. `what` says what it should be, as in "a day of the month".
+pub fn Line.whole_number(edit self, what: Str) -> Int {
+  written = @word()
+  if not is_digits(written) { fail @mistake("expected {what}") }
+  written.to_int() else fail @mistake("this number is too large")
+}
+
+// Reads text in double quotes, if that's what comes next.
+pub fn Line.quoted(edit self) -> Text? {
+  if not @eat_symbol("\"") { return none }
+  text = @scanner.eat_until('"').words().list().join(" ")
+  if not @scanner.eat("\"") { fail @mistake("this quote is never closed") }
+  text
+}

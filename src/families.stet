@@ -1,0 +1,76 @@
+// A family and its made-up years of bills, and how one is read from its lines.
+import time { Date }
+import ./lines { Line }
+import ./money { Money }
+
+// `person` is a position in the family's people. `note` is empty if the bill has none.
+pub data Bill { date: Date, person: Size, care: Text, amount: Money, note: Text = "" }
+
+// The bills are in order of date, and those of one day are in the order that they were written.
+pub data Year { number: time.Year, bills: List<Bill> }
+
+// There's at least one person and one year, and the years are in order.
+pub type Family {
+  pub readonly name: Text,
+  pub readonly people: List<Text>,
+  pub readonly years: List<Year>,
+}
+
+// Reads the lines below `heading`. `care` lists all the kinds of care.
+pub fn read(name: Str, heading: Line, body: [Line], care: [Text]) -> Family {
+  var people = List<Text>(), years = List<Year>()
+  for source in body {
+    var line = copy source
+    if line.eat("people") {
+      if not people.is_empty() { fail line.mistake("this family's people are already listed") }
+      people = line.names("a person")
+    } else if line.eat("year") {
+      years.push(read_year(edit line, after: years.last()?.number))
+    } else if eat_month(edit line) is some(month) {
+      edit year = years.last() else fail line.mistake("a bill goes below a \"year\" line")
+      year.bills.push(read_bill(edit line, read_day(edit line, year.number, month), people, care))
+    } else {
+      fail line.mistake("a line of a family begins with people, year, or a date such as Mar 5")
+    }
+
+    line.expect_end()
+  }
+
+  if people.is_empty() { fail heading.mistake("this family needs a \"people\" line") }
+  if years.is_empty() { fail heading.mistake("this family needs a \"year\" line") }
+  for edit year in years { year.bills.sort_by(bill => bill.date) }
+  Family { name, people, years }
+}
+
+fn read_year(edit line: Line, after: Int?) -> Year {
+  number = time.Year.of(line.whole_number("a year, such as 2027"))
+    else fail line.mistake("a year has at most four digits")
+  if after is some(previous) and number <= previous {
+    fail line.mistake("the years have to be in order, and this one isn't after {previous}")
+  }
+
+  Year { number, bills: [] }
+}
+
+// Consumes the name of a month, in full or as its first three letters.
+fn eat_month(edit line: Line) -> time.Month? {
+  for index, name in time.month_names {
+    if line.eat(name) or line.eat(name.first_bytes(3)) { return index + 1 }
+  }
+
+  none
+}
+
+fn read_day(edit line: Line, year: time.Year, month: time.Month) -> Date {
+  day = line.whole_number("a day of the month")
+  Date.of(year, month, day)
+    else fail line.mistake("{time.month_names[month - 1]} {year} has no day {day}")
+}
+
+// What follows the date: Ann hospital $12,000 "broken leg"
+fn read_bill(edit line: Line, date: Date, people: [Text], care: [Text]) -> Bill {
+  person = line.choice("a person in this family", people)
+  kind = care[line.choice("a kind of care", care)]
+  amount = line.money()
+  Bill { date, person, care: kind, amount, note: line.quoted() else "" }
+}

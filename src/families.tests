@@ -1,0 +1,54 @@
+// Reads a family's lines, which are given with | between them. The heading is line 1.
+fn family(body: Str) -> Family {
+  text = "family Test\n" + body.replace("|", "\n")
+  all_lines = lines.split("test", text)
+  care: List<Text> = ["office", "hospital"]
+  read("Test", all_lines[0], all_lines[1..], care)
+}
+
+fn mistake(body: Str) -> Text {
+  _ = family(body) catch e { return "{e.line}: {e.message}" }
+  "no mistake"
+}
+
+fn bill_mistake(bill: Str) -> Text { mistake("people Ann|year 2027|{bill}") }
+
+test "bills are sorted by date, and a day's bills keep their order" {
+  parks = family("""
+    people Ann, Bo
+    year 2027
+      December 31 Ann office $1
+      Mar 5 Bo hospital $12,000 "room #4"  # a comment
+      Mar 5 Ann office $0
+    year 2028
+    """)
+  expect parks.people == ["Ann", "Bo"]
+  expect parks.years.map(year => (Int(year.number), year.bills.size)) == [(2027, 3), (2028, 0)]
+  expect parks.years[0].bills.map(b => "{b.date} {b.person} {b.care} {b.amount} {b.note}") == [
+    "2027-03-05 1 hospital 12000.00 room #4",
+    "2027-03-05 0 office 0.00 ",
+    "2027-12-31 0 office 1.00 ",
+  ]
+}
+
+test "mistakes in people and years" {
+  expect mistake("year 2027") == `1: this family needs a "people" line`
+  expect mistake("people Ann") == `1: this family needs a "year" line`
+  expect mistake("people Ann|people Bo") == "3: this family's people are already listed"
+  expect mistake("people Ann Lee") == "2: expected the end of the line"
+  expect mistake("people Ann|Mar 5 Ann office $1") == `3: a bill goes below a "year" line`
+  expect mistake("year -1") == "2: expected a year, such as 2027"
+  expect mistake("year 10000") == "2: a year has at most four digits"
+  expect mistake("year 99999999999999999999") == "2: this number is too large"
+  expect bill_mistake(each("year 2026", "year 2027"))
+    == "4: the years have to be in order, and this one isn't after 2027"
+}
+
+test "mistakes in bills" {
+  expect bill_mistake("Feb 29 Ann office $1") == "4: February 2027 has no day 29"
+  expect bill_mistake("Feb 1 Anne office $1") == `4: "Anne" isn't a person in this family (try Ann)`
+  expect bill_mistake("Feb 1 Ann spa $1") == `4: "spa" isn't a kind of care (try office, hospital)`
+  expect bill_mistake(`Feb 1 Ann office $1 "flu`) == "4: this quote is never closed"
+  expect bill_mistake("5 Mar Ann office $1")
+    == "4: a line of a family begins with people, year, or a date such as Mar 5"
+}
