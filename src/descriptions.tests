@@ -1,0 +1,34 @@
+const plan_text = "plan Free\npremium $0 a month\nfor anything else\nstage all: plan pays 100%\n"
+const family_text = "family The Parks\npeople Ann\nyear 2027\nMar 5 Ann office $1\n"
+
+fn describe(first: Str, second: Str = "") -> Description {
+  read([Source { name: "first", text: first }, Source { name: "second", text: second }])
+}
+
+fn mistake(first: Str, second: Str = "") -> Text {
+  _ = describe(first, second) catch e { return e.text() }
+  "no mistake"
+}
+
+test "care may be declared in a later file, and more than once" {
+  description = describe("{family_text}{plan_text}", "care office\ncare drugs, office")
+  expect description.families.map(family => family.name) == ["The Parks"]
+  expect description.plans.map(plan => plan.name) == ["Free"]
+  expect description.plans[0].stages_for("drugs").size == 1
+}
+
+test "a block ends with its file, or at a care line" {
+  expect mistake(family_text, "Mar 6 Ann office $1") == "second:1:1: expected care, plan or family"
+  expect mistake("{family_text}care office\n  year 2028")
+    == "first:6:3: expected care, plan or family"
+}
+
+test "a heading needs a name of its own" {
+  expect mistake(plan_text, plan_text) == `second:1:6: there's already a plan called "Free"`
+  expect mistake("family # who?") == "first:1:8: expected the name of a family"
+}
+
+test "a stray clause isn't taken for a heading" {
+  expect mistake("{plan_text}  family pays 20%")
+    == `first:5:3: this clause has to be on a line that begins "stage NAME:"`
+}
