@@ -1,0 +1,91 @@
+// These tests run the real main on a simulated machine.
+import server/scenarios { CommandResult, run_command }
+
+const plans = """
+  care office, hospital
+  plan Basic
+    premium $100 a month
+    counter copay: $30 per bill
+    counter deductible: $1,000 per person, $1,500 per family
+    counter maximum: $2,000 per person
+    for office
+      stage copay: family pays 100% toward copay, maximum
+      stage covered: plan pays 100%
+    for anything else
+      stage deductible: family pays 100% toward deductible, maximum
+      stage coinsurance: family pays 20% toward maximum; plan pays 80%
+      stage covered: plan pays 100%
+  """
+
+const family = """
+  family Lee
+    people Ann, Bo
+    year 2027
+      Feb 2 Ann office $100
+      Mar 5 Ann hospital $10,000 "leg"
+      Jun 9 Bo hospital $600.03
+      Jul 1 Bo office $0
+    year 2028
+  """
+
+// Runs a test's commands on a machine that starts with these files.
+fn with_tool(scene: fn()) {
+  scenarios.run(main, autostart: false, files: [("plans", plans), ("family", family)], scene)
+}
+
+fn refusal(exit_code: u8, message: Str) -> CommandResult {
+  CommandResult { exit_code, stderr: "whopays: {message}\n" }
+}
+
+test "it prints who pays each part" with scenarios {
+  with_tool(() => {
+    expect run_command("plans family") == CommandResult {
+      stdout: """
+        Lee under Basic, 2027
+        ---------------------
+        Date   Who  Care                 Bill  Stage           Family       Plan  Limit reached
+        Feb 2  Ann  office            $100.00  copay           $30.00      $0.00  copay (this bill)
+                                               covered          $0.00     $70.00
+        Mar 5  Ann  hospital: leg  $10,000.00  deductible   $1,000.00      $0.00  deductible (Ann)
+                                               coinsurance    $970.00  $3,880.00  maximum (Ann)
+                                               covered          $0.00  $4,150.00
+        Jun 9  Bo   hospital          $600.03  deductible     $500.00      $0.00  deductible (family)
+                                               coinsurance     $20.01     $80.02
+        Jul 1  Bo   office              $0.00
+        Total                      $10,700.03               $2,520.01  $8,180.02
+
+        Counter         Limit              At the end of 2027
+        deductible  $1,000.00  per person  Ann $1,000.00 (full), Bo $500.00
+        deductible  $1,500.00  per family  $1,500.00 (full)
+        maximum     $2,000.00  per person  Ann $2,000.00 (full), Bo $520.01
+
+        Lee under Basic, 2028
+        ---------------------
+        No bills.
+
+        Counter         Limit              At the end of 2028
+        deductible  $1,000.00  per person  Ann $0.00, Bo $0.00
+        deductible  $1,500.00  per family  $0.00
+        maximum     $2,000.00  per person  Ann $0.00, Bo $0.00
+
+
+        """,
+    }
+  })
+}
+
+test "a run that can't be made prints no numbers" with scenarios {
+  with_tool(() => {
+    scenarios.write_file("typo", family.replace("Bo office", "Bo ofice"))
+    scenarios.write_file("huge", plans.replace("$100 a", "$90,000,000,000,000,000 a"))
+    scenarios.write_file("care", "care office, hospital")
+    expect run_command("plans typo")
+      == refusal(1, `typo:7:14: "ofice" isn't a kind of care (try office, hospital)`)
+    expect run_command("huge family")
+      == refusal(1, "the amounts for Lee under Basic are too large to add up")
+    expect run_command("plans") == refusal(1, "the files describe no family")
+    expect run_command("care family") == refusal(1, "the files describe no plan")
+    expect run_command("plans lost") == refusal(2, `"lost": no such file or folder`)
+    expect run_command("").exit_code == 2
+  })
+}
