@@ -16,6 +16,16 @@ pub type Family {
   pub readonly years: List<Year>,
 }
 
+pub fn Family.bills_on(self, date: Date) -> [Bill] {
+  year = @years.first_where(each_year => each_year.number == date.year) else return []
+  bills = year.bills[..]
+  bills[
+    bills.partition_point(bill => bill.date < date)..bills.partition_point(
+      bill => bill.date <= date
+    )
+  ]
+}
+
 // Reads the lines below `heading`. `care` lists all the kinds of care.
 pub fn read(name: Str, heading: Line, body: [Line], care: [Text]) -> Family {
   var people = List<Text>(), years = List<Year>()

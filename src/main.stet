@@ -1,10 +1,11 @@
 // whopays FILE...
 //
 // Reads plans and families from the files, and prints who pays each part of each family's bills
-// under each plan.
+// under each plan, and when one plan overtook another.
 import cli
 import io
 import system
+import ./comparison_report
 import ./descriptions { Source }
 import ./lines { Mistake }
 import ./statement_report
@@ -31,9 +32,9 @@ fn report(options: Options) -> Text {
 
   var out = ""
   for family in description.families {
-    for plan in description.plans {
-      out += statement_report.text(family, statements.run(plan, family))
-    }
+    family_statements = description.plans.map(plan => statements.run(plan, family))
+    for statement in family_statements { out += statement_report.text(family, statement) }
+    out += comparison_report.text(family, family_statements)
   }
 
   out

@@ -68,6 +68,15 @@ test "it prints who pays each part" with scenarios {
         deductible  $1,500.00  per family  $0.00
         maximum     $2,000.00  per person  Ann $0.00, Bo $0.00
 
+        Lee: what each plan costs
+        =========================
+        Plan    Premiums  Share of bills  Cost to family  Plan paid
+        Basic  $2,400.00       $2,520.01       $4,920.01  $8,180.02
+
+        Cost in      Basic
+        2027     $3,720.01
+        2028     $1,200.00
+
 
         """,
     }

@@ -91,3 +91,12 @@ pub fn Statement.totals_in(self, year: YearStatement) -> Totals {
     plan: year.splits.sum(each_split => each_split.plan_pays()),
   }
 }
+
+pub fn Statement.totals(self) -> Totals {
+  yearly = @years.map(year => @totals_in(year))
+  Totals {
+    premiums: yearly.sum(totals => totals.premiums),
+    family: yearly.sum(totals => totals.family),
+    plan: yearly.sum(totals => totals.plan),
+  }
+}

@@ -1,0 +1,113 @@
+// Prints how the plans compare for one family: what each cost, and when one overtook another.
+import time { Date }
+import unicode { Align }
+import ./families { Family }
+import ./money { Money, show }
+import ./overtakes { Overtake }
+import ./statement_report { heading, month_and_day }
+import ./statements { Statement }
+
+// Takes the family's statement under each plan.
+pub fn text(family: Family, family_statements: [Statement]) -> Text {
+  ranked = family_statements.sorted_by(statement => statement.totals().cost())
+  var sections: List<Text> = [
+    heading("{family.name}: what each plan costs", "=") + cost_table(ranked),
+  ]
+  if family.years.size > 1 { sections.push(year_table(family, ranked)) }
+  if ranked.size > 1 {
+    sections.push(overtake_table(family, overtakes.find(family_statements)))
+    sections.push("{verdict(ranked)}\n")
+  }
+
+  sections.join("\n") + "\n"
+}
+
+// Lines up a column of names and columns of amounts.
+fn amounts_table(rows: [List<Text>]) -> Text {
+  unicode.format_table(rows, List.filled_by(rows[0].size, at => if at == 0 {
+    Align.left
+  } else {
+    Align.right
+  }))
+}
+
+fn cost_table(ranked: [Statement]) -> Text {
+  var rows: List<List<Text>> = [
+    ["Plan", "Premiums", "Share of bills", "Cost to family", "Plan paid"],
+  ]
+  for statement in ranked {
+    totals = statement.totals()
+    rows.push([
+      statement.plan,
+      show(totals.premiums),
+      show(totals.family),
+      show(totals.cost()),
+      show(totals.plan),
+    ])
+  }
+
+  amounts_table(rows)
+}
+
+fn year_table(family: Family, ranked: [Statement]) -> Text {
+  var rows: List<List<Text>> = [["Cost in"]]
+  for statement in ranked { rows[0].push(statement.plan) }
+  for at, year in family.years {
+    var row: List<Text> = ["{year.number}"]
+    for statement in ranked {
+      row.push(show(statement.totals_in(statement.years[at]).cost()))
+    }
+
+    rows.push(row)
+  }
+
+  amounts_table(rows)
+}
+
+fn overtake_table(family: Family, found: [Overtake]) -> Text {
+  if found.is_empty() { return "No plan overtook another.\n" }
+  var rows: List<List<Text>> = [["Date", "Overtaking", "Cost so far", "Against", "After"]]
+  for Overtake { date, cheaper, dearer } in found {
+    rows.push([
+      "{month_and_day(date)}, {date.year}",
+      "{cheaper.plan} overtook {dearer.plan}",
+      show(cheaper.cost_so_far),
+      show(dearer.cost_so_far),
+      payments_on(date, family),
+    ])
+  }
+
+  unicode.format_table(rows, [Align.left, Align.left, Align.right, Align.right])
+}
+
+// Says what was paid on a day, as in "premiums and Bo's $900.00 hospital bill".
+fn payments_on(date: Date, family: Family) -> Text {
+  var payments = List<Text>()
+  if date.day == overtakes.premium_day { payments.push("premiums") }
+  match family.bills_on(date) {
+    [] => {}
+    [bill] => payments.push("{family.people[bill.person]}'s {show(bill.amount)} {bill.care} bill")
+    bills => payments.push("{bills.size} bills for {show(bills.sum(bill => bill.amount))}")
+  }
+
+  payments.join(" and ")
+}
+
+fn verdict(ranked: [Statement]) -> Text {
+  least = ranked[0].totals().cost()
+  winners = cheapest(ranked)
+  if winners.size > 1 {
+    return "{winners.join(" and ")} tie for the least, at {show(least)}."
+  }
+
+  saving: Money = ranked[1].totals().cost() - least
+  "{winners[0]} costs the least, {show(saving)} less than {ranked[1].plan}."
+}
+
+// Returns the plans that cost the least, which are several if they tie.
+fn cheapest(family_statements: [Statement]) -> List<Text> {
+  least = family_statements.map(statement => statement.totals().cost()).min()
+  family_statements.filter_map(statement => {
+    if statement.totals().cost() == least { statement.plan } else { none }
+  })
+}
