@@ -38,7 +38,9 @@ pub fn read(name: Str, heading: Line, body: [Line], care: [Text]) -> Family {
       years.push(read_year(edit line, after: years.last()?.number))
     } else if eat_month(edit line) is some(month) {
       edit year = years.last() else fail line.mistake("a bill goes below a \"year\" line")
-      year.bills.push(read_bill(edit line, read_day(edit line, year.number, month), people, care))
+      bill = read_bill(edit line, read_day(edit line, year.number, month), people, care)
+      dates = if line.eat("every") { read_repeats(edit line, bill.date) } else { [bill.date] }
+      for date in dates { year.bills.push(Bill { ..bill, date }) }
     } else {
       fail line.mistake("a line of a family begins with people, year, or a date such as Mar 5")
     }
@@ -83,4 +85,58 @@ fn read_bill(edit line: Line, date: Date, people: [Text], care: [Text]) -> Bill 
   kind = care[line.choice("a kind of care", care)]
   amount = line.money()
   Bill { date, person, care: kind, amount, note: line.quoted() else "" }
+}
+
+type Period = day | week | month
+
+// What follows "every": 2 weeks until Jun 30. Returns all the dates, beginning with `first`.
+fn read_repeats(edit line: Line, first: Date) -> List<Date> {
+  (count, period) = read_interval(edit line)
+  last = if line.eat("until") {
+    read_last_date(edit line, first)
+  } else {
+    Date { year: first.year, month: 12, day: 31 }
+  }
+
+  // Each date is counted from the first, so that Jan 31 leads to Feb 28 and then to Mar 31.
+  var dates = List<Date>(), periods = 0
+  while period.after(first, periods) is some(date) and date <= last {
+    dates.push(date)
+    periods += count
+  }
+
+  dates
+}
+
+// Returns none if that's beyond the end of the calendar.
+fn Period.after(self, start: Date, count: Int) -> Date? {
+  match self {
+    :day => start.plus_days(count)
+    :week => start.plus_days(try count.checked_mul(7))
+    :month => start.plus_months(count)
+  }
+}
+
+fn read_interval(edit line: Line) -> (Int, Period) {
+  for period in Period.all {
+    if line.eat(period.name) { return (1, period) }
+  }
+
+  count = line.whole_number("day, week, month, or an interval such as 2 weeks")
+  if count == 0 { fail line.mistake("an interval has to be at least 1") }
+  for period in Period.all {
+    if line.eat(period.name) or line.eat("{period.name}s") { return (count, period) }
+  }
+
+  fail line.mistake("expected days, weeks or months")
+}
+
+fn read_last_date(edit line: Line, first: Date) -> Date {
+  month = eat_month(edit line) else fail line.mistake("expected a date, such as Jun 30")
+  last = read_day(edit line, first.year, month)
+  if last < first {
+    fail line.mistake("this is before the first bill, and repeats end with their year")
+  }
+
+  last
 }

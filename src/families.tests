@@ -52,3 +52,32 @@ test "mistakes in bills" {
   expect bill_mistake("5 Mar Ann office $1")
     == "4: a line of a family begins with people, year, or a date such as Mar 5"
 }
+
+fn dates(start: Str, repeats: Str) -> Text {
+  family("people Ann|year 2027|{start} Ann office $5 {repeats}|year 2028").years
+    .flat_map(year => year.bills.map(bill => "{bill.date.month}/{bill.date.day}"))
+    .join(" ")
+}
+
+expect dates("Oct 5", "every month") == "10/5 11/5 12/5"
+expect dates("Dec 30", `"a note" every day`) == "12/30 12/31"
+expect dates("Jan 31", "every month until Apr 30") == "1/31 2/28 3/31 4/30"
+expect dates("Jan 1", "every 2 weeks until Feb 11") == "1/1 1/15 1/29"
+expect dates("Jan 1", "every 6 months") == "1/1 7/1"
+expect dates("Jan 1", "every week until Jan 1") == "1/1"
+expect dates("Jan 1", "every 9223372036854775807 {each("days", "weeks", "months")}") == "1/1"
+
+test "repeats stop at the end of the calendar" {
+  expect family("people Ann|year 9999|Dec 30 Ann office $5 every day").years[0].bills.size == 2
+}
+
+test "mistakes in repeats" {
+  bill = "Mar 5 Ann office $1 every"
+  expect bill_mistake("{bill} year")
+    == "4: expected day, week, month, or an interval such as 2 weeks"
+  expect bill_mistake("{bill} 0 days") == "4: an interval has to be at least 1"
+  expect bill_mistake("{bill} 2 years") == "4: expected days, weeks or months"
+  expect bill_mistake("{bill} week until 5") == "4: expected a date, such as Jun 30"
+  expect bill_mistake("{bill} week until Mar 4")
+    == "4: this is before the first bill, and repeats end with their year"
+}
