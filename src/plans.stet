@@ -6,9 +6,24 @@ import ./stages { Limit, Scope, Stage, Stages }
 // A plan has stages for every kind of care, and a limit for every counter that they name.
 pub type Plan {
   pub readonly name: Text,
-  pub readonly monthly_premium: Money,
-  pub readonly limits: List<Limit>,
+  premiums: List<Tier<Money>>,
+  counters: Map<Text, List<Tier<List<Limit>>>>,
   stages_by_care: Map<Text, Stages>,
+}
+
+// Terms for families of at least this many people. A list of tiers begins at 1 and goes up.
+type Tier<T> { least_people: Int, terms: T }
+
+fn terms_for<T: Copy>(tiers: [Tier<T>], people: Size) -> T {
+  tier = tiers.last_where(each_tier => each_tier.least_people <= people)
+    else panic("the first tier is for one person, and no family is smaller")
+  tier.terms
+}
+
+pub fn Plan.monthly_premium(self, people: Size) -> Money { terms_for(@premiums, people) }
+
+pub fn Plan.limits(self, people: Size) -> List<Limit> {
+  @counters.values().flat_map(tiers => terms_for(tiers, people))
 }
 
 pub fn Plan.stages_for(self, care: Str) -> read Stages {
@@ -17,8 +32,8 @@ pub fn Plan.stages_for(self, care: Str) -> read Stages {
 
 // A plan whose lines are still being read. It keeps some of them, to point at a mistake later.
 type Draft {
-  premium: Money? = none,
-  limits: List<Limit> = [],
+  premiums: List<Tier<Money>> = [],
+  counters: Map<Text, List<Tier<List<Limit>>>> = Map(),
   counter_lines: Map<Text, Line> = Map(),
   rules: List<Rule> = [],
 }
@@ -46,27 +61,49 @@ pub fn read(name: Str, heading: Line, body: [Line], care: [Text]) -> Plan {
     line.expect_end()
   }
 
-  monthly_premium = draft.premium
-    else fail heading.mistake("this plan needs a premium, even if it's \"premium $0 a month\"")
+  if draft.premiums.is_empty() {
+    fail heading.mistake("this plan needs a premium, even if it's \"premium $0 a month\"")
+  }
+
   stages_by_care = draft.stages_by_care(heading, care)
   draft.refuse_unused_counters()
-  Plan { name, monthly_premium, limits: draft.limits, stages_by_care }
+  Plan { name, premiums: draft.premiums, counters: draft.counters, stages_by_care }
 }
 
-// premium $250 a month
+// premium $250 a month for 2 or more
 fn Draft.read_premium(edit self, edit line: Line) {
-  if @premium is not none { fail line.mistake("this plan already has a premium") }
-  @premium = line.money()
+  terms = line.money()
   line.expect_words("a month")
+  least_people = read_least_people(edit line, "a premium", @premiums)
+  @premiums.push(Tier { least_people, terms })
 }
 
-// counter deductible: $1,500 per person, $3,000 per family
+// counter deductible for 2 or more: $1,500 per person, $3,000 per family
 fn Draft.read_counter(edit self, edit line: Line) {
   counter = line.name("a counter")
-  if @counter_lines.has(counter) { fail line.mistake("\"{counter}\" is already a counter") }
   @counter_lines[counter] = line
+  edit tiers = @counters.get_or_insert(counter, [])
+  least_people = read_least_people(edit line, "a counter called \"{counter}\"", tiers)
   line.expect_symbol(":")
-  @limits.append(read_limits(edit line, counter))
+  tiers.push(Tier { least_people, terms: read_limits(edit line, counter) })
+}
+
+// Reads "for 2 or more" if it's there, and checks that it can follow the earlier tiers.
+fn read_least_people<T>(edit line: Line, what: Str, earlier: [Tier<T>]) -> Int {
+  if not line.eat("for") {
+    if not earlier.is_empty() { fail line.mistake("this plan already has {what}") }
+    return 1
+  }
+
+  previous = earlier.last()
+    else fail line.mistake("first give {what} with no \"for\", which smaller families will get")
+  least_people = line.whole_number("a number of people, as in \"for 2 or more\"")
+  if least_people <= previous.least_people {
+    fail line.mistake("the sizes have to go up, and this one isn't above {previous.least_people}")
+  }
+
+  line.expect_words("or more")
+  least_people
 }
 
 fn read_limits(edit line: Line, counter: Str) -> List<Limit> {

@@ -28,8 +28,8 @@ test "a plan has its premium, its limits and the stages for each kind of care" {
     for office
       stage free: plan pays 100%
     """)
-  expect silver.monthly_premium == 250.50
-  expect silver.limits == [
+  expect silver.monthly_premium(1) == 250.50
+  expect silver.limits(1) == [
     Limit { counter: "deductible", amount: 1500, scope: :per_person },
     Limit { counter: "deductible", amount: 3000, scope: :per_family },
     Limit { counter: "benefit", amount: 9, scope: :per_person_for_life },
@@ -56,7 +56,8 @@ test "mistakes in premiums and counters" {
   expect mistake("counter c: $5") == `2: expected "per bill", "per person" or "per family"`
   expect mistake("counter c: $5 per bill, $6 per bill")
     == "2: this counter already has a limit per bill"
-  expect mistake("counter c: $5 per bill|counter c: $6 per family") == `3: "c" is already a counter`
+  expect mistake("counter c: $5 per bill|counter c: $6 per family")
+    == `3: this plan already has a counter called "c"`
   expect stage_mistake("plan pays 100%") == `3: no stage pays toward "c"`
 }
 
@@ -81,4 +82,28 @@ test "stages have to place every cent once" {
     == `5: to make up the whole bill, this has to be "plan pays 80%"`
   expect stage_mistake("employer pays 20%") == `5: expected "family pays" or "plan pays"`
   expect stage_mistake("family pays 20% toward d") == `5: "d" isn't a counter of this plan (try c)`
+}
+
+test "a family gets the largest tier that it's big enough for" {
+  tiered = plan("""
+    premium $100 a month
+    premium $200 a month for 2 or more
+    premium $300 a month for 4 or more
+    counter c: $1 per person, $2 per bill
+    counter c for 3 or more: $5 per family
+    for anything else
+      stage first: family pays 100% toward c
+      stage then: plan pays 100%
+    """)
+  expect [1, 2, 3, 4, 9].map(people => tiered.monthly_premium(people)) == [100, 200, 200, 300, 300]
+  expect tiered.limits(2).map(limit => limit.amount) == [1, 2]
+  expect tiered.limits(3) == [Limit { counter: "c", amount: 5, scope: :per_family }]
+}
+
+test "tiers begin with one for everybody, and go up" {
+  expect mistake("premium $1 a month for 2 or more")
+    == `2: first give a premium with no "for", which smaller families will get`
+  expect mistake("counter c: $1 per bill|counter c for 1 or more: $2 per bill")
+    == "3: the sizes have to go up, and this one isn't above 1"
+  expect mistake("premium $1 a month|premium $2 a month for 2") == `3: expected "or more"`
 }

@@ -26,12 +26,13 @@ pub data Statement { plan: Text, monthly_premium: Money, years: List<YearStateme
 pub data TooLarge { family: Text, plan: Text }
 
 pub fn run(plan: Plan, family: Family) -> Statement {
-  monthly_premium = plan.monthly_premium
+  monthly_premium = plan.monthly_premium(family.people.size)
   if not can_add_up(family, monthly_premium) {
     fail TooLarge { family: family.name, plan: plan.name }
   }
 
-  var counters = Ledger(plan.limits), years = List<YearStatement>(), bill_number = 0
+  var counters = Ledger(plan.limits(family.people.size))
+  var years = List<YearStatement>(), bill_number = 0
   for year in family.years {
     var splits = List<Split>()
     for bill in year.bills {

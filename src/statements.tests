@@ -2,12 +2,12 @@ import ./descriptions { Source }
 
 // The statement of a plan with this one limit, up to which the family pays, for two $60 bills a
 // year for Ann and one for Bo.
-fn statement(limit: Str, premium: Str = "$10", amount: Str = "$60") -> Statement {
+fn statement(limit: Str, premium: Str = "$10 a month", amount: Str = "$60") -> Statement {
   bills = "Jan 1 Ann office {amount}\nJan 2 Bo office {amount}\nJan 3 Ann office {amount}"
   text = """
     care office
     plan Test
-      premium {premium} a month
+      premium {premium}
       counter deductible: {limit}
       for office
         stage first: family pays 100% toward deductible
@@ -57,6 +57,18 @@ test "a year costs twelve premiums and the family's share of its bills" {
 
 test "amounts that are too large to add up are refused" {
   huge = "$20,000,000,000,000,000"
-  expect statement("$1 per bill", premium: huge) fails TooLarge { family: "Lee", plan: "Test" }
+  expect statement("$1 per bill", premium: "{huge} a month") fails TooLarge {
+    family: "Lee",
+    plan: "Test",
+  }
+
   expect statement("$1 per bill", amount: huge) fails TooLarge { family: "Lee", plan: "Test" }
+}
+
+test "a statement uses the terms for the family's size" {
+  lee = statement(
+    "$100 per person\ncounter deductible for 2 or more: $70 per family",
+    premium: "$10 a month\npremium $25 a month for 2 or more\npremium $40 a month for 3 or more",
+  )
+  expect lee.totals() == Totals { premiums: 600, family: 140, plan: 220 }
 }
