@@ -1,4 +1,4 @@
-// Prints how the plans compare for one family: what each cost, and when one overtook another.
+// Prints how the plans compare: what each cost a family, and when one overtook another.
 import time { Date }
 import unicode { Align }
 import ./families { Family }
@@ -110,4 +110,23 @@ fn cheapest(family_statements: [Statement]) -> List<Text> {
   family_statements.filter_map(statement => {
     if statement.totals().cost() == least { statement.plan } else { none }
   })
+}
+
+// A family's line in the overview. `costs` has an amount for each plan.
+pub type Outcome { family: Text, costs: List<Money>, cheapest: List<Text> }
+
+pub fn outcome(family: Family, family_statements: [Statement]) -> Outcome {
+  costs = family_statements.map(statement => statement.totals().cost())
+  Outcome { family: family.name, costs, cheapest: cheapest(family_statements) }
+}
+
+// Sets every family beside every plan.
+pub fn overview(plans: [Text], outcomes: [Outcome]) -> Text {
+  var rows: List<List<Text>> = [["Family"] + plans + ["Costs the least"]]
+  for line in outcomes {
+    rows.push([line.family] + line.costs.map(show) + [line.cheapest.join(" and ")])
+  }
+
+  alignments = [Align.left] + plans.map(_ => Align.right)
+  heading("What each plan costs each family", "=") + unicode.format_table(rows, alignments)
 }

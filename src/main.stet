@@ -1,24 +1,30 @@
-// whopays FILE...
+// whopays [--brief] [--family NAME] [--plan NAME] FILE...
 //
 // Reads plans and families from the files, and prints who pays each part of each family's bills
 // under each plan, and when one plan overtook another.
 import cli
 import io
 import system
-import ./comparison_report
+import ./comparison_report { Outcome }
 import ./descriptions { Source }
 import ./lines { Mistake }
 import ./statement_report
 import ./statements { TooLarge }
 
-// Passes each family's bills through each plan, and prints who pays which part.
+// Passes each family's bills through each plan, and prints who pays which part, and when one plan
+// overtook another.
 data Options {
-  files: Files,  // descriptions of plans and families
+  files: Files,          // descriptions of plans and families
+  families: List<Text>,  // only this family, or these if it's repeated
+  plans: List<Text>,     // only this plan, or these if it's repeated
+  brief: Bool,           // print just the comparisons, and not each bill
 }
 
 type Files = List<cli.File> where it.size > 0
 
-Options is cli.Cli { files as "FILE" }
+Options is cli.Cli {
+  files as "FILE", families as "-f --family NAME", plans as "-p --plan NAME", brief as "-b --brief"
+}
 
 // The files have no mistake in them, but don't have what the run needs.
 type Lacking { message: Text }
@@ -27,17 +33,36 @@ type Lacking { message: Text }
 fn report(options: Options) -> Text {
   sources = options.files.map(file => Source { name: file.text(), text: io.read_text(file.path()) })
   description = descriptions.read(sources)
-  if description.plans.is_empty() { fail Lacking { message: "the files describe no plan" } }
-  if description.families.is_empty() { fail Lacking { message: "the files describe no family" } }
+  plans = select("plan", description.plans, options.plans, plan => plan.name)
+  families = select("family", description.families, options.families, family => family.name)
 
-  var out = ""
-  for family in description.families {
-    family_statements = description.plans.map(plan => statements.run(plan, family))
-    for statement in family_statements { out += statement_report.text(family, statement) }
+  var out = "", outcomes = List<Outcome>()
+  for family in families {
+    family_statements = plans.map(plan => statements.run(plan, family))
+    if not options.brief {
+      for statement in family_statements { out += statement_report.text(family, statement) }
+    }
+
     out += comparison_report.text(family, family_statements)
+    outcomes.push(comparison_report.outcome(family, family_statements))
+  }
+
+  if families.size > 1 and plans.size > 1 {
+    out += comparison_report.overview(plans.map(plan => plan.name), outcomes)
   }
 
   out
+}
+
+// Returns the items that have the wanted names, or all of them if no name is given.
+fn select<T: Copy>(what: Str, items: [T], wanted: [Text], name_of: fn(T) -> Text) -> List<T> {
+  if items.is_empty() { fail Lacking { message: "the files describe no {what}" } }
+  names = items.map(name_of)
+  if wanted.first_where(name => not names.has(name)) is some(unknown) {
+    fail Lacking { message: "no {what} is called \"{unknown}\" (try {names.join(", ")})" }
+  }
+
+  items.filter(item => wanted.is_empty() or wanted.has(name_of(item)))
 }
 
 fn complain(exit_code: u8, message: Str) -> u8 {

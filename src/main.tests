@@ -28,9 +28,24 @@ const family = """
     year 2028
   """
 
+const more = """
+  plan Full
+    premium $150 a month
+    for anything else
+      stage covered: plan pays 100%
+  family Cy
+    people Cy
+    year 2027
+  """
+
 // Runs a test's commands on a machine that starts with these files.
 fn with_tool(scene: fn()) {
-  scenarios.run(main, autostart: false, files: [("plans", plans), ("family", family)], scene)
+  scenarios.run(
+    main,
+    autostart: false,
+    files: [("plans", plans), ("family", family), ("more", more)],
+    scene,
+  )
 }
 
 fn refusal(exit_code: u8, message: Str) -> CommandResult {
@@ -96,5 +111,44 @@ test "a run that can't be made prints no numbers" with scenarios {
     expect run_command("care family") == refusal(1, "the files describe no plan")
     expect run_command("plans lost") == refusal(2, `"lost": no such file or folder`)
     expect run_command("").exit_code == 2
+  })
+}
+
+test "several families end with an overview" with scenarios {
+  with_tool(() => {
+    expect run_command("plans family more").stdout.ends_with("""
+      What each plan costs each family
+      ================================
+      Family      Basic       Full  Costs the least
+      Lee     $4,920.01  $3,600.00  Full
+      Cy      $1,200.00  $1,800.00  Basic
+
+      """)
+  })
+}
+
+test "options choose the families, the plans and the detail" with scenarios {
+  with_tool(() => {
+    expect run_command("plans family more --family Lee --plan Basic") == run_command("plans family")
+    expect run_command("plans family more -p Full -p Basic") == run_command("plans family more")
+    expect run_command("plans family more --brief -f Cy") == CommandResult {
+      stdout: """
+        Cy: what each plan costs
+        ========================
+        Plan    Premiums  Share of bills  Cost to family  Plan paid
+        Basic  $1,200.00           $0.00       $1,200.00      $0.00
+        Full   $1,800.00           $0.00       $1,800.00      $0.00
+
+        No plan overtook another.
+
+        Basic costs the least, $600.00 less than Full.
+
+
+        """,
+    }
+
+    expect run_command("plans family more -p Ful")
+      == refusal(1, `no plan is called "Ful" (try Basic, Full)`)
+    expect run_command("plans family -f Cy") == refusal(1, `no family is called "Cy" (try Lee)`)
   })
 }
