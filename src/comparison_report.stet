@@ -66,7 +66,7 @@ fn year_table(family: Family, ranked: [Statement]) -> Text {
 
 fn overtake_table(family: Family, found: [Overtake]) -> Text {
   if found.is_empty() { return "No plan overtook another.\n" }
-  var rows: List<List<Text>> = [["Date", "Overtaking", "Cost so far", "Against", "After"]]
+  var rows: List<List<Text>> = [["Date", "Became cheaper", "Cost so far", "Against", "After"]]
   for Overtake { date, cheaper, dearer } in found {
     rows.push([
       "{month_and_day(date)}, {date.year}",

@@ -28,7 +28,7 @@ test "the plans are ranked, and each overtake says what was paid that day" {
     2027     $640.00    $320.00
     2028     $900.00  $1,620.00
 
-    Date         Overtaking         Cost so far    Against  After
+    Date         Became cheaper     Cost so far    Against  After
     Feb 2, 2027  High overtook Low      $140.00    $220.00  Ann's $200.00 office bill
     May 1, 2027  Low overtook High      $250.00    $290.00  premiums
     Mar 1, 2028  High overtook Low    $1,090.00  $1,850.00  premiums and 2 bills for $1,500.00

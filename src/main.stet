@@ -15,8 +15,8 @@ import ./statements { TooLarge }
 // overtook another.
 data Options {
   files: Files,          // descriptions of plans and families
-  families: List<Text>,  // only this family, or these if it's repeated
-  plans: List<Text>,     // only this plan, or these if it's repeated
+  families: List<Text>,  // report on just this family
+  plans: List<Text>,     // report on just this plan
   brief: Bool,           // print just the comparisons, and not each bill
 }
 
