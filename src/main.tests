@@ -152,3 +152,21 @@ test "options choose the families, the plans and the detail" with scenarios {
     expect run_command("plans family -f Cy") == refusal(1, `no family is called "Cy" (try Lee)`)
   })
 }
+
+const example_plans: [u8] = embed "../examples/plans.txt"
+const example_families: [u8] = embed "../examples/families.txt"
+
+// These costs were also worked out by hand.
+test "each of the example families is best off with a different plan" with scenarios {
+  with_tool(() => {
+    scenarios.write_file("plans.txt", example_plans)
+    scenarios.write_file("families.txt", example_families)
+    expect run_command("families.txt plans.txt").stdout.ends_with("""
+      Family       Bronze      Silver        Gold  Costs the least
+      Maya      $1,287.50   $1,990.00   $3,390.00  Bronze
+      Parks    $12,450.00  $11,835.00  $11,860.00  Silver
+      Okafors  $21,960.00  $22,060.00  $17,620.00  Gold
+
+      """)
+  })
+}
