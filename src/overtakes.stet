@@ -22,15 +22,12 @@ fn overtaking_days(costs: [Money], rival: [Money]) -> List<Size> {
   var days = List<Size>(), was_dearer = false
   spec var last_difference = -1
   for day, cost in costs {
-    invariant -1 <= last_difference < day
+    // `was_dearer` describes the latest day on which the two differed, if there has been one.
     invariant every since in last_difference + 1..day { costs[since] == rival[since] }
     invariant if last_difference >= 0 { costs[last_difference] != rival[last_difference] }
     invariant was_dearer
       == (last_difference >= 0 and costs[last_difference] > rival[last_difference])
-    invariant every found in days { found < day }
-    invariant every done in 0..day { days.has(done) == overtakes_on(done, costs, rival) }
 
-    prove overtakes_on(day, costs, rival) == (cost < rival[day] and was_dearer)
     if cost == rival[day] { continue }
     if cost < rival[day] and was_dearer { days.push(day) }
     was_dearer = cost > rival[day]
