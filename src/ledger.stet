@@ -97,6 +97,8 @@ fn Ledger.count(edit self, stage: Stage, occasion: Occasion, shares: Shares) -> 
     has_advanced(before, @meters[at], occasion, named_money(stage, shares, before.limit.counter))
   }
 
+  claim result == limits_filled(stage, shares, (old self).rooms(occasion))
+
   var filled = List<Limit>()
   for edit meter in @meters {
     counted = stage.amount_toward(meter.limit.counter, shares)
@@ -123,6 +125,8 @@ fn Ledger.run_stage(edit self, stage: Frozen<Stage>, occasion: Occasion, amount:
   claim result.amount() == amount or any meter in old @meters {
     result.ends_by_filling(meter.limit.counter, meter.room(occasion).units)
   }
+
+  claim result.filled == limits_filled(stage, result.shares, (old self).rooms(occasion))
 
   shares = money.share_out(@portion_for(stage, occasion, amount), stage.family_percent)
   Part { stage, shares, filled: @count(stage, occasion, shares) }
@@ -157,8 +161,26 @@ pub fn Ledger.pay(edit self, stages: Stages, occasion: Occasion, amount: Money) 
     }
   }
 
+  // Each part lists the limits that it filled, and no others.
+  claim every at, part in result {
+    part.filled == limits_filled(
+      part.stage,
+      part.shares,
+      rooms_after((old self).rooms(occasion), result[..at]),
+    )
+  }
+
   var parts = List<Part>(), unpaid = amount
   for stage in stages {
+    invariant @rooms(occasion) == rooms_after((old self).rooms(occasion), parts)
+    invariant every at, part in parts {
+      part.filled == limits_filled(
+        part.stage,
+        part.shares,
+        rooms_after((old self).rooms(occasion), parts[..at]),
+      )
+    }
+
     part = @run_stage(stage, occasion, unpaid)
     unpaid -= part.amount()
     parts.push(part)
@@ -183,6 +205,24 @@ spec fn Part.cents_toward(self, counter: Text) -> Int { named_money(@stage, @sha
 
 spec fn total_toward(parts: [Part], counter: Text) -> Int {
   parts.sum(part => part.cents_toward(counter))
+}
+
+// How many more cents a limit can count.
+pub spec data Room { limit: Limit, cents: Int }
+
+pub spec fn Ledger.rooms(self, occasion: Occasion) -> [Room] {
+  @meters.map(meter => Room { limit: meter.limit, cents: meter.room(occasion).units })
+}
+
+spec fn rooms_after(rooms: [Room], parts: [Part]) -> [Room] {
+  rooms.map(room => Room { ..room, cents: room.cents - total_toward(parts, room.limit.counter) })
+}
+
+// The limits that had some room before these shares, and have none after them.
+spec fn limits_filled(stage: Stage, shares: Shares, rooms: [Room]) -> [Limit] {
+  rooms
+    .filter(room => 0 < room.cents == named_money(stage, shares, room.limit.counter))
+    .map(room => room.limit)
 }
 
 spec fn Meter.room_after(self, occasion: Occasion, parts: [Part]) -> Int {

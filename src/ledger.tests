@@ -61,6 +61,17 @@ test "a part lists the limits that it reached" {
   expect parts.map(part => part.filled) == [[limit("deductible", 1000, :per_person)], [], []]
 }
 
+test "a part lists every limit that it fills at once, and none that had no room" {
+  (first, second) = (limit("a", 10, :per_bill), limit("b", 10, :per_family))
+  var ledger = Ledger([first, limit("closed", 0, :per_person), second])
+  parts = ledger.pay(
+    [stage(100, family: ["closed"]), stage(100, family: ["a", "b"]), stage(0)],
+    Occasion { bill_number: 0, person: 0, year: 2027 },
+    10,
+  )
+  expect parts.map(part => part.filled) == [[], [first, second], []]
+}
+
 // The model below takes a bill a cent at a time, and works out each total from the history.
 
 type Cents = Int where 0 <= it <= 60
@@ -123,10 +134,20 @@ test "a ledger agrees with a model that pays a cent at a time" (
       family = (taken * drawn.percent.units + 5000) / 10_000
       expect (parts[at].shares.family.units, parts[at].shares.plan.units)
         == (family, taken - family)
-      if taken == 0 { continue }
-      history.push(Payment { number, bill, toward: drawn.family, cents: family })
-      history.push(Payment { number, bill, toward: drawn.plan, cents: taken - family })
-      unpaid -= taken
+      if taken > 0 {
+        history.push(Payment { number, bill, toward: drawn.family, cents: family })
+        history.push(Payment { number, bill, toward: drawn.plan, cents: taken - family })
+        unpaid -= taken
+      }
+
+      var filled = List<Limit>()
+      for position, l in limits {
+        if rooms[position].1 > 0 and model_room(l, number, bill, history) == 0 {
+          filled.push(ledger.meters[position].limit)
+        }
+      }
+
+      expect parts[at].filled == filled
     }
 
     expect ledger.meters.map(meter => meter.room(occasion).units)
