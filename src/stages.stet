@@ -34,6 +34,14 @@ pub fn Stage.names(self, counter: Str) -> Bool {
 
 // How much of the money that passes through this stage advances the counter.
 pub fn Stage.percent_toward(self, counter: Str) -> Percent {
+  // The ledger's claims use this to say where a counter fills, so it needs a claim of its own.
+  claim result.units == match (@family_toward.has(counter), @plan_toward.has(counter)) {
+    (true, true) => money.whole
+    (true, false) => @family_percent.units
+    (false, true) => money.whole - @family_percent.units
+    (false, false) => 0
+  }
+
   from_family: Percent = if @family_toward.has(counter) { @family_percent } else { 0 }
   from_plan: Percent = if @plan_toward.has(counter) { 100 - @family_percent } else { 0 }
   from_family + from_plan
