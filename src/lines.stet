@@ -99,6 +99,8 @@ pub fn Line.name(edit self, what: Str) -> Text {
 
 // Reads a name that has to be one of `known`, and returns its position there.
 pub fn Line.choice(edit self, what: Str, known: [Text]) -> Size {
+  claim if succeeds { result < known.size }
+
   name = @name(what)
   known.find(name) else {
     choices = if known.is_empty() { "none is declared" } else { "try {known.join(", ")}" }
@@ -108,6 +110,11 @@ pub fn Line.choice(edit self, what: Str, known: [Text]) -> Size {
 
 // Reads names with commas between them. If `known` is given, each has to be one of those.
 pub fn Line.names(edit self, what: Str, known: [Text]? = none) -> List<Text> {
+  claim if succeeds { result.size > 0 }
+  claim if succeeds and known is some(choices) {
+    every name in result { choices.has(name) }
+  }
+
   var names = List<Text>()
   loop {
     name = if known is some(choices) { choices[@choice(what, choices)] } else { @name(what) }

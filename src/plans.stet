@@ -3,27 +3,60 @@ import ./lines { Line }
 import ./money { Money, Percent }
 import ./stages { Limit, Scope, Stage, Stages }
 
-// A plan has stages for every kind of care, and a limit for every counter that they name.
 pub type Plan {
   pub readonly name: Text,
   premiums: List<Tier<Money>>,
   counters: Map<Text, List<Tier<List<Limit>>>>,
   stages_by_care: Map<Text, Stages>,
 }
+  claim @premiums.size > 0 and are_in_order(@premiums)
+  claim every counter, tiers in @counters { defines(counter, tiers) }
+  claim every _, stages in @stages_by_care { name_only(stages, @counters) }
 
-// Terms for families of at least this many people. A list of tiers begins at 1 and goes up.
+// Terms for families of at least this many people.
 type Tier<T> { least_people: Int, terms: T }
 
 fn terms_for<T: Copy>(tiers: [Tier<T>], people: Size) -> T {
+  proved require are_in_order(tiers)
+  claim any tier in tiers {
+    is_largest_that_fits(tier, tiers, people) and result == tier.terms
+  }
+
   tier = tiers.last_where(each_tier => each_tier.least_people <= people)
     else panic("the first tier is for one person, and no family is smaller")
   tier.terms
 }
 
-pub fn Plan.monthly_premium(self, people: Size) -> Money { terms_for(@premiums, people) }
+pub fn Plan.monthly_premium(self, people: Size) -> Money {
+  claim any tier in @premiums {
+    is_largest_that_fits(tier, @premiums, people) and result == tier.terms
+  }
+
+  terms_for(@premiums, people)
+}
 
 pub fn Plan.limits(self, people: Size) -> List<Limit> {
-  @counters.values().flat_map(tiers => terms_for(tiers, people))
+  // At every family size, each counter that a stage names has a limit.
+  claim @has_limits_in(result)
+
+  // The limits are just those of each counter's largest tier that fits.
+  claim every _, tiers in @counters {
+    every limit in terms_for(tiers, people) { result.has(limit) }
+  }
+
+  claim every limit in result {
+    @counters.get(limit.counter) is some(tiers) and terms_for(tiers, people).has(limit)
+  }
+
+  var limits = List<Limit>()
+  for _, tiers in @counters { limits.append(terms_for(tiers, people)) }
+  prove every counter, tiers in @counters {
+    terms_for(tiers, people).size > 0
+      and terms_for(tiers, people)[0].counter == counter
+      and limits.has(terms_for(tiers, people)[0])
+  }
+
+  limits
 }
 
 pub fn Plan.stages_for(self, care: Str) -> read Stages {
@@ -37,12 +70,19 @@ type Draft {
   counter_lines: Map<Text, Line> = Map(),
   rules: List<Rule> = [],
 }
+  claim are_in_order(@premiums)
+  claim every counter, tiers in @counters { defines(counter, tiers) }
+  claim every rule in @rules { name_only(rule.stages, @counters) }
 
 // A `for` line and its stages. `care` is none for "anything else".
 type Rule { care: List<Text>?, stages: List<Frozen<Stage>> = [], last_line: Line }
 
 // Reads the lines below `heading`. `care` lists all the kinds of care.
 pub fn read(name: Str, heading: Line, body: [Line], care: [Text]) -> Plan {
+  claim if succeeds {
+    every kind in care { result.stages_by_care.has(kind) }
+  }
+
   var draft = Draft {}
   for source in body {
     var line = copy source
@@ -82,14 +122,19 @@ fn Draft.read_premium(edit self, edit line: Line) {
 fn Draft.read_counter(edit self, edit line: Line) {
   counter = line.name("a counter")
   @counter_lines[counter] = line
-  edit tiers = @counters.get_or_insert(counter, [])
-  least_people = read_least_people(edit line, "a counter called \"{counter}\"", tiers)
+  earlier = @counters.get(counter) else []
+  least_people = read_least_people(edit line, "a counter called \"{counter}\"", earlier)
   line.expect_symbol(":")
-  tiers.push(Tier { least_people, terms: read_limits(edit line, counter) })
+  tier = Tier { least_people, terms: read_limits(edit line, counter) }
+  @counters.get_or_insert(counter, []).push(tier)
 }
 
 // Reads "for 2 or more" if it's there, and checks that it can follow the earlier tiers.
 fn read_least_people<T>(edit line: Line, what: Str, earlier: [Tier<T>]) -> Int {
+  claim if succeeds {
+    if earlier.last() is some(last) { result > last.least_people } else { result == 1 }
+  }
+
   if not line.eat("for") {
     if not earlier.is_empty() { fail line.mistake("this plan already has {what}") }
     return 1
@@ -107,6 +152,10 @@ fn read_least_people<T>(edit line: Line, what: Str, earlier: [Tier<T>]) -> Int {
 }
 
 fn read_limits(edit line: Line, counter: Str) -> List<Limit> {
+  claim if succeeds {
+    result.size > 0 and every limit in result { limit.counter == counter }
+  }
+
   var limits = List<Limit>()
   loop {
     amount = line.money()
@@ -154,7 +203,7 @@ fn Rule.lists(self, kind: Str) -> Bool { @care is some(kinds) and kinds.has(kind
 
 // stage coinsurance: family pays 20% toward out-of-pocket; plan pays 80% toward yearly-maximum
 fn Draft.read_stage(edit self, edit line: Line) {
-  counters = @counter_lines.keys()
+  counters = @counters.keys()
   edit rule = @rules.last()
     else fail line.mistake("a stage goes below a \"for\" line, which says what care it's for")
   if rule.stages.last() is some(previous) and previous.is_unlimited() {
@@ -193,6 +242,10 @@ fn Clause.rest(self) -> Clause {
 }
 
 fn read_clause(edit line: Line, counters: [Text]) -> Clause {
+  claim if succeeds {
+    every counter in result.toward { counters.has(counter) }
+  }
+
   payer: Payer = if line.eat("family pays") {
     :family
   } else if line.eat("plan pays") {
@@ -207,6 +260,10 @@ fn read_clause(edit line: Line, counters: [Text]) -> Clause {
 }
 
 fn read_other_clause(edit line: Line, counters: [Text], first: Clause) -> Clause {
+  claim if succeeds {
+    every counter in result.toward { counters.has(counter) }
+  }
+
   start = line
   clause = read_clause(edit line, counters)
   rest = first.rest()
@@ -221,6 +278,14 @@ fn read_other_clause(edit line: Line, counters: [Text], first: Clause) -> Clause
 }
 
 fn Draft.stages_by_care(self, heading: Line, care: [Text]) -> Map<Text, Stages> {
+  claim if succeeds {
+    every kind in care { result.has(kind) }
+  }
+
+  claim if succeeds {
+    every _, stages in result { name_only(stages, @counters) }
+  }
+
   // This checks every rule, even an "anything else" that has no care left for it.
   for rule in @rules { _ = rule.finished_stages() }
 
@@ -251,5 +316,39 @@ fn Draft.refuse_unused_counters(self) {
     if not @rules.any(rule => rule.stages.any(stage => stage.names(counter))) {
       fail line.mistake("no stage pays toward \"{counter}\"")
     }
+  }
+}
+
+// The rest of this file gives the terms that the claims use.
+
+pub spec fn Plan.has_limits_in(self, limits: [Limit]) -> Bool {
+  every _, stages in @stages_by_care {
+    every stage in stages { stage.has_limits_in(limits) }
+  }
+}
+
+// Whether the tiers begin at one person, and go up.
+spec fn are_in_order<T>(tiers: [Tier<T>]) -> Bool {
+  (tiers.size == 0 or tiers[0].least_people == 1) and every later in 0..tiers.size {
+    every earlier in 0..later { tiers[earlier].least_people < tiers[later].least_people }
+  }
+}
+
+spec fn is_largest_that_fits<T>(tier: Tier<T>, tiers: [Tier<T>], people: Int) -> Bool {
+  tier.least_people <= people and every other in tiers {
+    other.least_people <= tier.least_people or other.least_people > people
+  }
+}
+
+// Whether the tiers give this counter some limits at every family size, and no other counter any.
+spec fn defines(counter: Text, tiers: [Tier<List<Limit>>]) -> Bool {
+  tiers.size > 0 and are_in_order(tiers) and every tier in tiers {
+    tier.terms.size > 0 and every limit in tier.terms { limit.counter == counter }
+  }
+}
+
+spec fn name_only(stages: [Frozen<Stage>], counters: Map<Text, List<Tier<List<Limit>>>>) -> Bool {
+  every stage in stages {
+    every counter in stage.counters() { counters.has(counter) }
   }
 }

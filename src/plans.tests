@@ -107,3 +107,13 @@ test "tiers begin with one for everybody, and go up" {
     == "3: the sizes have to go up, and this one isn't above 1"
   expect mistake("premium $1 a month|premium $2 a month for 2") == `3: expected "or more"`
 }
+
+test "a counter can't be left without a limit at any family size" {
+  expect mistake("counter c:") == "2: expected an amount, such as $1,500 or $19.99"
+  expect mistake("counter c: $1 per bill|counter c for 2 or more:")
+    == "3: expected an amount, such as $1,500 or $19.99"
+  expect mistake("counter c for 2 or more: $1 per bill")
+    == `2: first give a counter called "c" with no "for", which smaller families will get`
+  expect mistake("for office|stage s: family pays 100% toward c|counter c: $1 per bill")
+    == `3: "c" isn't a counter of this plan (none is declared)`
+}

@@ -32,6 +32,16 @@ pub fn Stage.names(self, counter: Str) -> Bool {
   @family_toward.has(counter) or @plan_toward.has(counter)
 }
 
+// Whether each counter that the stage names has one of these limits. If one had none, nothing would
+// end the stage.
+pub spec fn Stage.has_limits_in(self, limits: [Limit]) -> Bool {
+  every counter in @counters() {
+    any limit in limits { limit.counter == counter }
+  }
+}
+
+pub spec fn Stage.counters(self) -> [Text] { @family_toward + @plan_toward }
+
 // How much of the money that passes through this stage advances the counter.
 pub fn Stage.percent_toward(self, counter: Str) -> Percent {
   // The ledger's claims use this to say where a counter fills, so it needs a claim of its own.
