@@ -6,17 +6,28 @@ import ./money { Money }
 // `person` is a position in the family's people. `note` is empty if the bill has none.
 pub data Bill { date: Date, person: Size, care: Text, amount: Money, note: Text = "" }
 
-// The bills are in order of date, and those of one day are in the order that they were written.
+// The bills of one day are in the order that they were written.
 pub data Year { number: time.Year, bills: List<Bill> }
 
-// There's at least one person and one year, and the years are in order.
 pub type Family {
   pub readonly name: Text,
   pub readonly people: List<Text>,
   pub readonly years: List<Year>,
 }
+  claim @people.size > 0 and @years.size > 0 and are_in_order(@years)
+  claim every year in @years { year.has_own_bills(@people.size) and year.is_by_date() }
 
 pub fn Family.bills_on(self, date: Date) -> [Bill] {
+  claim every bill in result {
+    bill.date == date and any year in @years { year.bills.has(bill) }
+  }
+
+  claim every year in @years {
+    every bill in year.bills {
+      if bill.date == date { result.has(bill) }
+    }
+  }
+
   year = @years.first_where(each_year => each_year.number == date.year) else return []
   bills = year.bills[..]
   bills[
@@ -30,6 +41,8 @@ pub fn Family.bills_on(self, date: Date) -> [Bill] {
 pub fn read(name: Str, heading: Line, body: [Line], care: [Text]) -> Family {
   var people = List<Text>(), years = List<Year>()
   for source in body {
+    invariant are_in_order(years) and every year in years { year.has_own_bills(people.size) }
+
     var line = copy source
     if line.eat("people") {
       if not people.is_empty() { fail line.mistake("this family's people are already listed") }
@@ -55,6 +68,9 @@ pub fn read(name: Str, heading: Line, body: [Line], care: [Text]) -> Family {
 }
 
 fn read_year(edit line: Line, after: Int?) -> Year {
+  claim if succeeds { result.bills.is_empty() }
+  claim if succeeds and after is some(previous) { result.number > previous }
+
   number = time.Year.of(line.whole_number("a year, such as 2027"))
     else fail line.mistake("a year has at most four digits")
   if after is some(previous) and number <= previous {
@@ -74,6 +90,8 @@ fn eat_month(edit line: Line) -> time.Month? {
 }
 
 fn read_day(edit line: Line, year: time.Year, month: time.Month) -> Date {
+  claim if succeeds { result.year == year and result.month == month }
+
   day = line.whole_number("a day of the month")
   Date.of(year, month, day)
     else fail line.mistake("{time.month_names[month - 1]} {year} has no day {day}")
@@ -81,6 +99,8 @@ fn read_day(edit line: Line, year: time.Year, month: time.Month) -> Date {
 
 // What follows the date: Ann hospital $12,000 "broken leg"
 fn read_bill(edit line: Line, date: Date, people: [Text], care: [Text]) -> Bill {
+  claim if succeeds { result.date == date and result.person < people.size }
+
   person = line.choice("a person in this family", people)
   kind = care[line.choice("a kind of care", care)]
   amount = line.money()
@@ -91,6 +111,10 @@ type Period = day | week | month
 
 // What follows "every": 2 weeks until Jun 30. Returns all the dates, beginning with `first`.
 fn read_repeats(edit line: Line, first: Date) -> List<Date> {
+  claim if succeeds {
+    every date in result { date.year == first.year }
+  }
+
   (count, period) = read_interval(edit line)
   last = if line.eat("until") {
     read_last_date(edit line, first)
@@ -110,6 +134,10 @@ fn read_repeats(edit line: Line, first: Date) -> List<Date> {
 
 // Returns none if that's beyond the end of the calendar.
 fn Period.after(self, start: Date, count: Int) -> Date? {
+  claim if count >= 0 and result is some(date) { date >= start }
+
+  proof days_lead_forward(start, count)
+  proof days_lead_forward(start, count * 7)
   match self {
     :day => start.plus_days(count)
     :week => start.plus_days(try count.checked_mul(7))
@@ -118,6 +146,8 @@ fn Period.after(self, start: Date, count: Int) -> Date? {
 }
 
 fn read_interval(edit line: Line) -> (Int, Period) {
+  claim if succeeds { result.0 > 0 }
+
   for period in Period.all {
     if line.eat(period.name) { return (1, period) }
   }
@@ -132,6 +162,8 @@ fn read_interval(edit line: Line) -> (Int, Period) {
 }
 
 fn read_last_date(edit line: Line, first: Date) -> Date {
+  claim if succeeds { result.year == first.year }
+
   month = eat_month(edit line) else fail line.mistake("expected a date, such as Jun 30")
   last = read_day(edit line, first.year, month)
   if last < first {
@@ -139,4 +171,33 @@ fn read_last_date(edit line: Line, first: Date) -> Date {
   }
 
   last
+}
+
+// The rest of this file gives the terms that the claims use.
+
+spec fn are_in_order(years: [Year]) -> Bool {
+  every later in 0..years.size {
+    every earlier in 0..later { years[earlier].number < years[later].number }
+  }
+}
+
+// Whether each bill is dated in this year, and is for one of the family's people.
+pub spec fn Year.has_own_bills(self, people: Int) -> Bool {
+  every bill in @bills { bill.date.year == @number and bill.person < people }
+}
+
+spec fn Year.is_by_date(self) -> Bool {
+  every later in 0..@bills.size {
+    every earlier in 0..later { @bills[earlier].date <= @bills[later].date }
+  }
+}
+
+proof fn days_lead_forward(start: Date, days: Int) {
+  claim if days >= 0 {
+    time.date_of_epoch_day(time.epoch_day(start) + days) >= start
+  }
+
+  time.epoch_day_round_trip(start)
+  time.date_round_trip_from_day(time.epoch_day(start) + days)
+  time.epoch_day_is_monotonic(time.date_of_epoch_day(time.epoch_day(start) + days), start)
 }

@@ -67,6 +67,28 @@ expect dates("Jan 1", "every 6 months") == "1/1 7/1"
 expect dates("Jan 1", "every week until Jan 1") == "1/1"
 expect dates("Jan 1", "every 9223372036854775807 {each("days", "weeks", "months")}") == "1/1"
 
+test "repeats agree with a walk through a leap year" {
+  (period, count, start) = (each(Period.all), each(1, 2, 5), each(0, 28, 30, 59, 365))
+  year = Date { year: 2028, month: 1, day: 1 }.through(Date { year: 2028, month: 12, day: 31 })
+  first = year[start]
+  var expected = List<Date>()
+  for days, date in year[start..] {
+    is_month_end = date == year[365] or year[start + days + 1].day == 1
+    is_due = match period {
+      :day => days % count == 0
+      :week => days % (7 * count) == 0
+      :month => (date.month - first.month) % count == 0
+        and (date.day == first.day or (date.day < first.day and is_month_end))
+    }
+
+    if is_due { expected.push(date) }
+  }
+
+  bill =
+    "{time.month_names[first.month - 1]} {first.day} Ann office $5 every {count} {period.name}s"
+  expect family("people Ann|year 2028|{bill}").years[0].bills.map(b => b.date) == expected
+}
+
 test "repeats stop at the end of the calendar" {
   expect family("people Ann|year 9999|Dec 30 Ann office $5 every day").years[0].bills.size == 2
 }

@@ -167,6 +167,8 @@ pub fn Line.percent(edit self) -> Percent {
 
 // Reads a number that has only digits. `what` says what it should be, as in "a day of the month".
 pub fn Line.whole_number(edit self, what: Str) -> Int {
+  claim if succeeds { result >= 0 }
+
   written = @word()
   if not is_digits(written) { fail @mistake("expected {what}") }
   written.to_int() else fail @mistake("this number is too large")
