@@ -69,6 +69,11 @@ pub fn Part.amount(self) -> Money { @shares.family + @shares.plan }
 pub type Ledger { pub readonly meters: List<Meter> }
 
 pub fn Ledger.new(limits: [Limit]) -> Ledger {
+  claim result.limits() == limits
+  claim every meter in result.meters {
+    every account: Account { meter.total(account) == 0 }
+  }
+
   Ledger { meters: limits.map(limit => Meter { limit, totals: Map() }) }
 }
 
@@ -112,21 +117,13 @@ fn Ledger.count(edit self, stage: Stage, occasion: Occasion, shares: Shares) -> 
 
 // Lets one stage take what it can of `amount`.
 fn Ledger.run_stage(edit self, stage: Frozen<Stage>, occasion: Occasion, amount: Money) -> Part {
-  claim result.stage == stage and result.amount() <= amount and follows_percentages(result)
+  claim result.stage == stage and result.amount() <= amount
+  claim result.is_due(amount.units, (old self).rooms(occasion))
+  claim if stage.is_unlimited() { result.amount() == amount }
   claim @meters.size == old @meters.size
   claim every at, before in old @meters {
     has_advanced(before, @meters[at], occasion, result.cents_toward(before.limit.counter))
   }
-
-  claim every meter in old @meters {
-    result.stays_within(meter.limit.counter, meter.room(occasion).units)
-  }
-
-  claim result.amount() == amount or any meter in old @meters {
-    result.ends_by_filling(meter.limit.counter, meter.room(occasion).units)
-  }
-
-  claim result.filled == limits_filled(stage, result.shares, (old self).rooms(occasion))
 
   shares = money.share_out(@portion_for(stage, occasion, amount), stage.family_percent)
   Part { stage, shares, filled: @count(stage, occasion, shares) }
@@ -135,11 +132,9 @@ fn Ledger.run_stage(edit self, stage: Frozen<Stage>, occasion: Occasion, amount:
 // Passes a bill through the stages in order. Returns a part for each stage, which is empty if the
 // stage took nothing.
 pub fn Ledger.pay(edit self, stages: Stages, occasion: Occasion, amount: Money) -> List<Part> {
-  // The family's and the plan's shares add up to the bill exactly.
-  claim total_paid(result) == amount.units
-
-  claim result.size == stages.size
-  claim every at, part in result { part.stage == stages[at] and follows_percentages(part) }
+  // Every counter that could end a stage is kept here.
+  proved require every stage in stages { stage.has_limits_in(@limits()) }
+  claim is_split_by(result, amount, stages, (old self).rooms(occasion))
 
   // Each counter advances by just the money whose clause names it.
   claim @meters.size == old @meters.size
@@ -147,38 +142,16 @@ pub fn Ledger.pay(edit self, stages: Stages, occasion: Occasion, amount: Money) 
     has_advanced(before, @meters[at], occasion, total_toward(result, before.limit.counter))
   }
 
-  // No stage runs past the cent at which a counter that it names fills.
-  claim every at, part in result {
-    every meter in old @meters {
-      part.stays_within(meter.limit.counter, meter.room_after(occasion, result[..at]))
-    }
-  }
-
-  // A stage leaves something for the next one only at such a cent.
-  claim every at, part in result {
-    total_paid(result[..at]) + part.amount().units == amount.units or any meter in old @meters {
-      part.ends_by_filling(meter.limit.counter, meter.room_after(occasion, result[..at]))
-    }
-  }
-
-  // Each part lists the limits that it filled, and no others.
-  claim every at, part in result {
-    part.filled == limits_filled(
-      part.stage,
-      part.shares,
-      rooms_after((old self).rooms(occasion), result[..at]),
-    )
-  }
-
   var parts = List<Part>(), unpaid = amount
   for stage in stages {
     invariant @rooms(occasion) == rooms_after((old self).rooms(occasion), parts)
+    invariant unpaid.units == amount.units - total_paid(parts)
     invariant every at, part in parts {
-      part.filled == limits_filled(
-        part.stage,
-        part.shares,
-        rooms_after((old self).rooms(occasion), parts[..at]),
-      )
+      part.stage == stages[at]
+        and part.is_due(
+          amount.units - total_paid(parts[..at]),
+          rooms_after((old self).rooms(occasion), parts[..at]),
+        )
     }
 
     part = @run_stage(stage, occasion, unpaid)
@@ -190,6 +163,32 @@ pub fn Ledger.pay(edit self, stages: Stages, occasion: Occasion, amount: Money) 
 }
 
 // The rest of this file gives the terms that the claims use.
+
+// Whether the stages split the amount into these parts, when their limits began with this room.
+pub spec fn is_split_by(
+  parts: [Part],
+  amount: Money,
+  stages: [Frozen<Stage>],
+  rooms: [Room],
+) -> Bool {
+  // The family's and the plan's shares add up to the bill exactly.
+  total_paid(parts) == amount.units and parts.size == stages.size and every at, part in parts {
+    part.stage == stages[at]
+      and part.is_due(amount.units - total_paid(parts[..at]), rooms_after(rooms, parts[..at]))
+  }
+}
+
+// Whether this is what its stage should take of the `unpaid` cents.
+spec fn Part.is_due(self, unpaid: Int, rooms: [Room]) -> Bool {
+  follows_percentages(self)
+    // No stage runs past the cent at which a counter that it names fills.
+    and every room in rooms { @stays_within(room.limit.counter, room.cents) }
+    // It leaves something for the next stage only at such a cent.
+    and (@amount().units == unpaid
+      or any room in rooms { @ends_by_filling(room.limit.counter, room.cents) })
+    // It lists the limits that it filled, and no others.
+    and @filled == limits_filled(@stage, @shares, rooms)
+}
 
 spec fn total_paid(parts: [Part]) -> Int {
   parts.sum(part => part.shares.family.units + part.shares.plan.units)
@@ -203,12 +202,14 @@ spec fn named_money(stage: Stage, shares: Shares, counter: Text) -> Int {
 
 spec fn Part.cents_toward(self, counter: Text) -> Int { named_money(@stage, @shares, counter) }
 
-spec fn total_toward(parts: [Part], counter: Text) -> Int {
+pub spec fn total_toward(parts: [Part], counter: Text) -> Int {
   parts.sum(part => part.cents_toward(counter))
 }
 
 // How many more cents a limit can count.
 pub spec data Room { limit: Limit, cents: Int }
+
+pub spec fn Ledger.limits(self) -> [Limit] { @meters.map(meter => meter.limit) }
 
 pub spec fn Ledger.rooms(self, occasion: Occasion) -> [Room] {
   @meters.map(meter => Room { limit: meter.limit, cents: meter.room(occasion).units })
@@ -223,10 +224,6 @@ spec fn limits_filled(stage: Stage, shares: Shares, rooms: [Room]) -> [Limit] {
   rooms
     .filter(room => 0 < room.cents == named_money(stage, shares, room.limit.counter))
     .map(room => room.limit)
-}
-
-spec fn Meter.room_after(self, occasion: Occasion, parts: [Part]) -> Int {
-  @room(occasion).units - total_toward(parts, @limit.counter)
 }
 
 spec fn Part.is_bound_by(self, counter: Text) -> Bool {

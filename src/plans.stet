@@ -60,6 +60,8 @@ pub fn Plan.limits(self, people: Size) -> List<Limit> {
 }
 
 pub fn Plan.stages_for(self, care: Str) -> read Stages {
+  claim result == @stages_of(care)
+
   @stages_by_care.get(care) else panic("plans and bills are read with the same kinds of care")
 }
 
@@ -320,6 +322,8 @@ fn Draft.refuse_unused_counters(self) {
 }
 
 // The rest of this file gives the terms that the claims use.
+
+pub spec fn Plan.stages_of(self, care: Str) -> [Frozen<Stage>] { @stages_by_care.get(care) else [] }
 
 pub spec fn Plan.has_limits_in(self, limits: [Limit]) -> Bool {
   every _, stages in @stages_by_care {

@@ -1,7 +1,7 @@
 // What happens to one family's bills under one plan.
 import time
 import ./families { Bill, Family, Year }
-import ./ledger { Ledger, Occasion, Part }
+import ./ledger { Ledger, Occasion, Part, Room }
 import ./money { Money }
 import ./plans { Plan }
 import ./stages { Limit, Stages }
@@ -26,21 +26,28 @@ pub data Statement { plan: Text, monthly_premium: Money, years: List<YearStateme
 pub data TooLarge { family: Text, plan: Text }
 
 pub fn run(plan: Plan, family: Family) -> Statement {
+  // Every bill is paid once, in its own year and in order.
+  claim if succeeds { lists_bills_of(result.years, family.years) }
+
+  // Each is split by the stages for its care, with the room that the bills before it left.
+  claim if succeeds {
+    are_paid_in_turn(all_splits(result.years), plan, plan.limits(family.people.size))
+  }
+
   monthly_premium = plan.monthly_premium(family.people.size)
   if not can_add_up(family, monthly_premium) {
     fail TooLarge { family: family.name, plan: plan.name }
   }
 
-  var counters = Ledger(plan.limits(family.people.size))
-  var years = List<YearStatement>(), bill_number = 0
-  for year in family.years {
-    var splits = List<Split>()
-    for bill in year.bills {
-      bill_number += 1
-      splits.push(split(edit counters, plan.stages_for(bill.care), bill, bill_number))
-    }
+  limits = plan.limits(family.people.size)
+  var books = Books { counters: Ledger(limits) }, years = List<YearStatement>()
+  for done, year in family.years {
+    invariant books.counters.limits() == limits and books.paid == all_splits(years)
+    invariant lists_bills_of(years, family.years[..done])
+    invariant are_paid_in_turn(books.paid, plan, limits)
 
-    readings = read_meters(counters, year, family.people.size)
+    splits = books.pay_all(plan, year.bills)
+    readings = read_meters(books.counters, year, family.people.size)
     years.push(YearStatement { number: year.number, splits, readings })
   }
 
@@ -57,9 +64,58 @@ fn can_add_up(family: Family, monthly_premium: Money) -> Bool {
   cents <= Int.max_value()
 }
 
-fn split(edit counters: Ledger, stages: Stages, bill: Bill, bill_number: Int) -> Split {
-  occasion = Occasion { bill_number, person: bill.person, year: bill.date.year }
-  Split { bill, parts: counters.pay(stages, occasion, bill.amount) }
+// A family's counters, part of the way through its bills.
+type Books {
+  counters: Ledger,
+  bill_number: Size = 0,
+  paid: ProofOnly<List<Split>> = proof_only([]),
+}
+  // Any bill that's still to come finds each counter where the bills so far have put it.
+  claim every meter in @counters.meters {
+    every next: Occasion {
+      if next.bill_number > @bill_number {
+        meter.total(next.account(meter.limit.scope)).units
+          == counted(@paid, meter.limit, next.person, next.year)
+      }
+    }
+  }
+
+fn Books.pay_all(edit self, plan: Plan, bills: [Bill]) -> List<Split> {
+  proved require plan.has_limits_in(@counters.limits())
+  proved require are_paid_in_turn(@paid, plan, @counters.limits())
+  claim result.map(split => split.bill) == bills and @paid == old @paid + result
+  claim @counters.limits() == (old @counters).limits()
+  claim are_paid_in_turn(@paid, plan, @counters.limits())
+
+  var splits = List<Split>()
+  for done, bill in bills {
+    invariant splits.map(split => split.bill) == bills[..done] and @paid == old @paid + splits
+    invariant @counters.limits() == (old @counters).limits()
+    invariant are_paid_in_turn(@paid, plan, @counters.limits())
+
+    splits.push(@pay(plan.stages_for(bill.care), bill))
+  }
+
+  splits
+}
+
+fn Books.pay(edit self, stages: Stages, bill: Bill) -> Split {
+  proved require every stage in stages { stage.has_limits_in(@counters.limits()) }
+  claim result.bill == bill and @paid == old @paid + [result]
+  claim @counters.limits() == (old @counters).limits()
+  claim ledger.is_split_by(
+    result.parts,
+    bill.amount,
+    stages,
+    rooms_left(old @paid, @counters.limits(), bill),
+  )
+
+  @bill_number += 1
+  occasion = Occasion { bill_number: @bill_number, person: bill.person, year: bill.date.year }
+  prove @counters.rooms(occasion) == rooms_left(@paid, @counters.limits(), bill)
+  split = Split { bill, parts: @counters.pay(stages, occasion, bill.amount) }
+  @paid = proof_only(@paid + [split])
+  split
 }
 
 fn read_meters(counters: Ledger, year: Year, people: Size) -> List<Reading> {
@@ -100,4 +156,49 @@ pub fn Statement.totals(self) -> Totals {
     family: yearly.sum(totals => totals.family),
     plan: yearly.sum(totals => totals.plan),
   }
+}
+
+// The rest of this file gives the terms that the claims use.
+
+spec fn all_splits(years: [YearStatement]) -> [Split] { years.flat_map(year => year.splits) }
+
+spec fn lists_bills_of(years: [YearStatement], described: [Year]) -> Bool {
+  years.size == described.size and every at, year in years {
+    year.number == described[at].number
+      and year.splits.map(split => split.bill) == described[at].bills
+  }
+}
+
+spec fn are_paid_in_turn(splits: [Split], plan: Plan, limits: [Limit]) -> Bool {
+  every at, split in splits {
+    ledger.is_split_by(
+      split.parts,
+      split.bill.amount,
+      plan.stages_of(split.bill.care),
+      rooms_left(splits[..at], limits, split.bill),
+    )
+  }
+}
+
+// The room that the earlier bills leave this one under each limit.
+spec fn rooms_left(earlier: [Split], limits: [Limit], bill: Bill) -> [Room] {
+  limits.map(limit => Room {
+    limit,
+    cents: limit.amount.units - counted(earlier, limit, bill.person, bill.date.year),
+  })
+}
+
+// The cents that these bills put toward a limit, as it stands for one person in one year.
+spec fn counted(splits: [Split], limit: Limit, person: Int, year: Int) -> Int {
+  splits.sum(split => {
+    is_counted = match limit.scope {
+      :per_bill => false
+      :per_person => split.bill.person == person and split.bill.date.year == year
+      :per_family => split.bill.date.year == year
+      :per_person_for_life => split.bill.person == person
+      :per_family_for_life => true
+    }
+
+    if is_counted { ledger.total_toward(split.parts, limit.counter) } else { 0 }
+  })
 }
