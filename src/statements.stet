@@ -1,7 +1,7 @@
 // What happens to one family's bills under one plan.
 import time
 import ./families { Bill, Family, Year }
-import ./ledger { Ledger, Occasion, Part, Room }
+import ./ledger { Ledger, Meter, Occasion, Part, Room }
 import ./money { Money }
 import ./plans { Plan }
 import ./stages { Limit, Stages }
@@ -34,6 +34,11 @@ pub fn run(plan: Plan, family: Family) -> Statement {
     are_paid_in_turn(all_splits(result.years), plan, plan.limits(family.people.size))
   }
 
+  // Each year ends with the money that the bills so far have put toward each limit.
+  claim if succeeds {
+    end_with_readings(result.years, plan.limits(family.people.size), family.people.size)
+  }
+
   monthly_premium = plan.monthly_premium(family.people.size)
   if not can_add_up(family, monthly_premium) {
     fail TooLarge { family: family.name, plan: plan.name }
@@ -45,9 +50,10 @@ pub fn run(plan: Plan, family: Family) -> Statement {
     invariant books.counters.limits() == limits and books.paid == all_splits(years)
     invariant lists_bills_of(years, family.years[..done])
     invariant are_paid_in_turn(books.paid, plan, limits)
+    invariant end_with_readings(years, limits, family.people.size)
 
     splits = books.pay_all(plan, year.bills)
-    readings = read_meters(books.counters, year, family.people.size)
+    readings = books.read_meters(year.number, family.people.size)
     years.push(YearStatement { number: year.number, splits, readings })
   }
 
@@ -70,12 +76,18 @@ type Books {
   bill_number: Size = 0,
   paid: ProofOnly<List<Split>> = proof_only([]),
 }
-  // Any bill that's still to come finds each counter where the bills so far have put it.
+  // No bill that's still to come has been counted yet.
   claim every meter in @counters.meters {
-    every next: Occasion {
-      if next.bill_number > @bill_number {
-        meter.total(next.account(meter.limit.scope)).units
-          == counted(@paid, meter.limit, next.person, next.year)
+    every number: Int {
+      if number > @bill_number { meter.total(:bill(number)) == 0 }
+    }
+  }
+
+  // Each counter is where the bills so far have put it.
+  claim every meter in @counters.meters {
+    every person: Size {
+      every year: time.Year {
+        standing(meter, person, year) == counted(@paid, meter.limit, person, year)
       }
     }
   }
@@ -118,19 +130,31 @@ fn Books.pay(edit self, stages: Stages, bill: Bill) -> Split {
   split
 }
 
-fn read_meters(counters: Ledger, year: Year, people: Size) -> List<Reading> {
-  counters.meters.filter_map(meter => {
+fn Books.read_meters(self, year: time.Year, people: Size) -> List<Reading> {
+  claim are_readings(result, @paid, @counters.limits(), year, people)
+
+  var readings = List<Reading>()
+  for done, meter in @counters.meters {
+    invariant are_readings(readings, @paid, @counters.limits()[..done], year, people)
+
+    prove every person: Size {
+      standing(meter, person, year) == counted(@paid, meter.limit, person, year)
+    }
+
+    prove standing(meter, 0, year) == counted(@paid, meter.limit, 0, year)
+
     totals = match meter.limit.scope {
-      :per_bill => return none
-      :per_person =>
-        List.filled_by(people, person => meter.total(:person_in_year(person, year.number)))
-      :per_family => [meter.total(:family_in_year(year.number))]
+      :per_bill => continue
+      :per_person => List.filled_by(people, person => meter.total(:person_in_year(person, year)))
+      :per_family => [meter.total(:family_in_year(year))]
       :per_person_for_life => List.filled_by(people, person => meter.total(:person(person)))
       :per_family_for_life => [meter.total(:family)]
     }
 
-    Reading { limit: meter.limit, totals }
-  })
+    readings.push(Reading { limit: meter.limit, totals })
+  }
+
+  readings
 }
 
 // `family` and `plan` are their shares of the bills.
@@ -180,12 +204,44 @@ spec fn are_paid_in_turn(splits: [Split], plan: Plan, limits: [Limit]) -> Bool {
   }
 }
 
+spec fn end_with_readings(years: [YearStatement], limits: [Limit], people: Int) -> Bool {
+  every at, year in years {
+    are_readings(year.readings, all_splits(years[..=at]), limits, year.number, people)
+  }
+}
+
+// Whether there's a reading for each limit that outlasts a bill, and it's what these bills put
+// toward that limit. None is beyond its limit.
+spec fn are_readings(
+  readings: [Reading],
+  splits: [Split],
+  limits: [Limit],
+  year: Int,
+  people: Int,
+) -> Bool {
+  readings.map(reading => reading.limit) == limits.filter(limit => limit.scope != :per_bill)
+    and every reading in readings {
+      reading.totals.size
+          == (if reading.limit.scope is :per_person | :per_person_for_life { people } else { 1 })
+        and every person, total in reading.totals {
+          total.units == counted(splits, reading.limit, person, year)
+            and total <= reading.limit.amount
+        }
+    }
+}
+
 // The room that the earlier bills leave this one under each limit.
 spec fn rooms_left(earlier: [Split], limits: [Limit], bill: Bill) -> [Room] {
   limits.map(limit => Room {
     limit,
     cents: limit.amount.units - counted(earlier, limit, bill.person, bill.date.year),
   })
+}
+
+// The cents that a new bill for this person in this year finds on the meter.
+spec fn standing(meter: Meter, person: Size, year: time.Year) -> Int {
+  if meter.limit.scope == :per_bill { return 0 }
+  meter.total(Occasion { bill_number: 0, person, year }.account(meter.limit.scope)).units
 }
 
 // The cents that these bills put toward a limit, as it stands for one person in one year.
