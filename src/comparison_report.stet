@@ -9,7 +9,7 @@ import ./statements { Statement }
 
 // Takes the family's statement under each plan.
 pub fn text(family: Family, family_statements: [Statement]) -> Text {
-  ranked = family_statements.sorted_by(statement => statement.totals().cost())
+  ranked = family_statements.sorted_by(statement => statement.cost())
   var sections: List<Text> = [
     heading("{family.name}: what each plan costs", "=") + cost_table(ranked),
   ]
@@ -94,21 +94,21 @@ fn payments_on(date: Date, family: Family) -> Text {
 }
 
 fn verdict(ranked: [Statement]) -> Text {
-  least = ranked[0].totals().cost()
+  least = ranked[0].cost()
   winners = cheapest(ranked)
   if winners.size > 1 {
     return "{winners.join(" and ")} tie for the least, at {show(least)}."
   }
 
-  saving: Money = ranked[1].totals().cost() - least
+  saving: Money = ranked[1].cost() - least
   "{winners[0]} costs the least, {show(saving)} less than {ranked[1].plan}."
 }
 
 // Returns the plans that cost the least, which are several if they tie.
 fn cheapest(family_statements: [Statement]) -> List<Text> {
-  least = family_statements.map(statement => statement.totals().cost()).min()
+  least = family_statements.map(statement => statement.cost()).min()
   family_statements.filter_map(statement => {
-    if statement.totals().cost() == least { statement.plan } else { none }
+    if statement.cost() == least { statement.plan } else { none }
   })
 }
 
@@ -116,7 +116,7 @@ fn cheapest(family_statements: [Statement]) -> List<Text> {
 pub type Outcome { family: Text, costs: List<Money>, cheapest: List<Text> }
 
 pub fn outcome(family: Family, family_statements: [Statement]) -> Outcome {
-  costs = family_statements.map(statement => statement.totals().cost())
+  costs = family_statements.map(statement => statement.cost())
   Outcome { family: family.name, costs, cheapest: cheapest(family_statements) }
 }
 

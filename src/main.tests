@@ -114,6 +114,23 @@ test "a run that can't be made prints no numbers" with scenarios {
   })
 }
 
+test "the largest total is reported, and a cent more is refused" with scenarios {
+  with_tool(() => {
+    // With $1,200 of premiums under Basic, this comes to the largest amount.
+    largest = "family Di\npeople Di\nyear 2027\nDec 31 Di hospital $92,233,720,368,546,558.07\n"
+    scenarios.write_file(
+      "none",
+      "plan None\npremium $100 a month\nfor anything else\nstage all: family pays 100%",
+    )
+    scenarios.write_file("largest", largest)
+    scenarios.write_file("larger", "{largest}Jan 1 Di office $0.01")
+    expect run_command("plans none largest").stdout
+      .ends_with("Basic costs the least, $92,233,720,368,544,558.07 less than None.\n\n")
+    expect run_command("plans none larger")
+      == refusal(1, "the amounts for Di under Basic are too large to add up")
+  })
+}
+
 test "several families end with an overview" with scenarios {
   with_tool(() => {
     expect run_command("plans family more").stdout.ends_with("""

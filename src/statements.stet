@@ -12,9 +12,17 @@ pub type Split { pub readonly bill: Bill, pub readonly parts: List<Part> }
   claim @parts.sum(part => part.shares.family) + @parts.sum(part => part.shares.plan)
     == @bill.amount
 
-pub fn Split.family_pays(self) -> Money { @parts.sum(part => part.shares.family) }
+pub fn Split.family_pays(self) -> Money {
+  claim result.units == @family_cents()
 
-pub fn Split.plan_pays(self) -> Money { @parts.sum(part => part.shares.plan) }
+  @parts.sum(part => part.shares.family)
+}
+
+pub fn Split.plan_pays(self) -> Money {
+  claim result.units == @bill.amount.units - @family_cents()
+
+  @parts.sum(part => part.shares.plan)
+}
 
 // Where a limit stood at the end of a year: a total for each person, or one for the family.
 pub data Reading { limit: Limit, totals: List<Money> }
@@ -26,6 +34,14 @@ pub data Statement { plan: Text, monthly_premium: Money, years: List<YearStateme
 pub data TooLarge { family: Text, plan: Text }
 
 pub fn run(plan: Plan, family: Family) -> Statement {
+  claim if succeeds {
+    result.plan == plan.name and result.monthly_premium == plan.monthly_premium(family.people.size)
+  }
+
+  // Only amounts that are too large to add up are refused.
+  claim fails
+    == (cents_at_stake(family, plan.monthly_premium(family.people.size)) > Int.max_value())
+
   // Every bill is paid once, in its own year and in order.
   claim if succeeds { lists_bills_of(result.years, family.years) }
 
@@ -62,6 +78,8 @@ pub fn run(plan: Plan, family: Family) -> Statement {
 
 // Whether all the premiums and bills together fit in an amount. If so, every other total does too.
 fn can_add_up(family: Family, monthly_premium: Money) -> Bool {
+  claim result == (cents_at_stake(family, monthly_premium) <= Int.max_value())
+
   var cents = i128(monthly_premium.units) * 12 * family.years.size
   for year in family.years {
     for bill in year.bills { cents += bill.amount.units }
@@ -166,6 +184,10 @@ pub fn Totals.cost(self) -> Money { @premiums + @family }
 pub fn Totals.billed(self) -> Money { @family + @plan }
 
 pub fn Statement.totals_in(self, year: YearStatement) -> Totals {
+  claim result.premiums.units == 12 * @monthly_premium.units
+  claim result.family.units == year.family_cents()
+  claim result.family.units + result.plan.units == year.billed_cents()
+
   Totals {
     premiums: @monthly_premium * 12,
     family: year.splits.sum(each_split => each_split.family_pays()),
@@ -174,6 +196,10 @@ pub fn Statement.totals_in(self, year: YearStatement) -> Totals {
 }
 
 pub fn Statement.totals(self) -> Totals {
+  claim result.premiums.units == 12 * @monthly_premium.units * @years.size
+  claim result.family.units == @years.sum(year => year.family_cents())
+  claim result.family.units + result.plan.units == @years.sum(year => year.billed_cents())
+
   yearly = @years.map(year => @totals_in(year))
   Totals {
     premiums: yearly.sum(totals => totals.premiums),
@@ -182,7 +208,30 @@ pub fn Statement.totals(self) -> Totals {
   }
 }
 
+// What the plan costs the family over all of its years.
+pub fn Statement.cost(self) -> Money {
+  claim result.units == @cost_in_cents()
+
+  @totals().cost()
+}
+
 // The rest of this file gives the terms that the claims use.
+
+// A plan's cost is twelve premiums for each year, plus the family's share of every bill.
+pub spec fn Statement.cost_in_cents(self) -> Int {
+  @years.sum(year => 12 * @monthly_premium.units + year.family_cents())
+}
+
+pub spec fn Split.family_cents(self) -> Int { @parts.sum(part => part.shares.family.units) }
+
+pub spec fn YearStatement.family_cents(self) -> Int { @splits.sum(split => split.family_cents()) }
+
+spec fn YearStatement.billed_cents(self) -> Int { @splits.sum(split => split.bill.amount.units) }
+
+spec fn cents_at_stake(family: Family, monthly_premium: Money) -> Int {
+  12 * monthly_premium.units * family.years.size
+    + family.years.sum(year => year.bills.sum(bill => bill.amount.units))
+}
 
 spec fn all_splits(years: [YearStatement]) -> [Split] { years.flat_map(year => year.splits) }
 
