@@ -4,19 +4,20 @@ import unicode { Align }
 import ./families { Family }
 import ./money { Money, show }
 import ./overtakes { Overtake }
+import ./rankings { Verdict }
 import ./statement_report { heading, month_and_day }
 import ./statements { Statement }
 
 // Takes the family's statement under each plan.
 pub fn text(family: Family, family_statements: [Statement]) -> Text {
-  ranked = family_statements.sorted_by(statement => statement.cost())
+  ranked = rankings.rank(family_statements)
   var sections: List<Text> = [
     heading("{family.name}: what each plan costs", "=") + cost_table(ranked),
   ]
   if family.years.size > 1 { sections.push(year_table(family, ranked)) }
   if ranked.size > 1 {
     sections.push(overtake_table(family, overtakes.find(family_statements)))
-    sections.push("{verdict(ranked)}\n")
+    sections.push("{verdict_text(rankings.verdict(ranked))}\n")
   }
 
   sections.join("\n") + "\n"
@@ -93,31 +94,23 @@ fn payments_on(date: Date, family: Family) -> Text {
   payments.join(" and ")
 }
 
-fn verdict(ranked: [Statement]) -> Text {
-  least = ranked[0].cost()
-  winners = cheapest(ranked)
-  if winners.size > 1 {
-    return "{winners.join(" and ")} tie for the least, at {show(least)}."
+fn verdict_text(verdict: Verdict) -> Text {
+  match verdict {
+    :tie(plans, cost) => "{plans.join(" and ")} tie for the least, at {show(cost)}."
+    :win(plan, saving, runner_up) => "{plan} costs the least, {show(saving)} less than {runner_up}."
   }
-
-  saving: Money = ranked[1].cost() - least
-  "{winners[0]} costs the least, {show(saving)} less than {ranked[1].plan}."
-}
-
-// Returns the plans that cost the least, which are several if they tie.
-fn cheapest(family_statements: [Statement]) -> List<Text> {
-  least = family_statements.map(statement => statement.cost()).min()
-  family_statements.filter_map(statement => {
-    if statement.cost() == least { statement.plan } else { none }
-  })
 }
 
 // A family's line in the overview. `costs` has an amount for each plan.
 pub type Outcome { family: Text, costs: List<Money>, cheapest: List<Text> }
 
 pub fn outcome(family: Family, family_statements: [Statement]) -> Outcome {
+  claim result.costs.size == family_statements.size
+    and every at, cost in result.costs { cost.units == family_statements[at].cost_in_cents() }
+  claim result.cheapest == rankings.unbeaten(family_statements)
+
   costs = family_statements.map(statement => statement.cost())
-  Outcome { family: family.name, costs, cheapest: cheapest(family_statements) }
+  Outcome { family: family.name, costs, cheapest: rankings.cheapest(family_statements) }
 }
 
 // Sets every family beside every plan.

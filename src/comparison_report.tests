@@ -54,3 +54,11 @@ test "one plan has nothing to be compared with" {
 
     """
 }
+
+test "the saving is against the next cheapest plan, and a tie for second isn't a tie" {
+  (twin, dear) = (high.replace("High", "Twin"), high.replace("High", "Dear").replace("$50", "$51"))
+  expect compare("{dear}{high}{twin}{low}", "Dec 31 Ann office $599.98")
+    .ends_with("\nLow costs the least, $0.02 less than High.\n\n")
+  expect compare("{dear}{high}{twin}{low}", "Dec 31 Ann office $600")
+    .ends_with("\nHigh and Twin and Low tie for the least, at $720.00.\n\n")
+}

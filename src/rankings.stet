@@ -1,0 +1,83 @@
+// Which of the plans cost a family the least, and by how much. Each function takes the family's
+// statement under each plan.
+import ./money { Money }
+import ./statements { Statement }
+
+// Puts the cheapest first.
+pub fn rank(family_statements: [Statement]) -> List<Statement> {
+  claim is_permutation(result, family_statements) and are_ranked(result)
+
+  family_statements.sorted_by(statement => statement.cost())
+}
+
+// Returns the plans that cost the least, which are several if they tie.
+pub fn cheapest(family_statements: [Statement]) -> List<Text> {
+  claim result == unbeaten(family_statements)
+
+  costs = family_statements.map(statement => statement.cost())
+  least = costs.min() else return []
+  prove every at, statement in family_statements { costs[at].units == statement.cost_in_cents() }
+  prove every at, statement in family_statements {
+    (costs[at] == least) == is_unbeaten(statement, family_statements)
+  }
+
+  var plans = List<Text>()
+  for at, statement in family_statements {
+    invariant plans
+      == family_statements[..at].filter(s => is_unbeaten(s, family_statements)).map(s => s.plan)
+
+    if costs[at] == least { plans.push(statement.plan) }
+  }
+
+  plans
+}
+
+pub type Verdict =
+  | tie(plans: List<Text>, cost: Money)
+  | win(plan: Text, saving: Money, runner_up: Text)
+
+pub fn verdict(ranked: [Statement]) -> Verdict {
+  require ranked.size > 1
+  proved require are_ranked(ranked)
+  claim match result {
+    :tie(plans, cost) => plans == unbeaten(ranked)
+      and plans.size > 1
+      and every statement in ranked {
+        if is_unbeaten(statement, ranked) { statement.cost_in_cents() == cost.units }
+      }
+
+    // The saving is against the next cheapest plan, so it's never overstated against any.
+    :win(plan, saving, runner_up) => unbeaten(ranked) == [plan]
+      and saving > 0
+      and plan == ranked[0].plan
+      and runner_up == ranked[1].plan
+      and saving.units == ranked[1].cost_in_cents() - ranked[0].cost_in_cents()
+      and every other in ranked[1..] {
+        other.cost_in_cents() >= ranked[0].cost_in_cents() + saving.units
+      }
+  }
+
+  least = ranked[0].cost()
+  winners = cheapest(ranked)
+  if winners.size > 1 { return :tie(winners, least) }
+  :win(winners[0], ranked[1].cost() - least, ranked[1].plan)
+}
+
+// The rest of this file gives the terms that the claims use.
+
+pub spec fn are_ranked(ranked: [Statement]) -> Bool {
+  every later in 0..ranked.size {
+    every earlier in 0..later {
+      ranked[earlier].cost_in_cents() <= ranked[later].cost_in_cents()
+    }
+  }
+}
+
+spec fn is_unbeaten(statement: Statement, all: [Statement]) -> Bool {
+  every other in all { statement.cost_in_cents() <= other.cost_in_cents() }
+}
+
+// The plans that no other costs less than.
+pub spec fn unbeaten(all: [Statement]) -> [Text] {
+  all.filter(statement => is_unbeaten(statement, all)).map(statement => statement.plan)
+}
