@@ -5,6 +5,7 @@ import ./families { Family }
 import ./money { Money, show }
 import ./overtakes { Overtake }
 import ./rankings { Verdict }
+import ./running_costs
 import ./statement_report { heading, month_and_day }
 import ./statements { Statement }
 
@@ -84,7 +85,7 @@ fn overtake_table(family: Family, found: [Overtake]) -> Text {
 // Says what was paid on a day, as in "premiums and Bo's $900.00 hospital bill".
 fn payments_on(date: Date, family: Family) -> Text {
   var payments = List<Text>()
-  if date.day == overtakes.premium_day { payments.push("premiums") }
+  if date.day == running_costs.premium_day { payments.push("premiums") }
   match family.bills_on(date) {
     [] => {}
     [bill] => payments.push("{family.people[bill.person]}'s {show(bill.amount)} {bill.care} bill")

@@ -1,6 +1,7 @@
 // Finds when one plan overtook another, from what each had cost the family day by day.
 import time { Date }
 import ./money { Money }
+import ./running_costs
 import ./statements { Statement }
 
 // A plan overtakes its rival on a day when it has cost less so far, if it had cost more the last
@@ -37,54 +38,21 @@ fn overtaking_days(costs: [Money], rival: [Money]) -> List<Size> {
   days
 }
 
-// What a plan had cost the family by the end of each day that has a premium or a bill. The dates
-// depend only on the family, so they're the same for every plan.
-data RunningCosts { dates: List<Date>, costs: List<Money> }
-
-fn running_costs(statement: Statement) -> RunningCosts {
-  var payments = List<(Date, Money)>()
-  for year in statement.years {
-    for month in 1..=12 {
-      payments.push(
-        (Date { year: year.number, month, day: premium_day }, statement.monthly_premium)
-      )
-    }
-
-    for split in year.splits { payments.push((split.bill.date, split.family_pays())) }
-  }
-
-  payments.sort_by(payment => payment.0)
-  var running = RunningCosts { dates: [], costs: [] }, so_far: Money = 0
-  for same_day in payments.chunks_by(payment => payment.0) {
-    so_far += same_day.sum(payment => payment.1)
-    running.dates.push(same_day[0].0)
-    running.costs.push(so_far)
-  }
-
-  running
-}
-
-// The day of each month on which premiums are paid.
-pub const premium_day = 1
-
 pub data Standing { plan: Text, cost_so_far: Money }
 
 pub data Overtake { date: Date, cheaper: Standing, dearer: Standing }
 
 // Takes one family's statements, and returns the overtakes between every two of them, by date.
 pub fn find(family_statements: [Statement]) -> List<Overtake> {
-  running = family_statements.map(running_costs)
+  running = running_costs.of(family_statements)
   var found = List<Overtake>()
-  for at, own in running {
-    for rival_at, rival in running {
-      for day in overtaking_days(own.costs, rival.costs) {
+  for at, own in running.costs {
+    for rival_at, rival in running.costs {
+      for day in overtaking_days(own, rival) {
         found.push(Overtake {
-          date: own.dates[day],
-          cheaper: Standing { plan: family_statements[at].plan, cost_so_far: own.costs[day] },
-          dearer: Standing {
-            plan: family_statements[rival_at].plan,
-            cost_so_far: rival.costs[day],
-          },
+          date: running.days[day],
+          cheaper: Standing { plan: family_statements[at].plan, cost_so_far: own[day] },
+          dearer: Standing { plan: family_statements[rival_at].plan, cost_so_far: rival[day] },
         })
       }
     }

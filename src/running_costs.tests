@@ -1,0 +1,28 @@
+import ./descriptions { Source }
+
+test "a year that isn't listed costs nothing, and a day's payments are added together" {
+  text = """
+    care office
+    plan Half
+      premium $10 a month
+      for office
+        stage all: family pays 50%
+    plan Free
+      premium $0 a month
+      for office
+        stage all: plan pays 100%
+    family Lee
+      people Ann
+      year 0
+        Jan 1 Ann office $2
+        Jan 1 Ann office $4
+      year 9999
+        Dec 31 Ann office $8
+    """
+  description = descriptions.read([Source { name: "test", text }])
+  running = of(description.plans.map(plan => statements.run(plan, description.families[0])))
+  expect running.days.size == 25
+  expect [0, 11, 12, 24].map(at => "{running.days[at]} {running.costs[0][at]}")
+    == ["0000-01-01 13.00", "0000-12-01 123.00", "9999-01-01 133.00", "9999-12-31 247.00"]
+  expect running.costs[1] == running.days.map(_ => Money(0))
+}
