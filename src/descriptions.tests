@@ -1,3 +1,5 @@
+import ./invented
+
 const plan_text = "plan Free\npremium $0 a month\nfor anything else\nstage all: plan pays 100%\n"
 const family_text = "family The Parks\npeople Ann\nyear 2027\nMar 5 Ann office $1\n"
 
@@ -31,4 +33,32 @@ test "a heading needs a name of its own" {
 test "a stray clause isn't taken for a heading" {
   expect mistake("{plan_text}  family pays 20%")
     == `first:5:3: this clause has to be on a line that begins "stage NAME:"`
+}
+
+test "invented plans and families read back as they were written" (seed: u64) {
+  world = invented.world(seed)
+  description = describe(world.description())
+  expect description.plans.map(plan => plan.name) == world.plans.map(plan => plan.name)
+  for at, plan in description.plans {
+    for care, stages in Map.of_pairs([
+      ("office", world.plans[at].office),
+      ("drugs", world.plans[at].other),
+    ]) {
+      expect plan.stages_for(care)
+          .map(s => (s.name, Int(s.family_percent.units), s.family_toward, s.plan_toward))
+        == stages.map(s => (s.name, s.rate, s.family, s.plan))
+    }
+  }
+
+  expect description.families.map(family => family.name)
+    == world.families.map(family => family.name)
+  for at, family in description.families {
+    expect family.years.flat_map(year => year.bills.map(b => invented.Bill {
+      date: b.date,
+      person: family.people[b.person],
+      care: b.care,
+      cents: b.amount.units,
+      note: b.note,
+    })) == world.families[at].bills.sorted_by(bill => bill.date)
+  }
 }

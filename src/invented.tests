@@ -1,0 +1,181 @@
+// Invents plans and families, and writes them down as a broker would. All amounts are in cents,
+// and are small, so that limits fill, costs tie and rounding matters.
+import random { Rng }
+import time { Date }
+
+pub data Limit { counter: Text, cents: Int, scope: Text }
+
+// `rate` is the family's share, out of 10,000.
+pub data Stage { name: Text, rate: Int, family: List<Text>, plan: List<Text> }
+
+// `premiums` and each counter's limits are by family size, from 1. None means no line for it.
+pub data Plan {
+  name: Text,
+  premiums: List<Int?>,
+  counters: List<List<List<Limit>?>>,
+  office: List<Stage>,
+  other: List<Stage>,
+}
+
+pub data Bill { date: Date, person: Text, care: Text, cents: Int, note: Text }
+
+// The bills are in the order that they're written, which isn't by date.
+pub data Family { name: Text, people: List<Text>, years: List<time.Year>, bills: List<Bill> }
+
+pub data World { plans: List<Plan>, families: List<Family> }
+
+const counters: List<Text> = ["a", "b", "c"]
+const kinds_of_care: List<Text> = ["office", "drugs", "hospital"]
+
+const scopes: List<Text> = [
+  "per bill",
+  "per person",
+  "per family",
+  "per person for life",
+  "per family for life",
+]
+
+fn pick<T: Copy>(edit rng: Rng, choices: [T]) -> T { choices[rng.below(choices.size)] }
+
+// Returns one or more of the choices, in any order.
+fn pick_some(edit rng: Rng, choices: [Text], most: Int) -> List<Text> {
+  var picked = copy choices
+  rng.shuffle(edit picked)
+  picked.truncate(1 + rng.below(most))
+  picked
+}
+
+pub fn world(seed: u64) -> World {
+  var rng = random.new(seed)
+  plans = List.filled_by(1 + rng.below(4), at => invent_plan(edit rng, "Plan {9 - at}"))
+  families = List.filled_by(1 + rng.below(2), at => invent_family(edit rng, "The {at}s"))
+  World { plans, families }
+}
+
+fn invent_plan(edit rng: Rng, name: Str) -> Plan {
+  (office, other) = (invent_stages(edit rng, "o"), invent_stages(edit rng, "x"))
+  named = counters.filter(c => (office + other).any(s => s.family.has(c) or s.plan.has(c)))
+  Plan {
+    name,
+    premiums: List.filled_by(3, at => if at == 0 or rng.below(2) == 0 {
+      some(Int(rng.below(6)))
+    } else {
+      none
+    }),
+    counters: named.map(counter => List.filled_by(3, at => {
+      if at == 0 or rng.below(3) == 0 { some(invent_limits(edit rng, counter)) } else { none }
+    })),
+    office,
+    other,
+  }
+}
+
+fn invent_limits(edit rng: Rng, counter: Str) -> List<Limit> {
+  pick_some(edit rng, scopes, 3)
+    .map(scope => Limit { counter, cents: pick(edit rng, [0, 1, 7, 20, 20, 45, 90]), scope })
+}
+
+fn invent_stages(edit rng: Rng, prefix: Str) -> List<Stage> {
+  last = rng.below(4)
+  List.filled_by(last + 1, at => {
+    var stage = Stage {
+      name: "{prefix}{at}",
+      rate: pick(edit rng, [0, 1250, 2000, 3333, 5000, 9999, 10_000]),
+      family: [],
+      plan: [],
+    }
+
+    if at < last {
+      payers = rng.below(3)
+      if payers != 0 { stage.family = pick_some(edit rng, counters, 2) }
+      if payers != 1 { stage.plan = pick_some(edit rng, counters, 2) }
+    }
+
+    stage
+  })
+}
+
+fn invent_family(edit rng: Rng, name: Str) -> Family {
+  people = pick_some(edit rng, ["Ann", "Bo", "Cy", "Di"], 4)
+  years = pick<List<time.Year>>(edit rng, [[2027], [2027, 2028], [2026, 2028, 2029]])
+  bills = List.filled_by(rng.below(14), _ => Bill {
+    date: Date {
+      year: pick(edit rng, years),
+      month: pick(edit rng, [1, 2, 5, 12]),
+      day: pick(edit rng, [1, 2, 28]),
+    },
+    person: pick(edit rng, people),
+    care: pick(edit rng, kinds_of_care),
+    cents: if rng.below(10) == 0 { 0 } else { rng.below(120) },
+    note: pick<Text>(edit rng, ["", "", "sore knee"]),
+  })
+
+  Family { name, people, years, bills }
+}
+
+pub fn dollars(cents: Int) -> Text { "${cents / 100}.{(cents % 100).zero_pad(2)}" }
+
+pub fn short_date(date: Date) -> Text {
+  "{"JanFebMarAprMayJunJulAugSepOctNovDec"[3 * date.month - 3..3 * date.month]} {date.day}"
+}
+
+pub fn World.description(self) -> Text {
+  blocks = @plans.map(plan_text) + @families.map(family_text)
+  "{blocks.join("")}care {kinds_of_care.join(", ")}\n"
+}
+
+fn plan_text(plan: Plan) -> Text {
+  var text = "plan {plan.name}\n"
+  for at, premium in plan.premiums {
+    if premium is some(cents) {
+      text += "premium {dollars(cents)} a month{size_text(at + 1)}\n"
+    }
+  }
+
+  for tiers in plan.counters {
+    for at, tier in tiers {
+      limits = tier else continue
+      terms = limits.map(limit => "{dollars(limit.cents)} {limit.scope}").join(", ")
+      text += "counter {limits[0].counter}{size_text(at + 1)}: {terms}\n"
+    }
+  }
+
+  text += "for anything else\n{plan.other.map(stage_text).join("")}"
+  text + "for office\n{plan.office.map(stage_text).join("")}"
+}
+
+fn size_text(people: Int) -> Text {
+  if people == 1 { "" } else { " for {people} or more" }
+}
+
+// Uses each way of writing a stage: one clause for either payer, or both in either order.
+fn stage_text(stage: Stage) -> Text {
+  family = clause_text("family", stage.rate, stage.family)
+  plan = clause_text("plan", 10_000 - stage.rate, stage.plan)
+  clauses = match (stage.rate < 3000, stage.family.is_empty(), stage.plan.is_empty()) {
+    (true, true, _) => plan
+    (true, false, _) => "{plan}; {family}"
+    (false, _, true) => family
+    (false, _, false) => "{family}; {plan}"
+  }
+
+  "stage {stage.name}: {clauses}\n"
+}
+
+fn clause_text(payer: Str, rate: Int, toward: [Text]) -> Text {
+  clause = "{payer} pays {rate / 100}.{(rate % 100).zero_pad(2)}%"
+  if toward.is_empty() { clause } else { "{clause} toward {toward.join(", ")}" }
+}
+
+fn family_text(family: Family) -> Text {
+  var text = "family {family.name}\npeople {family.people.join(", ")}\n"
+  for year in family.years {
+    text += "year {year}\n"
+    for bill in family.bills.filter(each_bill => each_bill.date.year == year) {
+      note = if bill.note.is_empty() { "" } else { " \"{bill.note}\"" }
+      text += "{short_date(bill.date)} {bill.person} {bill.care} {dollars(bill.cents)}{note}\n"
+    }
+  }
+
+  text
+}
