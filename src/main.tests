@@ -1,5 +1,7 @@
 // These tests run the real main on a simulated machine.
 import server/scenarios { CommandResult, run_command }
+import ./invented
+import ./model
 
 const plans = """
   care office, hospital
@@ -185,5 +187,17 @@ test "each of the example families is best off with a different plan" with scena
       Okafors  $21,960.00  $22,060.00  $17,620.00  Gold
 
       """)
+  })
+}
+
+test "all that's printed agrees with a plain model" (seed: u64) with scenarios {
+  world = invented.world(seed)
+  with_tool(() => {
+    scenarios.write_file("world", world.description())
+    for (options, is_brief) in [("", false), ("--brief", true)] {
+      run = run_command("world {options}")
+      expect (run.exit_code, run.stderr) == (0, "")
+      expect model.plain_lines(run.stdout) == model.report(world, is_brief)
+    }
   })
 }
