@@ -132,8 +132,6 @@ fn Ledger.run_stage(edit self, stage: Frozen<Stage>, occasion: Occasion, amount:
 // Passes a bill through the stages in order. Returns a part for each stage, which is empty if the
 // stage took nothing.
 pub fn Ledger.pay(edit self, stages: Stages, occasion: Occasion, amount: Money) -> List<Part> {
-  // Every counter that could end a stage is kept here.
-  proved require every stage in stages { stage.has_limits_in(@limits()) }
   claim is_split_by(result, amount, stages, (old self).rooms(occasion))
 
   // Each counter advances by just the money whose clause names it.

@@ -130,6 +130,7 @@ fn Books.pay_all(edit self, plan: Plan, bills: [Bill]) -> List<Split> {
 }
 
 fn Books.pay(edit self, stages: Stages, bill: Bill) -> Split {
+  // A stage whose counter had no meter would never end, and would take the whole bill.
   proved require every stage in stages { stage.has_limits_in(@counters.limits()) }
   claim result.bill == bill and @paid == old @paid + [result]
   claim @counters.limits() == (old @counters).limits()
