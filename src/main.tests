@@ -201,3 +201,60 @@ test "all that's printed agrees with a plain model" (seed: u64) with scenarios {
     }
   })
 }
+
+// This has every form of line. A ^ marks each word that the writer is free to choose.
+const every_form = """
+  plan ^Silver
+  premium $100 a month
+  premium $150.50 a month for 2 or more
+  counter cap : $9 per bill , $90 per person , $200 per family for life
+  counter cap for 2 or more : $900 per family
+  for office , hospital
+  stage ^first : family pays 12.5% toward cap ; plan pays 87.5% toward cap
+  stage ^last : plan pays 100%
+  for anything else
+  stage ^all : family pays 100%
+  family ^Lee
+  people Ann
+  year 2027
+  Mar 5 Ann office $1,180 "note" every 2 weeks until June 30
+  April 6 Ann hospital $1 every month
+  """
+
+test "a slip in any word is refused with its file and line, and gives no numbers" with scenarios {
+  with_tool(() => {
+    scenarios.write_file("care", "care office, hospital")
+    scenarios.write_file("slip", every_form)
+    expect run_command("care slip").exit_code == 0
+    lines = every_form.lines()
+    for index, line in lines {
+      words = line.words().list()
+      for at, word in words {
+        if word.starts_with("^") { continue }
+        slipped = "{words[..at].join(" ")} {word}q {words[at + 1..].join(" ")}"
+        scenarios.write_file("slip", every_form.replace(line, slipped))
+
+        // A slip where a name is declared shows at the next line that needs the name.
+        expected = match (line, at) {
+          ("people Ann", 1) => 14
+          (_, 1) if line.starts_with("counter cap :") => 5
+          else => index + 1
+        }
+
+        run = run_command("care slip")
+        expect (slipped, run.exit_code, run.stdout, run.stderr.split(':').list()[..3].join(":"))
+          == (slipped, 1, "", "whopays: slip:{expected}")
+      }
+    }
+  })
+}
+
+test "a mistake is reported even in a plan that the options leave out" with scenarios {
+  with_tool(() => {
+    scenarios.write_file("more", more.replace("100%", "101%"))
+    expect run_command("plans family more --plan Basic") == refusal(
+      1,
+      "more:4:30: expected a percentage from 0% to 100%, with at most two decimal places",
+    )
+  })
+}

@@ -53,6 +53,8 @@ test "mistakes in premiums and counters" {
   expect mistake("premium $1 a month|premium $2 a month") == "3: this plan already has a premium"
   expect mistake("deductible $5")
     == "2: a line of a plan begins with premium, counter, for or stage"
+  expect mistake("counter: $5 per bill") == "2: expected the name of a counter"
+  expect mistake("counter c $5 per bill") == `2: expected ":"`
   expect mistake("counter c: $5") == `2: expected "per bill", "per person" or "per family"`
   expect mistake("counter c: $5 per bill, $6 per bill")
     == "2: this counter already has a limit per bill"

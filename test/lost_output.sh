@@ -1,0 +1,24 @@
+#!/bin/sh
+# A report that can't be written has to end with exit code 3, or part of one could pass for all.
+set -eu
+
+if [ ! -c /dev/full ]; then
+  echo "this system has no /dev/full" > "$SKIP_FILE"
+  exit 0
+fi
+
+cat > description <<'END'
+care office
+plan Free
+  premium $0 a month
+  for office
+    stage covered: plan pays 100%
+family Lee
+  people Ann
+  year 2027
+END
+
+code=0
+"$PROGRAM" description > /dev/full 2> errors || code=$?
+test "$code" -eq 3
+grep -q '^whopays: the output is incomplete' errors
