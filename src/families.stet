@@ -136,8 +136,6 @@ fn read_repeats(edit line: Line, first: Date) -> List<Date> {
 fn Period.after(self, start: Date, count: Int) -> Date? {
   claim if count >= 0 and result is some(date) { date >= start }
 
-  proof days_lead_forward(start, count)
-  proof days_lead_forward(start, count * 7)
   match self {
     :day => start.plus_days(count)
     :week => start.plus_days(try count.checked_mul(7))
@@ -190,14 +188,4 @@ spec fn Year.is_by_date(self) -> Bool {
   every later in 0..@bills.size {
     every earlier in 0..later { @bills[earlier].date <= @bills[later].date }
   }
-}
-
-proof fn days_lead_forward(start: Date, days: Int) {
-  claim if days >= 0 {
-    time.date_of_epoch_day(time.epoch_day(start) + days) >= start
-  }
-
-  time.epoch_day_round_trip(start)
-  time.date_round_trip_from_day(time.epoch_day(start) + days)
-  time.epoch_day_is_monotonic(time.date_of_epoch_day(time.epoch_day(start) + days), start)
 }

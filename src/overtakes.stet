@@ -65,7 +65,6 @@ pub fn find(family_statements: [Statement]) -> List<Overtake> {
     }
 
     for rival_at, rival in family_statements {
-      invariant every overtake in found { is_real(overtake, family_statements) }
       invariant every done in 0..at {
         every other in family_statements { has_all(found, family_statements[done], other) }
       }
@@ -207,18 +206,12 @@ proof fn is_among_the_days(
     cost_by(own, each) == costs[at].units and cost_by(rival, each) == rival_costs[at].units
   }
 
-  prove day >= 0 and costs[day] < rival_costs[day]
   prove every earlier: Date {
     if lags_from(own, rival, earlier, date) {
       days[day] == date and overtakes_on(day, costs, rival_costs)
     }
   } by {
     start = running_costs.days_through(days, earlier) - 1
-    prove 0 <= start < day and costs[start] > rival_costs[start]
-    prove earlier < days[day] <= date
-    prove days[day] == date
-    prove every between in start + 1..day { earlier < days[between] < date }
-    prove every between in start + 1..day { costs[between] >= rival_costs[between] }
     has_a_last_difference(costs, rival_costs, start, day)
   }
 }

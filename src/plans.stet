@@ -50,11 +50,6 @@ pub fn Plan.limits(self, people: Size) -> List<Limit> {
 
   var limits = List<Limit>()
   for _, tiers in @counters { limits.append(terms_for(tiers, people)) }
-  prove every counter, tiers in @counters {
-    terms_for(tiers, people).size > 0
-      and terms_for(tiers, people)[0].counter == counter
-      and limits.has(terms_for(tiers, people)[0])
-  }
 
   limits
 }

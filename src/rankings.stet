@@ -17,9 +17,6 @@ pub fn cheapest(family_statements: [Statement]) -> List<Text> {
   costs = family_statements.map(statement => statement.cost())
   least = costs.min() else return []
   prove every at, statement in family_statements { costs[at].units == statement.cost_in_cents() }
-  prove every at, statement in family_statements {
-    (costs[at] == least) == is_unbeaten(statement, family_statements)
-  }
 
   var plans = List<Text>()
   for at, statement in family_statements {

@@ -43,9 +43,6 @@ fn payments_in(statement: Statement) -> List<Payment> {
         == statement.years[..done].sum(y => year_cost_by(y, statement.monthly_premium, date))
     }
 
-    invariant total(payments)
-      == statement.years[..done].sum(y => 12 * statement.monthly_premium.units + y.family_cents())
-
     payments.append(payments_in_year(year, statement.monthly_premium))
   }
 
@@ -118,14 +115,12 @@ fn add_up(payments: [Payment], days: [Date]) -> List<Money> {
 
   var costs = List<Money>(), so_far: Money = 0, next = 0
   for done, day in days {
-    invariant 0 <= next <= payments.size and so_far.units == total(payments[..next])
     invariant every at in 0..next { done > 0 and payments[at].date <= days[done - 1] }
     invariant costs.size == done
       and every at, cost in costs { cost.units == paid_by(payments, days[at]) }
 
     while next < payments.size and payments[next].date <= day {
       invariant 0 <= next <= payments.size and so_far.units == total(payments[..next])
-      invariant every at in 0..next { payments[at].date <= day }
 
       so_far += payments[next].amount
       next += 1
