@@ -30,6 +30,13 @@ test "a heading needs a name of its own" {
   expect mistake("family # who?") == "first:1:8: expected the name of a family"
 }
 
+test "two families can't share a name, but a family and a plan can" {
+  expect mistake("care office\n{family_text}", family_text)
+    == `second:1:8: there's already a family called "The Parks"`
+  expect mistake("care office\n{plan_text}", family_text.replace("The Parks", "Free"))
+    == "no mistake"
+}
+
 test "a stray clause isn't taken for a heading" {
   expect mistake("{plan_text}  family pays 20%")
     == `first:5:3: this clause has to be on a line that begins "stage NAME:"`

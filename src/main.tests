@@ -146,6 +146,17 @@ test "several families end with an overview" with scenarios {
   })
 }
 
+test "the overview names every plan in a tie" with scenarios {
+  with_tool(() => {
+    scenarios.write_file("more", more.replace("$150", "$100"))
+    expect run_command("plans family more").stdout.ends_with("""
+      Lee     $4,920.01  $2,400.00  Full
+      Cy      $1,200.00  $1,200.00  Basic and Full
+
+      """)
+  })
+}
+
 test "options choose the families, the plans and the detail" with scenarios {
   with_tool(() => {
     expect run_command("plans family more --family Lee --plan Basic") == run_command("plans family")

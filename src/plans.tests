@@ -73,6 +73,12 @@ test "each kind of care needs exactly one list of stages" {
     == `1: this plan needs stages "for hospital" or "for anything else"`
 }
 
+test "stages for anything else are checked even if no care is left for them" {
+  expect mistake(
+    "premium $0 a month|for office, hospital|stage s: plan pays 100%|for anything else"
+  ) == "5: this needs at least one stage below it"
+}
+
 test "stages have to place every cent once" {
   expect mistake("stage s: plan pays 100%")
     == `2: a stage goes below a "for" line, which says what care it's for`
