@@ -17,6 +17,9 @@ SPEC.md is a short brief. These are the choices that it left open, and that the 
 5. Each part of a bill is shared by its stage's percentages, to the nearest cent.
 6. Every time that one plan overtakes another is reported, and no other.
 7. A description with a mistake in it, such as a misspelled name, is refused with its file and line. It never gives numbers.
+8. Every bill is paid once, by the stages for its care. Each counter that those stages name has a limit at every family size.
+9. The limits reached and the year-end readings agree with the parts that the statement shows.
+10. The plans that are named as costing the least do, and the last cost so far is the cost in the table.
 
 ## Other rules that a user would notice
 - Bills are paid in order of date, and those of one day in the order that they're written.
@@ -24,9 +27,10 @@ SPEC.md is a short brief. These are the choices that it left open, and that the 
 - Costs so far, and limits for life, run on across all of a family's years. Years that are alternatives to each other have to be written as separate families.
 - A monthly bill that begins on the 31st falls on the last day of each shorter month.
 - A stage that names a full counter takes nothing, even if the clause that names it pays 0%.
+- A limit is listed as reached just by the part that fills it, so a limit of $0 never is.
 - A counter that both of a stage's clauses name counts the whole of that stage's money.
 - A counter that no stage names, a stage that no money can get to because the one above names no counter, and a plan with no premium or with no stages for some kind of care are all mistakes.
 - An amount has no cents or two digits of them, and any commas are in their usual places. A percentage has at most two decimal places.
 - Names and keywords are case-sensitive. A month is written as `Mar` or `March`.
 - Only the first mistake is reported. It's reported even if it's in a plan or a family that the options leave out.
-- Plans that tie are all named as costing the least.
+- Plans that tie are all named as costing the least. The amount saved is against the next cheapest plan.

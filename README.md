@@ -90,15 +90,36 @@ NOTES.md has the rules for rounding, and other details.
 
 ## What's proved, and what's tested
 
-These are proved, for any stages, limits and bills:
+The proofs begin with the plans and families as they've been read, and end with the amounts and names that are handed over to be printed. They cover the runs that finish, and don't rule out a crash.
 
-- The family's and the plan's shares add up to each bill exactly, and no share is negative.
-- Each part of a bill is shared by its stage's percentages, to the nearest cent.
+**Proved of each bill:**
+
+- The family's and the plan's shares add up to it exactly, and no share is negative.
+- Each part is shared by its stage's percentages, to the nearest cent. That a half cent goes to the family's share is only tested.
 - A stage never runs past the cent at which a counter that it names fills. It leaves something for the next stage only at such a cent, and that counter is then exactly full.
-- Paying a bill advances each counter by exactly the money whose clause names it, and only in the total for the bill, person, family or year that it's paid under.
-- No counter ever goes beyond its limit.
-- Given two plans' costs day by day, every day on which one overtook the other is found, and no other day.
+- Each counter advances by exactly the money whose clause names it, and never goes beyond its limit.
+- The limits that a part lists as reached are exactly those that had room before it, and none after it.
 
-These are only tested: reading the descriptions and refusing their mistakes; giving each bill its stages, person and year; choosing the terms for a family's size; adding up the totals and the day-by-day costs; ranking the plans; and all that's printed, including the column of limits reached. The splitting and the overtakes are also compared with slow, simple models on generated bills, and test/large.sh checks that each of 264,000 printed bills adds up.
+**Proved of a family under a plan:**
 
-Each run checks that a family's premiums and bills are small enough to add up, which means less than about $92 quadrillion.
+- Every bill is paid once, in order of date, in its own year, and by the stages that the plan holds for its care.
+- The room that a bill finds under a limit is that limit, less what earlier bills put toward it for the same person, family or year, as the limit's words say. A limit per bill always begins empty.
+- Each year ends with a reading of every limit that outlasts a bill, which equals the money that the statement shows going toward it.
+- The premium and the limits are those for the largest size that fits the family. At every size, each counter that a stage names has a limit.
+- A plan's cost is twelve premiums for each year, plus the family's share of every bill.
+
+**Proved of a comparison:**
+
+- The plans are ranked by cost. Those named as costing the least are exactly those that no other costs less than, and the amount saved is the difference from the next cheapest.
+- A cost so far is the premiums and shares up to the end of its date, and the last one is the plan's whole cost.
+- Every date on which one plan overtook another is found, and no other, with both plans' costs so far, in order of date. That none is listed twice is only tested.
+
+**Only tested:**
+
+- Reading the descriptions, and refusing their mistakes. That includes which `for` line a kind of care gets, the dates of a bill that repeats, and the order of one day's bills.
+- Choosing plans and families by the options, and running each chosen family under each chosen plan.
+- All that's printed: putting each amount and name in its cell, the "After" column, and the exit codes.
+
+For those, the tests invent plans and families, write them down, run the command, and compare every word that it prints with a slow model that pays a cent at a time (src/model.tests). test/large.sh checks that each of 264,000 printed bills adds up.
+
+**Checked on each run:** a family's premiums and bills have to be small enough to add up, which means less than about $92 quadrillion. It's proved that a plan and a family that have been read are refused only if they aren't.
