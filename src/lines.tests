@@ -41,6 +41,14 @@ expect read_percent(each("20", "20 %", "%", "-0%", "1e1%", "100.01%", "33.333%")
   ..,
 }
 
+test "an amount that has lost a digit or a point is refused" {
+  expect read_money(each("$0,100", "$00,000", "$050")) fails Mistake { column: 1, .. }
+}
+
+test "a percentage that has lost a digit or a point, or has three places, is refused" {
+  expect read_percent(each(".5%", "5.%", "05%", "1.000%")) fails Mistake { column: 1, .. }
+}
+
 test "blank lines and comments are left out, and the rest keep their numbers" {
   expect split("test", "\u{FEFF}# a\r\n\r\n b # c\r\n\t\nd").map(each_line => each_line.number)
     == [3, 5]
