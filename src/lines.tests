@@ -49,6 +49,49 @@ test "a percentage that has lost a digit or a point, or has three places, is ref
   expect read_percent(each(".5%", "5.%", "05%", "1.000%")) fails Mistake { column: 1, .. }
 }
 
+// Every text of up to this many characters that these can make.
+fn all_texts(characters: [Text], most: Int) -> List<Text> {
+  if most == 0 { return [""] }
+  [Text("")] + all_texts(characters, most - 1).flat_map(text => characters.map(c => "{text}{c}"))
+}
+
+// The numbers of up to this many digits that 0 and 1 can make.
+fn all_numbers(most: Int) -> List<Int> {
+  all_texts(["0", "1"], most).filter_map(text => text.to_int())
+}
+
+test "an amount is read just if it's how someone would write that amount" {
+  var cents_for = Map<Text, Int>()
+  for dollars in all_numbers(8) {
+    for start in ["{dollars}", dollars.with_commas()] {
+      cents_for[start] = 100 * dollars
+      for cents in all_numbers(2) {
+        cents_for["{start}.{cents.zero_pad(2)}"] = 100 * dollars + cents
+      }
+    }
+  }
+
+  for text in all_texts(["0", "1", ",", "."], 8) {
+    cents = some(Int(read_money("${text}").units)) catch _ { none }
+    expect (text, cents) == (text, cents_for.get(text))
+  }
+}
+
+test "a percentage is read just if it's how someone would write that percentage" {
+  var units_for = Map<Text, Int>()
+  for units in 0..=10_000 {
+    (whole, places) = (units / 100, units % 100)
+    units_for["{whole}.{places.zero_pad(2)}"] = units
+    if places % 10 == 0 { units_for["{whole}.{places / 10}"] = units }
+    if places == 0 { units_for["{whole}"] = units }
+  }
+
+  for text in all_texts(["0", "1", ",", "."], 7) {
+    units = some(Int(read_percent("{text}%").units)) catch _ { none }
+    expect (text, units) == (text, units_for.get(text))
+  }
+}
+
 test "blank lines and comments are left out, and the rest keep their numbers" {
   expect split("test", "\u{FEFF}# a\r\n\r\n b # c\r\n\t\nd").map(each_line => each_line.number)
     == [3, 5]
