@@ -145,24 +145,31 @@ pub fn Line.money(edit self) -> Money {
 fn is_well_written(amount: Str) -> Bool {
   (dollars, cents) = amount.cut('.')
   plain = dollars.replace(",", "")
-  is_digits(plain)
+  is_whole_part(plain)
     and (dollars == plain or dollars == plain.with_commas())
     and (cents is none or (cents is some(two) and two.size == 2 and is_digits(two)))
 }
+
+// A zero in front is most likely what's left of a slip, as in $0,100 for $10,100 or 05% for 0.5%.
+fn is_whole_part(text: Str) -> Bool { is_digits(text) and (text == "0" or text[0] != '0') }
 
 fn is_digits(text: Str) -> Bool { not text.is_empty() and text.bytes.all(b => digits.has(b)) }
 
 // Reads a percentage such as 20% or 12.5%.
 pub fn Line.percent(edit self) -> Percent {
   written = @word()
-  if is_digits(written.replace(".", ""))
+  (whole, places) = written.cut('.')
+  if is_whole_part(whole)
+      and (places is none or (places is some(few) and few.size <= 2 and is_digits(few)))
       and Hundredths.read(written) is some(number)
       and Percent.of(number) is some(percent)
       and @scanner.eat("%") {
     return percent
   }
 
-  fail @mistake("expected a percentage from 0% to 100%, with at most two decimal places")
+  fail @mistake(
+    "expected a percentage from 0% to 100%, with at most two decimal places, such as 20% or 0.5%"
+  )
 }
 
 // Reads a number that has only digits. `what` says what it should be, as in "a day of the month".

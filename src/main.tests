@@ -265,7 +265,7 @@ test "a mistake is reported even in a plan that the options leave out" with scen
     scenarios.write_file("more", more.replace("100%", "101%"))
     expect run_command("plans family more --plan Basic") == refusal(
       1,
-      "more:4:30: expected a percentage from 0% to 100%, with at most two decimal places",
+      "more:4:30: expected a percentage from 0% to 100%, with at most two decimal places, such as 20% or 0.5%",
     )
   })
 }
