@@ -269,3 +269,27 @@ test "a mistake is reported even in a plan that the options leave out" with scen
     )
   })
 }
+
+test "a bill goes to the stages for its care, however that name was typed" with scenarios {
+  (planned, billed) = each(("caf\u{E9}", "cafe\u{301}"), ("office", "office\u{200B}"))
+  with_tool(() => {
+    scenarios.write_file("plans", plans.replace("office", planned))
+    scenarios.write_file("family", "care {billed}\n{family.replace("office", billed)}")
+    expect run_command("plans family").stdout.contains("copay (this bill)")
+  })
+}
+
+test "a no-break space doesn't make a different name" with scenarios {
+  with_tool(() => {
+    scenarios.write_file("pasted", more.replace("plan Full", "plan Basic\u{A0}"))
+    expect run_command("plans pasted")
+      == refusal(1, `pasted:1:6: there's already a plan called "Basic"`)
+  })
+}
+
+test "an invisible character isn't a person, who would raise the premium" with scenarios {
+  with_tool(() => {
+    scenarios.write_file("family", family.replace("Ann, Bo", "Ann, Bo, \u{200B}"))
+    expect run_command("plans family") == refusal(1, "family:2:19: expected the name of a person")
+  })
+}
