@@ -1,4 +1,5 @@
 // These tests run the real main on a simulated machine.
+import random { Rng }
 import server/scenarios { CommandResult, run_command }
 import ./invented
 import ./model
@@ -291,5 +292,73 @@ test "an invisible character isn't a person, who would raise the premium" with s
   with_tool(() => {
     scenarios.write_file("family", family.replace("Ann, Bo", "Ann, Bo, \u{200B}"))
     expect run_command("plans family") == refusal(1, "family:2:19: expected the name of a person")
+  })
+}
+
+// This has every place where a name can be, with brackets around each name.
+const every_name = """
+  care [café], [cafe]
+  plan [Santé Plus]
+    premium $1 a month
+    counter [dépense]: $5 per person
+    counter [dépense] for 2 or more: $7 per person
+    for [café]
+      stage [début]: family pays 20% toward [dépense]; plan pays 80% toward [dépense]
+      stage [été]: plan pays 100%
+    for anything else
+      stage [été]: family pays 100%
+  care [café]
+  family [Les Pérez]
+    people [José], [Jose], [josé]
+    year 2027
+      Mar 5 [José] [café] $10
+      Mar 6 [Jose] [cafe] $20
+      Mar 7 [josé] [café] $30
+  """
+
+// Returns text that looks just like the name.
+fn look_alike(edit rng: Rng, name: Str) -> Text {
+  var typed = ""
+  for c in name.chars {
+    ways: List<Text> = match c {
+      'é' => ["é", "e\u{301}", "e\u{200D}\u{301}"]
+      ' ' => [" ", "\u{A0}", "\u{202F}", " \u{200B} "]
+      else => ["{c}"]
+    }
+
+    unseen = ["", "", "", "\u{AD}", "\u{200B}", "\u{2060}", "\u{FE0F}", "\u{FEFF}"]
+    typed += unseen[rng.below(unseen.size)]
+    typed += ways[rng.below(ways.size)]
+  }
+
+  typed + ["", "\u{A0}", "\u{200B}"][rng.below(3)]
+}
+
+fn with_look_alikes(edit rng: Rng, marked: Str) -> Text {
+  var text = ""
+  for piece in marked.split(']') {
+    (before, name) = piece.cut('[')
+    text += before
+    if name is some(plain) { text += look_alike(edit rng, plain) }
+  }
+
+  text
+}
+
+test "the report depends on how names look, and not on how they were typed" (seed: u64)
+    with scenarios {
+  var rng = random.new(seed)
+  (description, options) = (
+    with_look_alikes(edit rng, every_name),
+    with_look_alikes(edit rng, "--plan '[Santé Plus]' --family '[Les Pérez]'"),
+  )
+  with_tool(() => {
+    scenarios.write_file("plain", every_name.replace("[", "").replace("]", ""))
+    scenarios.write_file("pasted", description)
+    expected = run_command("plain")
+
+    // An accent or a capital still makes a different name.
+    expect expected.stdout.contains("José $7.00 (full), Jose $0.00, josé $7.00 (full)")
+    expect run_command("pasted {options}") == expected
   })
 }
