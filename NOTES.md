@@ -32,5 +32,6 @@ SPEC.md is a short brief. These are the choices that it left open, and that the 
 - A counter that no stage names, a stage that no money can get to because the one above names no counter, and a plan with no premium or with no stages for some kind of care are all mistakes.
 - An amount has no cents or two digits of them, and any commas are in their usual places. A percentage has at most two decimal places, with a digit on each side of any point. Neither has an extra zero in front, so `$0,100` and `05%` are mistakes.
 - Names and keywords are case-sensitive. A month is written as `Mar` or `March`.
+- In a name, invisible characters are dropped, any run of spaces is one space, and it doesn't matter how an accent was typed. That holds in the options too.
 - Only the first mistake is reported. It's reported even if it's in a plan or a family that the options leave out.
 - Plans that tie are all named as costing the least. The amount saved is against the next cheapest plan.

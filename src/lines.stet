@@ -1,5 +1,6 @@
 // Reads the words, names and numbers on one line of a description, and says where a mistake is.
 import scan
+import unicode
 import ./money { Dollars, Hundredths, Money, Percent }
 
 pub data Mistake { file: Text, line: Int, column: Int, message: Text }
@@ -90,11 +91,27 @@ pub fn Line.expect_symbol(edit self, symbol: Str) {
   if not @eat_symbol(symbol) { fail @mistake("expected \"{symbol}\"") }
 }
 
-// Reads one word. `what` says what it's the name of, as in "a counter".
-pub fn Line.name(edit self, what: Str) -> Text {
-  name = @word()
+// Pasted text can have invisible characters, other kinds of space, and accents that are characters
+// of their own. This gives one spelling to names that differ only in those, and so look the same.
+pub fn standard_name(typed: Str) -> Text {
+  var visible = ""
+  for c in typed.chars {
+    if not unicode.is_default_ignorable(c) { visible.push_char(c) }
+  }
+
+  unicode.nfc(unicode.words(visible).join(" "))
+}
+
+fn Line.as_name(self, typed: Str, what: Str) -> Text {
+  name = standard_name(typed)
   if name.is_empty() { fail @mistake("expected the name of {what}") }
   name
+}
+
+// Reads one word. `what` says what it's the name of, as in "a counter".
+pub fn Line.name(edit self, what: Str) -> Text {
+  typed = @word()
+  @as_name(typed, what)
 }
 
 // Reads a name that has to be one of `known`, and returns its position there.
@@ -126,8 +143,9 @@ pub fn Line.names(edit self, what: Str, known: [Text]? = none) -> List<Text> {
 
 // Reads the rest of the line as a name, which may have spaces in it.
 pub fn Line.title(edit self, what: Str) -> Text {
-  if @is_at_end() { fail @mistake("expected the name of {what}") }
-  @scanner.eat_until('#').words().list().join(" ")
+  @skip_spaces()
+  typed = @scanner.eat_until('#')
+  @as_name(typed, what)
 }
 
 // Reads an amount such as $1,500 or $19.99.

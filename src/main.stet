@@ -54,10 +54,11 @@ fn report(options: Options) -> Text {
   out
 }
 
-// Returns the items that have the wanted names, or all of them if no name is given.
-fn select<T: Copy>(what: Str, items: [T], wanted: [Text], name_of: fn(T) -> Text) -> List<T> {
+// Returns the items that have the names that were typed, or all of them if no name is given.
+fn select<T: Copy>(what: Str, items: [T], typed: [Text], name_of: fn(T) -> Text) -> List<T> {
   if items.is_empty() { fail Lacking { message: "the files describe no {what}" } }
   names = items.map(name_of)
+  wanted = typed.map(name => lines.standard_name(name))
   if wanted.first_where(name => not names.has(name)) is some(unknown) {
     fail Lacking { message: "no {what} is called \"{unknown}\" (try {names.join(", ")})" }
   }
