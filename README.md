@@ -95,7 +95,7 @@ The proofs begin with the plans and families as they've been read, and end with 
 **Proved of each bill:**
 
 - The family's and the plan's shares add up to it exactly, and no share is negative.
-- Each part is shared by its stage's percentages, to the nearest cent. That a half cent goes to the family's share is only tested.
+- Each part is shared by its stage's percentages, to the nearest cent, and a half cent goes to the family's share.
 - A stage never runs past the cent at which a counter that it names fills. It leaves something for the next stage only at such a cent, and that counter is then exactly full.
 - Each counter advances by exactly the money whose clause names it, and never goes beyond its limit.
 - The limits that a part lists as reached are exactly those that had room before it, and none after it.

@@ -250,5 +250,5 @@ spec fn has_advanced(before: Meter, after: Meter, occasion: Occasion, cents: Int
 }
 
 spec fn follows_percentages(part: Part) -> Bool {
-  money.is_nearest_cent(part.shares.family, part.stage.family_percent, part.amount())
+  money.is_rounded_half_up(part.shares.family, part.stage.family_percent, part.amount())
 }

@@ -13,14 +13,19 @@ pub const whole = 10_000
 pub data Shares { family: Money, plan: Money }
 
 // Whether `share` is that percentage of `amount`, to the nearest cent.
-pub spec fn is_nearest_cent(share: Money, percent: Percent, amount: Money) -> Bool {
+spec fn is_nearest_cent(share: Money, percent: Percent, amount: Money) -> Bool {
   -whole <= 2 * (share.units * whole - amount.units * percent.units) <= whole
+}
+
+// The same, where a half cent goes up. Just one share meets this.
+pub spec fn is_rounded_half_up(share: Money, percent: Percent, amount: Money) -> Bool {
+  -whole < 2 * (share.units * whole - amount.units * percent.units) <= whole
 }
 
 // Only the family's share is rounded. The plan pays the rest, so no cent is made or lost.
 pub fn share_out(amount: Money, family_percent: Percent) -> Shares {
   claim result.family + result.plan == amount
-  claim is_nearest_cent(result.family, family_percent, amount)
+  claim is_rounded_half_up(result.family, family_percent, amount)
   claim is_nearest_cent(result.plan, 100 - family_percent, amount)
 
   family = amount.mul_div(family_percent.units, whole, :half_up) else never
