@@ -180,6 +180,10 @@ pub fn Statement.totals_in(self, year: YearStatement) -> Totals {
   claim result.family.units == year.family_cents()
   claim result.family.units + result.plan.units == year.billed_cents()
 
+  // So the year's total of bills, and its cost, are right as they're printed.
+  claim result.billed().units == year.billed_cents()
+  claim result.cost().units == 12 * @monthly_premium.units + year.family_cents()
+
   Totals {
     premiums: @monthly_premium * 12,
     family: year.splits.sum(each_split => each_split.family_pays()),
