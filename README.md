@@ -112,7 +112,7 @@ The proofs begin with the plans and families as they've been read, and end with 
 
 - The plans are ranked by cost. Those named as costing the least are exactly those that no other costs less than, and the amount saved is the difference from the next cheapest.
 - A cost so far is the premiums and shares up to the end of its date, and the last one is the plan's whole cost.
-- Every date on which one plan overtook another is found, and no other, with both plans' costs so far, in order of date. That none is listed twice is only tested.
+- Every date on which one plan overtook another is found, and no other, with both plans' costs so far, in order of date. None is listed twice, given that the plans have different names. That the reader refuses two plans with one name is only tested.
 
 **Only tested:**
 

@@ -18,6 +18,10 @@ spec fn overtakes_on(day: Int, costs: [Money], rival: [Money]) -> Bool {
 fn overtaking_days(costs: [Money], rival: [Money]) -> List<Size> {
   require costs.size == rival.size
   claim every day in result { day < costs.size }
+  claim every later in 0..result.size {
+    every earlier in 0..later { result[earlier] < result[later] }
+  }
+
   claim every day in 0..costs.size { result.has(day) == overtakes_on(day, costs, rival) }
 
   var days = List<Size>(), was_dearer = false
@@ -52,6 +56,9 @@ pub fn find(family_statements: [Statement]) -> List<Overtake> {
     every rival in family_statements { has_all(result, own, rival) }
   }
 
+  // None is listed twice. An overtake knows its plans only by their names.
+  claim if have_own_names(family_statements) { has_no_repeats(result) }
+
   claim every later in 0..result.size {
     every earlier in 0..later { result[earlier].date <= result[later].date }
   }
@@ -64,12 +71,19 @@ pub fn find(family_statements: [Statement]) -> List<Overtake> {
       every rival in family_statements { has_all(found, family_statements[done], rival) }
     }
 
+    invariant if have_own_names(family_statements) {
+      has_no_repeats(found) and are_before(found, family_statements, at, 0)
+    }
+
     for rival_at, rival in family_statements {
       invariant every done in 0..at {
         every other in family_statements { has_all(found, family_statements[done], other) }
       }
 
       invariant every done in 0..rival_at { has_all(found, own, family_statements[done]) }
+      invariant if have_own_names(family_statements) {
+        has_no_repeats(found) and are_before(found, family_statements, at, rival_at)
+      }
 
       found.append(
         overtakes_by(own, running.costs[at], rival, running.costs[rival_at], running.days)
@@ -96,7 +110,7 @@ fn overtakes_by(
     overtake.is_of(own, rival) and overtook(own, rival, overtake.date)
   }
 
-  claim has_all(result, own, rival)
+  claim has_all(result, own, rival) and has_no_repeats(result)
 
   positions = overtaking_days(costs, rival_costs)
   found = positions.map(day => Overtake {
@@ -157,6 +171,31 @@ spec fn has_all(found: [Overtake], own: Statement, rival: Statement) -> Bool {
   every date: Date {
     if overtook(own, rival, date) {
       any overtake in found { overtake.date == date and overtake.is_of(own, rival) }
+    }
+  }
+}
+
+spec fn have_own_names(all: [Statement]) -> Bool {
+  every later in 0..all.size {
+    every earlier in 0..later { all[earlier].plan != all[later].plan }
+  }
+}
+
+spec fn has_no_repeats(found: [Overtake]) -> Bool {
+  every later in 0..found.size {
+    every earlier in 0..later { found[earlier] != found[later] }
+  }
+}
+
+// Whether none of these is by the plan at `own` over the one at `rival`, or of any later pair.
+spec fn are_before(found: [Overtake], all: [Statement], own: Int, rival: Int) -> Bool {
+  every overtake in found {
+    every at, cheaper in all {
+      every rival_at, dearer in all {
+        if overtake.cheaper.plan == cheaper.plan and overtake.dearer.plan == dearer.plan {
+          at < own or (at == own and rival_at < rival)
+        }
+      }
     }
   }
 }
