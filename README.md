@@ -105,7 +105,7 @@ The proofs begin with the plans and families as they've been read, and end with 
 - Every bill is paid once, in order of date, in its own year, and by the stages that the plan holds for its care.
 - The room that a bill finds under a limit is that limit, less what earlier bills put toward it for the same person, family or year, as the limit's words say. A limit per bill always begins empty.
 - Each year ends with a reading of every limit that outlasts a bill, which equals the money that the statement shows going toward it.
-- The premium and the limits are those for the largest size that fits the family. At every size, each counter that a stage names has a limit.
+- The premium and the limits are those for the largest size that fits the family. No limit is there twice. At every size, each counter that a stage names has a limit.
 - A plan's cost is twelve premiums for each year, plus the family's share of every bill.
 
 **Proved of a comparison:**

@@ -48,8 +48,15 @@ pub fn Plan.limits(self, people: Size) -> List<Limit> {
     @counters.get(limit.counter) is some(tiers) and terms_for(tiers, people).has(limit)
   }
 
+  // None is there twice, which would double its row in a statement.
+  claim have_own_scopes(result)
+
   var limits = List<Limit>()
-  for _, tiers in @counters { limits.append(terms_for(tiers, people)) }
+  for _, tiers in @counters {
+    invariant have_own_scopes(limits) and every limit in limits { not _rest.has(limit.counter) }
+
+    limits.append(terms_for(tiers, people))
+  }
 
   limits
 }
@@ -150,7 +157,9 @@ fn read_least_people<T>(edit line: Line, what: Str, earlier: [Tier<T>]) -> Int {
 
 fn read_limits(edit line: Line, counter: Str) -> List<Limit> {
   claim if succeeds {
-    result.size > 0 and every limit in result { limit.counter == counter }
+    result.size > 0
+      and have_own_scopes(result)
+      and every limit in result { limit.counter == counter }
   }
 
   var limits = List<Limit>()
@@ -339,10 +348,23 @@ spec fn is_largest_that_fits<T>(tier: Tier<T>, tiers: [Tier<T>], people: Int) ->
   }
 }
 
-// Whether the tiers give this counter some limits at every family size, and no other counter any.
+// Whether the tiers give this counter some limits at every family size, each with its own scope,
+// and no other counter any.
 spec fn defines(counter: Text, tiers: [Tier<List<Limit>>]) -> Bool {
   tiers.size > 0 and are_in_order(tiers) and every tier in tiers {
-    tier.terms.size > 0 and every limit in tier.terms { limit.counter == counter }
+    tier.terms.size > 0
+      and have_own_scopes(tier.terms)
+      and every limit in tier.terms { limit.counter == counter }
+  }
+}
+
+// Whether no counter has two limits with the same scope.
+spec fn have_own_scopes(limits: [Limit]) -> Bool {
+  every later in 0..limits.size {
+    every earlier in 0..later {
+      limits[earlier].counter != limits[later].counter
+        or limits[earlier].scope != limits[later].scope
+    }
   }
 }
 
