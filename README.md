@@ -7,7 +7,7 @@
     tmp/whopays examples/*.txt --brief
     tmp/whopays examples/*.txt --family Parks --plan Silver --plan Gold
 
-`--brief` leaves out the bill-by-bill statements. The exit code is 1 for a mistake in a description or an unknown name in an option, 2 for a wrong command line or a file that can't be read, and 3 if the output couldn't be written.
+`--brief` leaves out the bill-by-bill statements. The exit code is 1 for a mistake in a description or an unknown name in an option, 2 for a wrong command line or a file that can't be read, and 3 if the output couldn't be written. If a pipe's reader stops early, as `head` does, it ends quietly with 141.
 
 ## An example
 

@@ -22,3 +22,14 @@ code=0
 "$PROGRAM" description > /dev/full 2> errors || code=$?
 test "$code" -eq 3
 grep -q '^whopays: the output is incomplete' errors
+
+# A reader that stops early, as head does, ends it quietly with 141. This report is too long for a
+# pipe to hold.
+awk 'BEGIN { for (i = 0; i < 100; i++) print "Jan 1 Ann office $1 every day" }' >> description
+{
+  code=0
+  "$PROGRAM" description 2> errors || code=$?
+  echo "$code" > code
+} | head -n 1 > /dev/null
+test "$(cat code)" -eq 141
+test ! -s errors
