@@ -8,6 +8,10 @@ SPEC.md is a short brief. These are the choices that it left open, and that the 
 - **Who pays a fraction of a cent?** In each part of a bill, the family's share is rounded to the nearest cent, with a half going up. The plan pays the rest.
 - **Where does a percentage stage end?** At the cent of the bill that's nearest to the exact point where a counter fills. With $100 of room at 20%, that's $500.00 of the bill, though rounding would already make the share of $499.98 come to $100.
 - **Who makes up the years?** The broker, who writes them down. Nothing is drawn at random. A plan year is a calendar year.
+- **Should a kind of care that no plan names be a mistake?** It isn't, and its bills go to `for anything else`. So if the families' file declares `Office` and the plans say `office`, those bills miss their copay with no warning. Refusing it would make some plan name each kind.
+- **Should `#` begin a comment in the middle of a word?** It does, so `people Ann, Kid#1, Kid#2` is a family of two, which may get a lower premium. It could need a space before it.
+- **Should a year need four digits?** It doesn't, so `year 202` is taken as written, and printed so.
+- **Should names that make a statement unclear be refused?** They aren't. Two stages in one list may share a name, and a person may be called `family`. The amounts are still right.
 
 ## Rules that must always hold
 1. The family's share and the plan's share add up to each bill exactly, and neither is negative.
@@ -33,5 +37,5 @@ SPEC.md is a short brief. These are the choices that it left open, and that the 
 - An amount has no cents or two digits of them, and any commas are in their usual places. A percentage has at most two decimal places, with a digit on each side of any point. Neither has an extra zero in front, so `$0,100` and `05%` are mistakes.
 - Names and keywords are case-sensitive. A month is written as `Mar` or `March`.
 - In a name, invisible characters are dropped, any run of spaces is one space, and it doesn't matter how an accent was typed. That holds in the options too.
-- Only the first mistake is reported. It's reported even if it's in a plan or a family that the options leave out.
+- Only one mistake is reported, and it isn't always the earliest, since every file's headings and `care` lines are checked first. It's reported even if it's in a plan or a family that the options leave out.
 - Plans that tie are all named as costing the least. The amount saved is against the next cheapest plan.
