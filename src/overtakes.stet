@@ -76,11 +76,14 @@ pub fn find(family_statements: [Statement]) -> List<Overtake> {
     }
 
     for rival_at, rival in family_statements {
+      // What was found for the earlier plans is still there.
       invariant every done in 0..at {
         every other in family_statements { has_all(found, family_statements[done], other) }
       }
 
+      // So is what was found for this plan, against the rivals so far.
       invariant every done in 0..rival_at { has_all(found, own, family_statements[done]) }
+
       invariant if have_own_names(family_statements) {
         has_no_repeats(found) and are_before(found, family_statements, at, rival_at)
       }
