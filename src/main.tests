@@ -362,3 +362,41 @@ test "the report depends on how names look, and not on how they were typed" (see
     expect run_command("pasted {options}") == expected
   })
 }
+
+const copay_plan = """
+  care office, hospital
+  plan Basic
+    premium $100 a month
+    premium $200 a month for 3 or more
+    counter copay: $30 per bill
+    for office
+      stage copay: family pays 100% toward copay
+      stage covered: plan pays 100%
+    for anything else
+      stage uncovered: family pays 100%
+
+  """
+
+const one_visit = """
+  family Lee
+    people Ann
+    year 2027
+      Mar 5 Ann office $100
+
+  """
+
+fn run_on(plans_text: Str, families_text: Str, options: Str = "") -> CommandResult {
+  scenarios.write_file("plans.txt", plans_text)
+  scenarios.write_file("families.txt", families_text)
+  run_command("plans.txt families.txt {options}")
+}
+
+test "a kind of care that's declared again with other capitals is refused" with scenarios {
+  with_tool(() => {
+    advice = "only in upper and lower case, so spell them the same"
+    expect run_on(copay_plan, "care Office\n{one_visit.replace("office", "Office")}")
+      == refusal(1, "families.txt:1:6: \"Office\" differs from \"office\" {advice}")
+    expect run_on(copay_plan, "{one_visit}care échographie, ÉCHOGRAPHIE\n", "--brief")
+      == refusal(1, "families.txt:5:19: \"ÉCHOGRAPHIE\" differs from \"échographie\" {advice}")
+  })
+}
