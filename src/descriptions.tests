@@ -1,3 +1,4 @@
+import unicode
 import ./invented
 
 const plan_text = "plan Free\npremium $0 a month\nfor anything else\nstage all: plan pays 100%\n"
@@ -68,4 +69,89 @@ test "invented plans and families read back as they were written" (seed: u64) {
       note: b.note,
     })) == world.families[at].bills.sorted_by(bill => bill.date)
   }
+}
+
+// Each row spells one name in upper and lower case. Different rows differ in more than that.
+const spellings: List<List<Text>> = [
+  ["drugs", "Drugs", "DRUGS", "druGs"],
+  ["drug", "Drug"],
+  ["écho", "Écho", "ÉCHO"],
+  ["echo", "ECHO"],
+  ["врач", "Врач", "ВРАЧ"],
+  ["γιατρός", "Γιατρός", "ΓΙΑΤΡΌΣ"],
+  ["fuß", "Fuß", "FUSS", "FUẞ"],
+  ["ilaç", "İlaç", "İLAÇ"],
+  ["aşı", "Aşı", "AŞI"],
+  ["sıra", "Sıra"],
+  ["sira", "SİRA"],
+  ["b2", "B2"],
+  ["b²", "B²"],
+  ["药"],
+]
+
+fn clash(later: Str, earlier: Str) -> Text {
+  "\"{later}\" differs from \"{earlier}\" only in upper and lower case, so spell them the same"
+}
+
+test "two kinds of care are refused just if they differ only in case, wherever they're declared" {
+  for row in spellings {
+    for earlier in row {
+      for later in spellings.flat_map(other_row => other_row) {
+        found = [
+          mistake("care {earlier}, x\n{plan_text}care y, {later}, z"),
+          mistake("\n\ncare {earlier}\ncare {earlier}", "care {later}\ncare {earlier}"),
+          mistake("care {earlier.pad_end(9)}, x, {later}, y"),
+        ]
+
+        expected: List<Text> = if later == earlier {
+          ["no mistake", "no mistake", "first:1:20: \"{later}\" is listed twice"]
+        } else if row.has(later) {
+          ["first:6:9", "second:1:6", "first:1:20"].map(at => "{at}: {clash(later, earlier)}")
+        } else {
+          ["no mistake", "no mistake", "no mistake"]
+        }
+
+        expect (earlier, later, found[..]) == (earlier, later, expected[..])
+      }
+    }
+  }
+}
+
+test "no letter of any alphabet makes another kind of care by changing its case" {
+  for code in 0..=0x10FFFF {
+    letter = Char.of(u32(code)) else continue
+    if not unicode.is_upper(letter) and not unicode.is_lower(letter) { continue }
+    name = "x{letter}"
+    for changed in [unicode.upper(name), unicode.lower(name), "x{unicode.title_char(letter)}"] {
+      (earlier, later) = (unicode.nfc(name), unicode.nfc(changed))
+      if later == earlier { continue }
+      expect mistake("care {name}", "care {changed}") == "second:1:6: {clash(later, earlier)}"
+    }
+  }
+}
+
+test "an invisible character or a separate accent doesn't hide a change of case" {
+  expect mistake("care écho", "care E\u{301}c\u{200B}ho") == "second:1:6: {clash("Écho", "écho")}"
+}
+
+test "other names may differ only in case" {
+  description = describe(
+    "care office\n{plan_text}{family_text}",
+    """
+      plan FREE
+        premium $0 a month
+        counter cap: $1 per bill
+        counter Cap: $2 per bill
+        for office
+          stage all: family pays 100% toward cap, Cap
+          stage All: plan pays 100%
+      family the parks
+        people Office, office
+        year 2027
+      """,
+  )
+  expect description.plans.map(plan => plan.name) == ["Free", "FREE"]
+  expect description.plans[1].limits(1).map(limit => limit.counter) == ["cap", "Cap"]
+  expect description.families.map(family => family.name) == ["The Parks", "the parks"]
+  expect description.families[1].people == ["Office", "office"]
 }
