@@ -8,7 +8,7 @@ SPEC.md is a short brief. These are the choices that it left open, and that the 
 - **Who pays a fraction of a cent?** In each part of a bill, the family's share is rounded to the nearest cent, with a half going up. The plan pays the rest.
 - **Where does a percentage stage end?** At the cent of the bill that's nearest to the exact point where a counter fills. With $100 of room at 20%, that's $500.00 of the bill, though rounding would already make the share of $499.98 come to $100.
 - **Who makes up the years?** The broker, who writes them down. Nothing is drawn at random. A plan year is a calendar year.
-- **Should a kind of care that no plan names be a mistake?** It isn't, and its bills go to `for anything else`. So if the families' file declares `Office` and the plans say `office`, those bills miss their copay with no warning. Refusing it would make some plan name each kind.
+- **Do `fuß` and `fuss` differ only in case?** They're taken to, as Unicode has it, since both are `FUSS` in capitals. So they can't both be kinds of care, and nor can a name with the ligature `ﬁ` and the same name with `fi`.
 - **Should `#` begin a comment in the middle of a word?** It does, so `people Ann, Kid#1, Kid#2` is a family of two, which may get a lower premium. It could need a space before it.
 - **Should a year need four digits?** It doesn't, so `year 202` is taken as written, and printed so.
 - **Should names that make a statement unclear be refused?** They aren't. Two stages in one list may share a name, and a person may be called `family`. The amounts are still right.
@@ -24,6 +24,7 @@ SPEC.md is a short brief. These are the choices that it left open, and that the 
 8. Every bill is paid once, by the stages for its care. Each counter that those stages name has a limit at every family size.
 9. The limits reached and the year-end readings agree with the parts that the statement shows.
 10. The plans that are named as costing the least do, and the last cost so far is the cost in the table.
+11. No two kinds of care differ only in upper and lower case.
 
 ## Other rules that a user would notice
 - Bills are paid in order of date, and those of one day in the order that they're written.
@@ -35,6 +36,7 @@ SPEC.md is a short brief. These are the choices that it left open, and that the 
 - A counter that both of a stage's clauses name counts the whole of that stage's money.
 - A counter that no stage names, a stage that no money can get to because the one above names no counter, and a plan with no premium or with no stages for some kind of care are all mistakes.
 - An amount has no cents or two digits of them, and any commas are in their usual places. A percentage has at most two decimal places, with a digit on each side of any point. Neither has an extra zero in front, so `$0,100` and `05%` are mistakes.
+- Of two kinds of care that differ only in case, the later is reported, taking the files in the order given. Turkish capitals count too, so `ilaç` clashes with `İlaç` and `aşı` with `AŞI`, but `sıra` and `sira` are different names.
 - Names and keywords are case-sensitive. A month is written as `Mar` or `March`.
 - In a name, invisible characters are dropped, any run of spaces is one space, and it doesn't matter how an accent was typed. That holds in the options too.
 - Only one mistake is reported, and it isn't always the earliest, since every file's headings and `care` lines are checked first. It's reported even if it's in a plan or a family that the options leave out.

@@ -78,6 +78,8 @@ Each line says one thing. Indentation is only for the reader, and `#` begins a c
 | `Mar 5 Ann office $180 "a note"` | A bill. The note is optional. |
 | `Mar 5 Ann drugs $40 every 2 weeks until Jun 30` | A bill that repeats, by days, weeks or months, as in `every month`. With no `until`, it goes on to the end of its year. |
 
+**Kinds of care.** The very same name may be declared on several lines. Two names that differ only in upper and lower case, such as `office` and `Office`, are a mistake, in any alphabet and even in different files. No other slip on a `care` line can be caught. If one file declares `drug` and the plans say `drugs`, those are two kinds, and the bills for `drug` go to `for anything else` with no warning.
+
 **Stages.** A bill enters the first stage for its kind of care. A stage takes the bill until *any* counter that it names is full, and the rest goes on to the next stage. Each payer's money advances just the counters in that payer's clause. The last stage names no counter, so it takes whatever is left.
 
 **Limits.** A limit is `per bill`, `per person`, `per family`, `per person for life` or `per family for life`. Those that are `per person` or `per family` start again each year. A counter is full for a bill once any of its limits is. So a copay is a counter with a limit `per bill`, and a cap on benefits is a counter that the plan pays toward. examples/plans.txt has both.

@@ -1,4 +1,5 @@
 // Reads all the files of a run into plans and families, which share the same kinds of care.
+import unicode
 import ./families { Family }
 import ./lines { Line }
 import ./plans { Plan }
@@ -12,9 +13,23 @@ type Subject = plan | family
 // A heading, and the lines down to the next heading, `care` line or end of a file.
 type Block { subject: Subject, name: Text, heading: Line, body: List<Line> = [] }
 
+// The kinds of care that have been declared. `spellings` has each of them under its caseless keys.
+type Care { kinds: List<Text> = [], spellings: Map<(Casing, Text), Text> = Map() }
+
+// In Turkish, the capital of i is İ, and I is the capital of ı. No one key can match I with both i
+// and ı, and still keep those two apart, so a name has a key for each casing.
+type Casing = usual | turkish
+
+fn Casing.key(self, name: Str) -> Text {
+  match self {
+    :usual => unicode.name_key(name)
+    :turkish => unicode.name_key(name.replace("İ", "i").replace("I", "ı"))
+  }
+}
+
 pub fn read(sources: [Source]) -> Description {
   // The blocks are read last, so that care can be declared anywhere, in any of the files.
-  var care = List<Text>(), blocks = List<Block>()
+  var care = Care {}, blocks = List<Block>()
   for source in sources { outline(source, edit care, edit blocks) }
 
   var description = Description { plans: [], families: [] }, seen = Set<(Subject, Text)>()
@@ -24,8 +39,8 @@ pub fn read(sources: [Source]) -> Description {
     }
 
     match subject {
-      :plan => description.plans.push(plans.read(name, heading, body, care))
-      :family => description.families.push(families.read(name, heading, body, care))
+      :plan => description.plans.push(plans.read(name, heading, body, care.kinds))
+      :family => description.families.push(families.read(name, heading, body, care.kinds))
     }
   }
 
@@ -33,14 +48,14 @@ pub fn read(sources: [Source]) -> Description {
 }
 
 // Adds the file's kinds of care and its blocks to those found so far.
-fn outline(source: Source, edit care: List<Text>, edit blocks: List<Block>) {
+fn outline(source: Source, edit care: Care, edit blocks: List<Block>) {
   from source
 
   var is_in_block = false
   for written in lines.split(source.name, source.text) {
     var line = copy written
     if line.eat("care") {
-      for kind in line.names("a kind of care") { _ = care.push_unique(kind) }
+      care.read_kinds(edit line)
       line.expect_end()
       is_in_block = false
     } else if eat_subject(edit line) is some(subject) {
@@ -53,6 +68,31 @@ fn outline(source: Source, edit care: List<Text>, edit blocks: List<Block>) {
       fail line.mistake("expected care, plan or family")
     }
   }
+}
+
+// What follows "care": office, drugs
+fn Care.read_kinds(edit self, edit line: Line) {
+  var listed = Set<Text>()
+  loop {
+    kind = line.name("a kind of care")
+    if not listed.add(kind) { fail line.listed_twice(kind) }
+    @declare(kind, line)
+    if not line.eat_symbol(",") { return }
+  }
+}
+
+// If Office were another kind than office, its bills would quietly go to "anything else".
+fn Care.declare(edit self, kind: Text, line: Line) {
+  for casing in Casing.all {
+    earlier = @spellings.get_or_insert((casing, casing.key(kind)), kind)
+    if earlier != kind {
+      fail line.mistake(
+        "\"{kind}\" differs from \"{earlier}\" only in upper and lower case, so spell them the same"
+      )
+    }
+  }
+
+  _ = @kinds.push_unique(kind)
 }
 
 fn eat_subject(edit line: Line) -> Subject? {

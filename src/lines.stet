@@ -135,11 +135,13 @@ pub fn Line.names(edit self, what: Str, known: [Text]? = none) -> List<Text> {
   var names = List<Text>()
   loop {
     name = if known is some(choices) { choices[@choice(what, choices)] } else { @name(what) }
-    if names.has(name) { fail @mistake("\"{name}\" is listed twice") }
+    if names.has(name) { fail @listed_twice(name) }
     names.push(name)
     if not @eat_symbol(",") { return names }
   }
 }
+
+pub fn Line.listed_twice(self, name: Str) -> Mistake { @mistake("\"{name}\" is listed twice") }
 
 // Reads the rest of the line as a name, which may have spaces in it.
 pub fn Line.title(edit self, what: Str) -> Text {
