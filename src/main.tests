@@ -400,3 +400,53 @@ test "a kind of care that's declared again with other capitals is refused" with 
       == refusal(1, "families.txt:5:19: \"ÉCHOGRAPHIE\" differs from \"échographie\" {advice}")
   })
 }
+
+const stray_hash = "a comment after other words needs a space on each side of its #"
+
+test "a # that wasn't meant as a comment is refused" with scenarios {
+  with_tool(() => {
+    expect run_on(copay_plan, one_visit.replace("people Ann", "people Ann, Kid#1, Kid#2"))
+      == refusal(1, "families.txt:2:18: {stray_hash}")
+    expect run_on(copay_plan, one_visit.replace("people Ann", "people Ann, Kid #1, Kid #2"))
+      == refusal(1, "families.txt:2:19: {stray_hash}")
+    expect run_on(copay_plan, one_visit.replace("$100", "$100 #2 every month"))
+      == refusal(1, "families.txt:4:27: {stray_hash}")
+    expect run_on(copay_plan.replace("Basic", "Option #1"), one_visit)
+      == refusal(1, "plans.txt:2:13: {stray_hash}")
+  })
+}
+
+test "comments are dropped, and a # in a note is printed" with scenarios {
+  commented = """
+    #made-up bills
+    care office, dental
+    family Lee # household #4
+      ## two children
+      people Ann, Bo, bo\t#
+      year 2027
+        Mar 5 Ann office $100 "room #4" # was $120
+        #Apr 1 Ann office $100
+        Jun 9 bo dental $80 "tooth#2 # left"
+
+    """
+  with_tool(() => {
+    expect run_on(copay_plan, commented) == CommandResult {
+      stdout: """
+        Lee under Basic, 2027
+        ---------------------
+        Date   Who  Care                       Bill  Stage       Family    Plan  Limit reached
+        Mar 5  Ann  office: room #4         $100.00  copay       $30.00   $0.00  copay (this bill)
+                                                     covered      $0.00  $70.00
+        Jun 9  bo   dental: tooth#2 # left   $80.00  uncovered   $80.00   $0.00
+        Total                               $180.00             $110.00  $70.00
+
+        Lee: what each plan costs
+        =========================
+        Plan    Premiums  Share of bills  Cost to family  Plan paid
+        Basic  $2,400.00         $110.00       $2,510.00     $70.00
+
+
+        """,
+    }
+  })
+}
