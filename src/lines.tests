@@ -122,3 +122,25 @@ test "a title runs to the comment" {
   var reading = line("The  Parks, 2027 # of four")
   expect reading.title("a family") == "The Parks, 2027"
 }
+
+fn read_title(text: Str) -> Text {
+  var reading = line(text)
+  reading.title("a plan")
+}
+
+test "a title is its words up to a lone #, and is refused if one of those has a # in it" {
+  for ending in all_texts(["a", "#", "\"", " ", "\t", "\u{A0}"], 6) {
+    text = "a{ending}"
+    words = unicode.words(text)
+    kept = words[..words.find("#") else words.size].join(" ")
+    title = some(read_title(text)) catch _ { none }
+    expect (text, title) == (text, if kept.contains("#") { none } else { some(kept) })
+  }
+}
+
+test "a line that begins with # is a comment, whatever follows" {
+  indent = each("", "  ", "\t", "\u{A0}", "\u{FEFF}")
+  for comment in all_texts(["a", "#", "\"", " "], 4) {
+    expect split("test", "{indent}#{comment}\r\n").is_empty()
+  }
+}

@@ -450,3 +450,34 @@ test "comments are dropped, and a # in a note is printed" with scenarios {
     }
   })
 }
+
+test "a # anywhere in a line is a comment, a part of a note or a mistake" with scenarios {
+  // Quotes in a heading are part of its name, and don't make a note.
+  description = "care office, hospital\n{every_form.replace("^Lee", `The "Big" Lees`)}"
+  (before, after) = (each("", " "), each("", " "))
+  with_tool(() => {
+    scenarios.write_file("plain", description)
+    plain = run_command("plain")
+    expect plain.exit_code == 0
+    for index, line in description.lines() {
+      for at in 0..=line.size {
+        (left, right) = ("{line[..at]}{before}", "{after}{line[at..]}")
+        marked = "{left}#{right}"
+        scenarios.write_file("text", description.replace(line, marked))
+        run = run_command("text")
+        if line.starts_with("Mar") and left.count("\"") == 1 {
+          note = marked.split('"').list()[1].trim()
+          expect model.plain_lines(run.stdout)
+            == model.plain_lines(plain.stdout.replace("note", note))
+        } else if left.is_blank() or (left.ends_with(" ") and "{right} ".starts_with(" ")) {
+          // Without its comment, the line may be incomplete, and then it's the same mistake.
+          scenarios.write_file("text", description.replace(line, left))
+          expect (marked, run) == (marked, run_command("text"))
+        } else {
+          expect (marked, run)
+            == (marked, refusal(1, "text:{index + 1}:{left.size + 1}: {stray_hash}"))
+        }
+      }
+    }
+  })
+}
