@@ -9,7 +9,6 @@ SPEC.md is a short brief. These are the choices that it left open, and that the 
 - **Where does a percentage stage end?** At the cent of the bill that's nearest to the exact point where a counter fills. With $100 of room at 20%, that's $500.00 of the bill, though rounding would already make the share of $499.98 come to $100.
 - **Who makes up the years?** The broker, who writes them down. Nothing is drawn at random. A plan year is a calendar year.
 - **Do `fuß` and `fuss` differ only in case?** They're taken to, as Unicode has it, since both are `FUSS` in capitals. So they can't both be kinds of care, and nor can a name with the ligature `ﬁ` and the same name with `fi`.
-- **Should `#` begin a comment in the middle of a word?** It does, so `people Ann, Kid#1, Kid#2` is a family of two, which may get a lower premium. It could need a space before it.
 - **Should a year need four digits?** It doesn't, so `year 202` is taken as written, and printed so.
 - **Should names that make a statement unclear be refused?** They aren't. Two stages in one list may share a name, and a person may be called `family`. The amounts are still right.
 
@@ -25,6 +24,7 @@ SPEC.md is a short brief. These are the choices that it left open, and that the 
 9. The limits reached and the year-end readings agree with the parts that the statement shows.
 10. The plans that are named as costing the least do, and the last cost so far is the cost in the table.
 11. No two kinds of care differ only in upper and lower case.
+12. Text is dropped as a comment only after a `#` that begins its line, apart from white space, or that stands alone.
 
 ## Other rules that a user would notice
 - Bills are paid in order of date, and those of one day in the order that they're written.
@@ -39,5 +39,6 @@ SPEC.md is a short brief. These are the choices that it left open, and that the 
 - Of two kinds of care that differ only in case, the later is reported, taking the files in the order given. Turkish capitals count too, so `ilaç` clashes with `İlaç` and `aşı` with `AŞI`, but `sıra` and `sira` are different names.
 - Names and keywords are case-sensitive. A month is written as `Mar` or `March`.
 - In a name, invisible characters are dropped, any run of spaces is one space, and it doesn't matter how an accent was typed. That holds in the options too.
-- Only one mistake is reported, and it isn't always the earliest, since every file's headings and `care` lines are checked first. It's reported even if it's in a plan or a family that the options leave out.
+- Quotes in the name of a plan or a family don't make a note, so `plan "Option #1"` is a mistake. A tab or a no-break space beside a `#` counts as a space.
+- Only one mistake is reported, and it isn't always the earliest, since every file's headings and `care` lines are checked first, along with most misplaced `#`s. It's reported even if it's in a plan or a family that the options leave out.
 - Plans that tie are all named as costing the least. The amount saved is against the next cheapest plan.

@@ -62,7 +62,7 @@ Full costs the least, $120.00 less than Basic.
 
 ## The language
 
-Each line says one thing. Indentation is only for the reader, and `#` begins a comment. Plans, families and `care` lines may be in any order, in any number of files. The name of a plan or a family may have spaces, and every other name is one word.
+Each line says one thing. Indentation is only for the reader. Plans, families and `care` lines may be in any order, in any number of files. The name of a plan or a family may have spaces, and every other name is one word.
 
 | Line | Meaning |
 |-|-|
@@ -77,6 +77,8 @@ Each line says one thing. Indentation is only for the reader, and `#` begins a c
 | `year 2027` | Begins a calendar year. There may be several, in order. |
 | `Mar 5 Ann office $180 "a note"` | A bill. The note is optional. |
 | `Mar 5 Ann drugs $40 every 2 weeks until Jun 30` | A bill that repeats, by days, weeks or months, as in `every month`. With no `until`, it goes on to the end of its year. |
+
+**Comments.** A `#` begins a comment where nothing but white space comes before it on its line. It also does where it stands alone, with white space just before it, and white space or the end of the line just after it. Inside a bill's quoted note, or a comment, it's ordinary text. Anywhere else it's a mistake, as in `Kid#1` or `plan Option #1`. It's never part of a name, so `plan Option # 1` is a plan called Option.
 
 **Kinds of care.** The very same name may be declared on several lines. Two names that differ only in upper and lower case, such as `office` and `Office`, are a mistake, in any alphabet and even in different files. No other slip on a `care` line can be caught. If one file declares `drug` and the plans say `drugs`, those are two kinds, and the bills for `drug` go to `for anything else` with no warning.
 

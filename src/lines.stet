@@ -11,6 +11,7 @@ pub fn Mistake.text(self) -> Text { "{@file}:{@line}:{@column}: {@message}" }
 pub type Line { file: Str, number: Int, scanner: scan.Scanner, start: Size = 0 }
 
 const punctuation = ascii_set(",:;#\"$%")
+const hash_or_quote = ascii_set("#\"")
 const digits = ascii_set("0123456789")
 
 // Returns the lines that have more than a comment on them.
@@ -47,9 +48,31 @@ fn Line.skip_spaces(edit self) {
   @start = @scanner.offset()
 }
 
+// Whether there's nothing more than a comment left.
 fn Line.is_at_end(edit self) -> Bool {
   @skip_spaces()
+  @refuse_stray_hash()
   @scanner.peek() is none | some('#')
+}
+
+// Refuses the next # unless it begins a comment. Looking ahead puts the blame on the #, and not on
+// a word that it cuts short. It stops at a quote, since only a bill's quotes make a note.
+fn Line.refuse_stray_hash(self) {
+  var ahead = copy self
+  _ = ahead.scanner.eat_until_one_of(hash_or_quote)
+  ahead.start = ahead.scanner.offset()
+  before = ahead.scanner.text_since(0)
+  if ahead.scanner.eat("#") and not begins_comment(before, ahead.scanner.rest) {
+    fail ahead.mistake("a comment after other words needs a space on each side of its #")
+  }
+}
+
+// Whether a # begins a comment, given what's on each side of it on its line.
+fn begins_comment(before: Str, after: Str) -> Bool {
+  (words, space_before) = unicode.split_suffix_where(before, c => c.is_space())
+  (space_after, _) = unicode.split_prefix_where(after, c => c.is_space())
+  stands_alone = not space_before.is_empty() and (after.is_empty() or not space_after.is_empty())
+  words.is_empty() or stands_alone
 }
 
 pub fn Line.expect_end(edit self) {
@@ -147,6 +170,7 @@ pub fn Line.listed_twice(self, name: Str) -> Mistake { @mistake("\"{name}\" is l
 pub fn Line.title(edit self, what: Str) -> Text {
   @skip_spaces()
   typed = @scanner.eat_until('#')
+  @refuse_stray_hash()
   @as_name(typed, what)
 }
 
@@ -206,5 +230,6 @@ pub fn Line.quoted(edit self) -> Text? {
   if not @eat_symbol("\"") { return none }
   text = @scanner.eat_until('"').words().list().join(" ")
   if not @scanner.eat("\"") { fail @mistake("this quote is never closed") }
+  @refuse_stray_hash()
   text
 }
