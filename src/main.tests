@@ -481,3 +481,12 @@ test "a # anywhere in a line is a comment, a part of a note or a mistake" with s
     }
   })
 }
+
+test "a year that has lost a digit is refused" with scenarios {
+  with_tool(() => {
+    for year in ["27", "202", "0202"] {
+      expect run_on(copay_plan, one_visit.replace("2027", year))
+        == refusal(1, "families.txt:3:8: a year has exactly four digits, from 1000 to 9999")
+    }
+  })
+}
