@@ -15,6 +15,7 @@ pub type Family {
   pub readonly years: List<Year>,
 }
   claim @people.size > 0 and @years.size > 0 and are_in_order(@years)
+  claim every year in @years { 1000 <= year.number <= 9999 }
   claim every year in @years { year.has_own_bills(@people.size) and year.is_by_date() }
 
 pub fn Family.bills_on(self, date: Date) -> [Bill] {

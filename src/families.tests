@@ -44,6 +44,17 @@ test "mistakes in people and years" {
     == "4: the years have to be in order, and this one isn't after 2027"
 }
 
+test "of all numbers of up to five digits, just 1000 to 9999 with no zero in front are years" {
+  for width in 1..=5 {
+    for number in 0..10.pow(width) {
+      written = number.zero_pad(width)
+      year = some(Int(family("people Ann|year {written}").years[0].number)) catch _ { none }
+      expected = if width == 4 and number >= 1000 { some(number) } else { none }
+      expect (written, year) == (written, expected)
+    }
+  }
+}
+
 test "mistakes in bills" {
   expect bill_mistake("Feb 29 Ann office $1") == "4: February 2027 has no day 29"
   expect bill_mistake("Feb 1 Anne office $1") == `4: "Anne" isn't a person in this family (try Ann)`
