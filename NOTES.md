@@ -9,7 +9,6 @@ SPEC.md is a short brief. These are the choices that it left open, and that the 
 - **Where does a percentage stage end?** At the cent of the bill that's nearest to the exact point where a counter fills. With $100 of room at 20%, that's $500.00 of the bill, though rounding would already make the share of $499.98 come to $100.
 - **Who makes up the years?** The broker, who writes them down. Nothing is drawn at random. A plan year is a calendar year.
 - **Do `fuß` and `fuss` differ only in case?** They're taken to, as Unicode has it, since both are `FUSS` in capitals. So they can't both be kinds of care, and nor can a name with the ligature `ﬁ` and the same name with `fi`.
-- **Should a year need four digits?** It doesn't, so `year 202` is taken as written, and printed so.
 - **Should names that make a statement unclear be refused?** They aren't. Two stages in one list may share a name, and a person may be called `family`. The amounts are still right.
 
 ## Rules that must always hold
@@ -25,6 +24,7 @@ SPEC.md is a short brief. These are the choices that it left open, and that the 
 10. The plans that are named as costing the least do, and the last cost so far is the cost in the table.
 11. No two kinds of care differ only in upper and lower case.
 12. Text is dropped as a comment only after a `#` that begins its line, apart from white space, or that stands alone.
+13. A year is written with exactly four digits, from 1000 to 9999.
 
 ## Other rules that a user would notice
 - Bills are paid in order of date, and those of one day in the order that they're written.

@@ -74,7 +74,7 @@ Each line says one thing. Indentation is only for the reader. Plans, families an
 | `stage NAME: family pays 20% toward A, B; plan pays 80% toward C` | A stage, with a clause for each payer. `toward` is optional. If there's just one clause, the other payer pays the rest. |
 | `family NAME` | Begins a family. |
 | `people Ann, Bo` | Who is in it. This goes above the bills. |
-| `year 2027` | Begins a calendar year. There may be several, in order. |
+| `year 2027` | Begins a calendar year, which is written with exactly four digits, from 1000 to 9999. There may be several, in order. |
 | `Mar 5 Ann office $180 "a note"` | A bill. The note is optional. |
 | `Mar 5 Ann drugs $40 every 2 weeks until Jun 30` | A bill that repeats, by days, weeks or months, as in `every month`. With no `until`, it goes on to the end of its year. |
 

@@ -72,8 +72,7 @@ fn read_year(edit line: Line, after: Int?) -> Year {
   claim if succeeds { result.bills.is_empty() }
   claim if succeeds and after is some(previous) { result.number > previous }
 
-  number = time.Year.of(line.whole_number("a year, such as 2027"))
-    else fail line.mistake("a year has at most four digits")
+  number = line.year()
   if after is some(previous) and number <= previous {
     fail line.mistake("the years have to be in order, and this one isn't after {previous}")
   }

@@ -38,7 +38,7 @@ test "mistakes in people and years" {
   expect mistake("people Ann Lee") == "2: expected the end of the line"
   expect mistake("people Ann|Mar 5 Ann office $1") == `3: a bill goes below a "year" line`
   expect mistake("year -1") == "2: expected a year, such as 2027"
-  expect mistake("year 10000") == "2: a year has at most four digits"
+  expect mistake("year 10000") == "2: a year has exactly four digits, from 1000 to 9999"
   expect mistake("year 99999999999999999999") == "2: this number is too large"
   expect bill_mistake(each("year 2026", "year 2027"))
     == "4: the years have to be in order, and this one isn't after 2027"

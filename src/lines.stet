@@ -225,6 +225,16 @@ pub fn Line.whole_number(edit self, what: Str) -> Int {
   written.to_int() else fail @mistake("this number is too large")
 }
 
+// A year with fewer digits, or a zero in front, has most likely lost one, as in 202 for 2027.
+pub fn Line.year(edit self) -> Int {
+  claim if succeeds { 1000 <= result <= 9999 }
+
+  year = @whole_number("a year, such as 2027")
+  written = @scanner.text_since(@start)
+  if written.size == 4 and 1000 <= year <= 9999 { return year }
+  fail @mistake("a year has exactly four digits, from 1000 to 9999")
+}
+
 // Reads text in double quotes, if that's what comes next.
 pub fn Line.quoted(edit self) -> Text? {
   if not @eat_symbol("\"") { return none }

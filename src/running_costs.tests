@@ -13,7 +13,7 @@ test "a year that isn't listed costs nothing, and a day's payments are added tog
         stage all: plan pays 100%
     family Lee
       people Ann
-      year 0
+      year 1000
         Jan 1 Ann office $2
         Jan 1 Ann office $4
       year 9999
@@ -23,6 +23,6 @@ test "a year that isn't listed costs nothing, and a day's payments are added tog
   running = of(description.plans.map(plan => statements.run(plan, description.families[0])))
   expect running.days.size == 25
   expect [0, 11, 12, 24].map(at => "{running.days[at]} {running.costs[0][at]}")
-    == ["0000-01-01 13.00", "0000-12-01 123.00", "9999-01-01 133.00", "9999-12-31 247.00"]
+    == ["1000-01-01 13.00", "1000-12-01 123.00", "9999-01-01 133.00", "9999-12-31 247.00"]
   expect running.costs[1] == running.days.map(_ => Money(0))
 }
