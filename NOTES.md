@@ -1,15 +1,7 @@
 # Notes
 
 ## Open questions
-SPEC.md is a short brief. These are the choices that it left open, and that the owner may want to change.
-
-- **What does a plan "cost" a family?** The premiums that the family pays, plus its share of the bills. The employer's part of the premium, and taxes, are left out.
-- **When has one plan overtaken another?** When it has cost less so far at the end of a day, and it had cost more the last time that the two differed. Drawing level isn't overtaking, and nor is leading from the start.
-- **Who pays a fraction of a cent?** In each part of a bill, the family's share is rounded to the nearest cent, with a half going up. The plan pays the rest.
-- **Where does a percentage stage end?** At the cent of the bill that's nearest to the exact point where a counter fills. With $100 of room at 20%, that's $500.00 of the bill, though rounding would already make the share of $499.98 come to $100.
-- **Who makes up the years?** The broker, who writes them down. Nothing is drawn at random. A plan year is a calendar year.
 - **Do `fuß` and `fuss` differ only in case?** They're taken to, as Unicode has it, since both are `FUSS` in capitals. So they can't both be kinds of care, and nor can a name with the ligature `ﬁ` and the same name with `fi`.
-- **Should names that make a statement unclear be refused?** They aren't. Two stages in one list may share a name, and a person may be called `family`. The amounts are still right.
 
 ## Rules that must always hold
 1. The family's share and the plan's share add up to each bill exactly, and neither is negative.
@@ -27,6 +19,12 @@ SPEC.md is a short brief. These are the choices that it left open, and that the 
 13. A year is written with exactly four digits, from 1000 to 9999.
 
 ## Other rules that a user would notice
+- A plan's cost is the family's premiums plus its share of the bills. The employer's part of the premium, and taxes, are left out.
+- Overtaking is judged at the end of a day. A plan overtakes another when it has cost less so far, and it had cost more the last time that the two differed. Drawing level isn't overtaking, and nor is leading from the start.
+- In each part of a bill, the family's share is rounded to the nearest cent, and a half cent goes to that share. The plan pays the rest.
+- A stage ends at the cent of the bill that's nearest to the exact point where a counter fills. With $100 of room at 20%, that's $500.00 of the bill, though rounding would already make the share of $499.98 come to $100.
+- The broker writes the years, which are calendar years. Nothing is drawn at random.
+- Two stages may share a name, and a person may be called `family`.
 - Bills are paid in order of date, and those of one day in the order that they're written.
 - Twelve premiums are charged for each listed year, even one with no bills. A year that isn't listed costs nothing.
 - Costs so far, and limits for life, run on across all of a family's years. Years that are alternatives to each other have to be written as separate families.
