@@ -110,6 +110,7 @@ The proofs begin with the plans and families as they've been read, and end with 
 - The room that a bill finds under a limit is that limit, less what earlier bills put toward it for the same person, family or year, as the limit's words say. A limit per bill always begins empty.
 - Each year ends with a reading of every limit that outlasts a bill, which equals the money that the statement shows going toward it.
 - The premium and the limits are those for the largest size that fits the family. No limit is there twice. At every size, each counter that a stage names has a limit.
+- Each of the family's years is from 1000 to 9999.
 - A plan's cost is twelve premiums for each year, plus the family's share of every bill.
 
 **Proved of a comparison:**
@@ -120,7 +121,7 @@ The proofs begin with the plans and families as they've been read, and end with 
 
 **Only tested:**
 
-- Reading the descriptions, and refusing their mistakes. That includes which `for` line a kind of care gets, the dates of a bill that repeats, and the order of one day's bills.
+- Reading the descriptions, and refusing their mistakes. That includes where a comment begins, kinds of care that differ only in case, how a year is written, which `for` line a kind of care gets, the dates of a bill that repeats, and the order of one day's bills.
 - Choosing plans and families by the options, and running each chosen family under each chosen plan.
 - All that's printed: putting each amount and name in its cell, the "After" column, and the exit codes.
 
