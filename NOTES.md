@@ -1,7 +1,7 @@
 # Notes
 
 ## Open questions
-- **Do `fuß` and `fuss` differ only in case?** They're taken to, as Unicode has it, since both are `FUSS` in capitals. So they can't both be kinds of care, and nor can a name with the ligature `ﬁ` and the same name with `fi`.
+- **Are deposits added to the premiums and bills, to judge what's too large?** They're taken not to be, since no total has both. A family's deposits over all its years have to fit in about $92 quadrillion by themselves, even if the account never keeps them.
 
 ## Rules that must always hold
 1. The family's share and the plan's share add up to each bill exactly, and neither is negative.
@@ -17,9 +17,12 @@
 11. No two kinds of care differ only in upper and lower case.
 12. Text is dropped as a comment only after a `#` that begins its line, apart from white space, or that stands alone.
 13. A year is written with exactly four digits, from 1000 to 9999.
+14. Every cent deposited in an account is paid out, lost or left, and the balance is never negative.
+15. At no date has an account paid more in a year than the family's share so far of that year's bills that it's for.
+16. A comparison in which no plan has an account prints nothing about accounts: no table, column or word.
 
 ## Other rules that a user would notice
-- A plan's cost is the family's premiums plus its share of the bills. The employer's part of the premium, and taxes, are left out.
+- A plan's cost is the family's premiums plus its share of the bills, less what its account paid. Money that's left in the account doesn't lower it. The employer's part of the premium, and taxes, are left out.
 - Overtaking is judged at the end of a day. A plan overtakes another when it has cost less so far, and it had cost more the last time that the two differed. Drawing level isn't overtaking, and nor is leading from the start.
 - In each part of a bill, the family's share is rounded to the nearest cent, and a half cent goes to that share. The plan pays the rest.
 - A stage ends at the cent of the bill that's nearest to the exact point where a counter fills. With $100 of room at 20%, that's $500.00 of the bill, though rounding would already make the share of $499.98 come to $100.
@@ -27,6 +30,11 @@
 - Two stages may share a name, and a person may be called `family`.
 - Bills are paid in order of date, and those of one day in the order that they're written.
 - Twelve premiums are charged for each listed year, even one with no bills. A year that isn't listed costs nothing.
+- Deposits arrive in each listed year, even one with no bills. A year that isn't listed adds nothing to an account, and loses nothing from it.
+- An account's payment counts on its own date, so a payback can make a cost so far fall. What's still owed after December's deposit is never paid back.
+- A deposit makes at most one `payback` row, however many bills it's for. A bill's row names the whole bill, without its note.
+- "After" joins all that it names with "and", as in `premiums and payback and Ann's $400.00 office bill`. A third plan's payback isn't named.
+- If a plan has no deposit, and has both `account only for` and `account carries over`, the earlier line is reported.
 - Costs so far, and limits for life, run on across all of a family's years. Years that are alternatives to each other have to be written as separate families.
 - A monthly bill that begins on the 31st falls on the last day of each shorter month.
 - A stage that names a full counter takes nothing, even if the clause that names it pays 0%.
@@ -35,6 +43,7 @@
 - A counter that no stage names, a stage that no money can get to because the one above names no counter, and a plan with no premium or with no stages for some kind of care are all mistakes.
 - An amount has no cents or two digits of them, and any commas are in their usual places. A percentage has at most two decimal places, with a digit on each side of any point. Neither has an extra zero in front, so `$0,100` and `05%` are mistakes.
 - Of two kinds of care that differ only in case, the later is reported, taking the files in the order given. Turkish capitals count too, so `ilaç` clashes with `İlaç` and `aşı` with `AŞI`, but `sıra` and `sira` are different names.
+- Case is as Unicode has it, so `fuß` clashes with `fuss`, since both are `FUSS` in capitals. So does a name with the ligature `ﬁ` and the same name with `fi`.
 - Names and keywords are case-sensitive. A month is written as `Mar` or `March`.
 - In a name, invisible characters are dropped, any run of spaces is one space, and it doesn't matter how an accent was typed. That holds in the options too.
 - Quotes in the name of a plan or a family don't make a note, so `plan "Option #1"` is a mistake. A tab or a no-break space beside a `#` counts as a space.
