@@ -219,6 +219,10 @@ const every_form = """
   plan ^Silver
   premium $100 a month
   premium $150.50 a month for 2 or more
+  account $1,000 a year
+  account $90 a month for 2 or more
+  account only for hospital
+  account carries over up to $500
   counter cap : $9 per bill , $90 per person , $200 per family for life
   counter cap for 2 or more : $900 per family
   for office , hospital
@@ -248,8 +252,8 @@ test "a slip in any word is refused with its file and line, and gives no numbers
 
         // A slip where a name is declared shows at the next line that needs the name.
         expected = match (line, at) {
-          ("people Ann", 1) => 14
-          (_, 1) if line.starts_with("counter cap :") => 5
+          ("people Ann", 1) => 18
+          (_, 1) if line.starts_with("counter cap :") => 9
           else => index + 1
         }
 

@@ -1,4 +1,5 @@
 // A benefit plan, and how one is read from its lines.
+import ./account_terms { AccountTerms, CarryOver, Deposit }
 import ./lines { Line }
 import ./money { Money, Percent }
 import ./stages { Limit, Scope, Stage, Stages }
@@ -6,15 +7,24 @@ import ./stages { Limit, Scope, Stage, Stages }
 pub type Plan {
   pub readonly name: Text,
   premiums: List<Tier<Money>>,
+  account: AccountOffer,
   counters: Map<Text, List<Tier<List<Limit>>>>,
   stages_by_care: Map<Text, Stages>,
 }
   claim @premiums.size > 0 and are_in_order(@premiums)
+  claim are_in_order(@account.deposits)
   claim every counter, tiers in @counters { defines(counter, tiers) }
   claim every _, stages in @stages_by_care { name_only(stages, @counters) }
 
 // Terms for families of at least this many people.
 type Tier<T> { least_people: Int, terms: T }
+
+// What a plan's `account` lines say. If there are no deposits, the plan has no account.
+type AccountOffer {
+  deposits: List<Tier<Deposit>> = [],
+  only_for: List<Text>? = none,
+  carry_over: CarryOver = :nothing,
+}
 
 fn terms_for<T: Copy>(tiers: [Tier<T>], people: Size) -> T {
   proved require are_in_order(tiers)
@@ -33,6 +43,25 @@ pub fn Plan.monthly_premium(self, people: Size) -> Money {
   }
 
   terms_for(@premiums, people)
+}
+
+// Returns none if the plan has no account.
+pub fn Plan.account_terms(self, people: Size) -> AccountTerms? {
+  claim (result is none) == @account.deposits.is_empty()
+  claim if result is some(terms) {
+    terms.only_for == @account.only_for
+      and terms.carry_over == @account.carry_over
+      and any tier in @account.deposits {
+        is_largest_that_fits(tier, @account.deposits, people) and terms.deposit == tier.terms
+      }
+  }
+
+  if @account.deposits.is_empty() { return none }
+  AccountTerms {
+    deposit: terms_for(@account.deposits, people),
+    only_for: @account.only_for,
+    carry_over: @account.carry_over,
+  }
 }
 
 pub fn Plan.limits(self, people: Size) -> List<Limit> {
@@ -70,11 +99,13 @@ pub fn Plan.stages_for(self, care: Str) -> read Stages {
 // A plan whose lines are still being read. It keeps some of them, to point at a mistake later.
 type Draft {
   premiums: List<Tier<Money>> = [],
+  account: AccountOffer = AccountOffer {},
+  first_account_line: Line? = none,
   counters: Map<Text, List<Tier<List<Limit>>>> = Map(),
   counter_lines: Map<Text, Line> = Map(),
   rules: List<Rule> = [],
 }
-  claim are_in_order(@premiums)
+  claim are_in_order(@premiums) and are_in_order(@account.deposits)
   claim every counter, tiers in @counters { defines(counter, tiers) }
   claim every rule in @rules { name_only(rule.stages, @counters) }
 
@@ -92,6 +123,8 @@ pub fn read(name: Str, heading: Line, body: [Line], care: [Text]) -> Plan {
     var line = copy source
     if line.eat("premium") {
       draft.read_premium(edit line)
+    } else if line.eat("account") {
+      draft.read_account(edit line, care)
     } else if line.eat("counter") {
       draft.read_counter(edit line)
     } else if line.eat("for") {
@@ -99,7 +132,7 @@ pub fn read(name: Str, heading: Line, body: [Line], care: [Text]) -> Plan {
     } else if line.eat("stage") {
       draft.read_stage(edit line)
     } else {
-      fail line.mistake("a line of a plan begins with premium, counter, for or stage")
+      fail line.mistake("a line of a plan begins with premium, account, counter, for or stage")
     }
 
     line.expect_end()
@@ -109,9 +142,19 @@ pub fn read(name: Str, heading: Line, body: [Line], care: [Text]) -> Plan {
     fail heading.mistake("this plan needs a premium, even if it's \"premium $0 a month\"")
   }
 
+  if draft.account.deposits.is_empty() and draft.first_account_line is some(line) {
+    fail line.mistake("this account needs a deposit, such as \"account $1,000 a year\"")
+  }
+
   stages_by_care = draft.stages_by_care(heading, care)
   draft.refuse_unused_counters()
-  Plan { name, premiums: draft.premiums, counters: draft.counters, stages_by_care }
+  Plan {
+    name,
+    premiums: draft.premiums,
+    account: draft.account,
+    counters: draft.counters,
+    stages_by_care,
+  }
 }
 
 // premium $250 a month for 2 or more
@@ -120,6 +163,41 @@ fn Draft.read_premium(edit self, edit line: Line) {
   line.expect_words("a month")
   least_people = read_least_people(edit line, "a premium", @premiums)
   @premiums.push(Tier { least_people, terms })
+}
+
+// What follows "account": only for hospital, drugs; carries over up to $500; or a deposit.
+fn Draft.read_account(edit self, edit line: Line, care: [Text]) {
+  if @first_account_line is none { @first_account_line = line }
+  if line.eat("only for") {
+    if @account.only_for is not none {
+      fail line.mistake("this plan already says what its account is only for")
+    }
+
+    @account.only_for = line.names("a kind of care", care)
+  } else if line.eat("carries over") {
+    if @account.carry_over != :nothing {
+      fail line.mistake("this plan already says that its account carries over")
+    }
+
+    @account.carry_over = if line.eat("up to") { :up_to(line.money()) } else { :all }
+  } else {
+    terms = read_deposit(edit line)
+    least_people = read_least_people(edit line, "an account deposit", @account.deposits)
+    @account.deposits.push(Tier { least_people, terms })
+  }
+}
+
+// $150 a month
+fn read_deposit(edit line: Line) -> Deposit {
+  var ahead = copy line
+  if not ahead.eat_symbol("$") {
+    fail line.mistake("expected an amount such as $1,000, \"only for\" or \"carries over\"")
+  }
+
+  amount = line.money()
+  if line.eat("a year") { return :yearly(amount) }
+  if line.eat("a month") { return :monthly(amount) }
+  fail line.mistake("expected \"a year\" or \"a month\"")
 }
 
 // counter deductible for 2 or more: $1,500 per person, $3,000 per family

@@ -52,7 +52,7 @@ test "mistakes in premiums and counters" {
   expect mistake("premium $1 a month each") == "2: expected the end of the line"
   expect mistake("premium $1 a month|premium $2 a month") == "3: this plan already has a premium"
   expect mistake("deductible $5")
-    == "2: a line of a plan begins with premium, counter, for or stage"
+    == "2: a line of a plan begins with premium, account, counter, for or stage"
   expect mistake("counter: $5 per bill") == "2: expected the name of a counter"
   expect mistake("counter c $5 per bill") == `2: expected ":"`
   expect mistake("counter c: $5") == `2: expected "per bill", "per person" or "per family"`
@@ -124,4 +124,62 @@ test "a counter can't be left without a limit at any family size" {
     == `2: first give a counter called "c" with no "for", which smaller families will get`
   expect mistake("for office|stage s: family pays 100% toward c|counter c: $1 per bill")
     == `3: "c" isn't a counter of this plan (none is declared)`
+}
+
+const covered = "premium $0 a month|for anything else|stage s: plan pays 100%"
+
+test "an account's deposit goes by family size, and its other terms are for every size" {
+  saver = plan("""
+    account carries over up to $500
+    account $1,000 a year
+    premium $0 a month
+    for anything else
+      account $150 a month for 3 or more
+      stage s: plan pays 100%
+    account only for hospital
+    """)
+  small = AccountTerms { deposit: :yearly(1000), only_for: ["hospital"], carry_over: :up_to(500) }
+  expect saver.account_terms(each(1, 2)) == small
+  expect saver.account_terms(each(3, 9)) == AccountTerms { ..small, deposit: :monthly(150) }
+}
+
+test "an account is optional, and so are its other terms" {
+  expect plan(covered).account_terms(1) is none
+  expect plan("{covered}|account $0 a year").account_terms(1)
+    == AccountTerms { deposit: :yearly(0), only_for: none, carry_over: :nothing }
+  expect plan("{covered}|account $5 a year|account carries over").account_terms(1)
+    == AccountTerms { deposit: :yearly(5), only_for: none, carry_over: :all }
+}
+
+test "mistakes in deposits" {
+  expect mistake(each("account", "account 500 a year", "account carry over", "account only office"))
+    == `2: expected an amount such as $1,000, "only for" or "carries over"`
+  expect mistake("account $1,00 a year") == "2: expected an amount, such as $1,500 or $19.99"
+  expect mistake("account $1 a week") == `2: expected "a year" or "a month"`
+  expect mistake("account $1 a year|account $2 a month")
+    == "3: this plan already has an account deposit"
+  expect mistake("account $1 a year for 2 or more")
+    == `2: first give an account deposit with no "for", which smaller families will get`
+  expect mistake(
+    "account $1 a year|account $2 a year for 3 or more|account $3 a month for 3 or more"
+  ) == "4: the sizes have to go up, and this one isn't above 3"
+}
+
+test "mistakes in an account's other terms" {
+  expect mistake("account only for ofice")
+    == `2: "ofice" isn't a kind of care (try office, hospital)`
+  expect mistake("account only for office, office") == `2: "office" is listed twice`
+  expect mistake("account only for") == "2: expected the name of a kind of care"
+  expect mistake("account only for office|account only for hospital")
+    == "3: this plan already says what its account is only for"
+  expect mistake("account carries over{each("", " up to $0")}|account carries over up to $5")
+    == "3: this plan already says that its account carries over"
+  expect mistake("account carries over up to") == "2: expected an amount, such as $1,500 or $19.99"
+  expect mistake("account carries over for 2 or more") == "2: expected the end of the line"
+}
+
+test "an account with no deposit is a mistake at its first line" {
+  (only, carries) = ("account only for office", "account carries over")
+  expect mistake("{covered}|{each(only, carries, "{only}|{carries}", "{carries}|{only}")}")
+    == `5: this account needs a deposit, such as "account $1,000 a year"`
 }
