@@ -1,5 +1,7 @@
 // What happens to one family's bills under one plan.
 import time
+import ./account_terms { AccountTerms }
+import ./accounts { Entry }
 import ./families { Bill, Family, Year }
 import ./ledger { Ledger, Meter, Occasion, Part, Room }
 import ./money { Money }
@@ -27,7 +29,13 @@ pub fn Split.plan_pays(self) -> Money {
 // Where a limit stood at the end of a year: a total for each person, or one for the family.
 pub data Reading { limit: Limit, totals: List<Money> }
 
-pub data YearStatement { number: time.Year, splits: List<Split>, readings: List<Reading> }
+// `account` is empty if the plan has none, or if no money was in it.
+pub data YearStatement {
+  number: time.Year,
+  splits: List<Split>,
+  readings: List<Reading>,
+  account: List<Entry>,
+}
 
 pub data Statement { plan: Text, monthly_premium: Money, years: List<YearStatement> }
 
@@ -40,7 +48,9 @@ pub fn run(plan: Plan, family: Family) -> Statement {
 
   // Only amounts that are too large to add up are refused.
   claim fails
-    == (cents_at_stake(family, plan.monthly_premium(family.people.size)) > Int.max_value())
+    == (cents_at_stake(family, plan.monthly_premium(family.people.size)) > Int.max_value()
+      or cents_deposited(plan.account_terms(family.people.size), family.years.size)
+        > Int.max_value())
 
   // Every bill is paid once, in its own year and in order.
   claim if succeeds { lists_bills_of(result.years, family.years) }
@@ -56,7 +66,8 @@ pub fn run(plan: Plan, family: Family) -> Statement {
   }
 
   monthly_premium = plan.monthly_premium(family.people.size)
-  if not can_add_up(family, monthly_premium) {
+  account_terms = plan.account_terms(family.people.size)
+  if not can_add_up(family, monthly_premium) or not can_add_up_deposits(family, account_terms) {
     fail TooLarge { family: family.name, plan: plan.name }
   }
 
@@ -69,13 +80,25 @@ pub fn run(plan: Plan, family: Family) -> Statement {
 
     splits = books.pay_all(plan, year.bills)
     readings = books.read_meters(year.number, family.people.size)
-    years.push(YearStatement { number: year.number, splits, readings })
+    account = if account_terms is some(terms) {
+      accounts.run_year(terms, year.number, opening: kept_after(years), splits)
+    } else {
+      []
+    }
+
+    years.push(YearStatement { number: year.number, splits, readings, account })
   }
 
   Statement { plan: plan.name, monthly_premium, years }
 }
 
-// Whether all the premiums and bills together fit in an amount. If so, every other total does too.
+// What's in the account after these years.
+fn kept_after(years: [YearStatement]) -> Money {
+  last = years.last() else return 0
+  accounts.closing_balance(last.account)
+}
+
+// Whether all the premiums and bills together fit in an amount. If so, every cost does too.
 fn can_add_up(family: Family, monthly_premium: Money) -> Bool {
   claim result == (cents_at_stake(family, monthly_premium) <= Int.max_value())
 
@@ -85,6 +108,19 @@ fn can_add_up(family: Family, monthly_premium: Money) -> Bool {
   }
 
   cents <= Int.max_value()
+}
+
+// Whether all the deposits together fit in an amount. If so, every balance does too.
+fn can_add_up_deposits(family: Family, account_terms: AccountTerms?) -> Bool {
+  claim result == (cents_deposited(account_terms, family.years.size) <= Int.max_value())
+
+  terms = account_terms else return true
+  cents_a_year = match terms.deposit {
+    :yearly(amount) => i128(amount.units)
+    :monthly(amount) => i128(amount.units) * 12
+  }
+
+  cents_a_year * family.years.size <= Int.max_value()
 }
 
 // A family's counters, part of the way through its bills.
@@ -227,6 +263,10 @@ spec fn YearStatement.billed_cents(self) -> Int { @splits.sum(split => split.bil
 spec fn cents_at_stake(family: Family, monthly_premium: Money) -> Int {
   12 * monthly_premium.units * family.years.size
     + family.years.sum(year => year.bills.sum(bill => bill.amount.units))
+}
+
+spec fn cents_deposited(account_terms: AccountTerms?, years: Int) -> Int {
+  if account_terms is some(terms) { terms.deposit.cents_in_first(12) * years } else { 0 }
 }
 
 spec fn all_splits(years: [YearStatement]) -> [Split] { years.flat_map(year => year.splits) }
