@@ -37,6 +37,13 @@ pub fn run_year(
   account.entries
 }
 
+// What these entries paid toward the family's share of its bills.
+pub fn paid(entries: [Entry]) -> Money {
+  claim result.units == paid_cents(entries)
+
+  entries.sum(entry => if entry.cause.is_payment() { entry.amount } else { 0 })
+}
+
 // What's kept after a year with these entries.
 pub fn closing_balance(entries: [Entry]) -> Money { entries.last()?.balance else 0 }
 
@@ -75,7 +82,19 @@ fn Account.receive_deposit(edit self) {
 
 fn Account.pay(edit self, split: Split) {
   share = split.family_pays()
-  paid = min(share, @balance)
-  @record(:bill(split.bill), paid)
-  @owed += share - paid
+  payment = min(share, @balance)
+  @record(:bill(split.bill), payment)
+  @owed += share - payment
+}
+
+// The rest of this file gives the terms that the claims use.
+
+pub spec fn Entry.cents_paid(self) -> Int {
+  if @cause is :payback | :bill(_) { @amount.units } else { 0 }
+}
+
+pub spec fn paid_cents(entries: [Entry]) -> Int { entries.sum(entry => entry.cents_paid()) }
+
+pub spec fn cents_paid_by(entries: [Entry], date: Date) -> Int {
+  entries.sum(entry => if entry.date <= date { entry.cents_paid() } else { 0 })
 }

@@ -34,18 +34,20 @@ fn amounts_table(rows: [List<Text>]) -> Text {
 }
 
 fn cost_table(ranked: [Statement]) -> Text {
-  var rows: List<List<Text>> = [
-    ["Plan", "Premiums", "Share of bills", "Cost to family", "Plan paid"],
-  ]
+  has_accounts = ranked.any(statement => statement.has_account)
+  var headings: List<Text> = ["Plan", "Premiums", "Share of bills"]
+  if has_accounts { headings.push("Account paid") }
+  headings.append(["Cost to family", "Plan paid"])
+  if has_accounts { headings.push("Left in account") }
+
+  var rows: List<List<Text>> = [headings]
   for statement in ranked {
     totals = statement.totals()
-    rows.push([
-      statement.plan,
-      show(totals.premiums),
-      show(totals.family),
-      show(totals.cost()),
-      show(totals.plan),
-    ])
+    var row: List<Text> = [statement.plan, show(totals.premiums), show(totals.family)]
+    if has_accounts { row.push(show(totals.account)) }
+    row.append([show(totals.cost()), show(totals.plan)])
+    if has_accounts { row.push(show(statement.left_in_account())) }
+    rows.push(row)
   }
 
   amounts_table(rows)

@@ -62,3 +62,14 @@ test "the saving is against the next cheapest plan, and a tie for second isn't a
   expect compare("{dear}{high}{twin}{low}", "Dec 31 Ann office $600")
     .ends_with("\nHigh and Twin and Low tie for the least, at $720.00.\n\n")
 }
+
+test "an account of $0 still gives the cost table its columns" {
+  expect compare("{low}account $0 a year\n", "") == """
+    Lee: what each plan costs
+    =========================
+    Plan  Premiums  Share of bills  Account paid  Cost to family  Plan paid  Left in account
+    Low    $120.00           $0.00         $0.00         $120.00      $0.00            $0.00
+
+
+    """
+}

@@ -202,6 +202,23 @@ test "each of the example families is best off with a different plan" with scena
   })
 }
 
+test "an account of $1,000 a year with Bronze moves the Parks there from Silver" with scenarios {
+  with_tool(() => {
+    scenarios.write_file(
+      "plans.txt",
+      example_plans.replace("plan Bronze", "plan Bronze\naccount $1,000 a year"),
+    )
+    scenarios.write_file("families.txt", example_families)
+    expect run_command("families.txt plans.txt").stdout.ends_with("""
+      Family       Bronze      Silver        Gold  Costs the least
+      Maya      $1,080.00   $1,990.00   $3,390.00  Bronze
+      Parks    $11,450.00  $11,835.00  $11,860.00  Bronze
+      Okafors  $19,960.00  $22,060.00  $17,620.00  Gold
+
+      """)
+  })
+}
+
 test "all that's printed agrees with a plain model" (seed: u64) with scenarios {
   world = invented.world(seed)
   with_tool(() => {
@@ -491,6 +508,145 @@ test "a year that has lost a digit is refused" with scenarios {
     for year in ["27", "202", "0202"] {
       expect run_on(copay_plan, one_visit.replace("2027", year))
         == refusal(1, "families.txt:3:8: a year has exactly four digits, from 1000 to 9999")
+    }
+  })
+}
+
+// The account's lines begin at line 5.
+fn saver(account: [Str]) -> Text {
+  """
+    care office, hospital
+
+    plan Saver
+      premium $100 a month
+      {account.join("\n  ")}
+      counter deductible: $2,000 per family
+      for anything else
+        stage deductible: family pays 100% toward deductible
+        stage shared: family pays 10%
+
+    """
+}
+
+const full = """
+
+  plan Full
+    premium $200 a month
+    for anything else
+      stage covered: plan pays 100%
+  """
+
+const three_bills = """
+  family Lee
+    people Ann
+    year 2027
+      Mar 5 Ann office $400
+      Jun 9 Ann hospital $2,000
+      Jul 2 Ann office $100
+  """
+
+test "a mistake in an account is refused at its own line" with scenarios {
+  with_tool(() => {
+    expect run_on(saver(["account carries over"]) + full, three_bills)
+      == refusal(1, `plans.txt:5:3: this account needs a deposit, such as "account $1,000 a year"`)
+    expect run_on(saver(["account $500 a year", "account $50 a month"]) + full, three_bills)
+      == refusal(1, "plans.txt:6:22: this plan already has an account deposit")
+    expect run_on(saver(["account $500 a year", "account only for hospitl"]) + full, three_bills)
+      == refusal(1, `plans.txt:6:20: "hospitl" isn't a kind of care (try office, hospital)`)
+    expect run_on(saver(["account $90,000,000,000,000,000 a month"]), three_bills)
+      == refusal(1, "the amounts for Lee under Saver are too large to add up")
+  })
+}
+
+test "a plan's cost is less what its account paid, and not what's left in it" with scenarios {
+  description = saver([
+    "account $0 a year",
+    "account $600 a year for 2 or more",
+    "account $100 a month for 3 or more",
+    "account carries over",
+  ]) + full
+  families = """
+    family One
+      people Ann
+      year 2027
+        Mar 5 Ann office $300
+    family Two
+      people Ann, Bo
+      year 2027
+        Mar 5 Ann office $300
+      year 2028
+        Mar 5 Bo office $100
+    family Four
+      people Ann, Bo, Cy, Di
+      year 2027
+        Dec 20 Cy hospital $1,500
+      year 2028
+    """
+  with_tool(() => {
+    expect run_on(description, families, "--brief") == CommandResult {
+      stdout: """
+        One: what each plan costs
+        =========================
+        Plan    Premiums  Share of bills  Account paid  Cost to family  Plan paid  Left in account
+        Saver  $1,200.00         $300.00         $0.00       $1,500.00      $0.00            $0.00
+        Full   $2,400.00           $0.00         $0.00       $2,400.00    $300.00            $0.00
+
+        No plan overtook another.
+
+        Saver costs the least, $900.00 less than Full.
+
+        Two: what each plan costs
+        =========================
+        Plan    Premiums  Share of bills  Account paid  Cost to family  Plan paid  Left in account
+        Saver  $2,400.00         $400.00       $400.00       $2,400.00      $0.00          $800.00
+        Full   $4,800.00           $0.00         $0.00       $4,800.00    $400.00            $0.00
+
+        Cost in      Saver       Full
+        2027     $1,200.00  $2,400.00
+        2028     $1,200.00  $2,400.00
+
+        No plan overtook another.
+
+        Saver costs the least, $2,400.00 less than Full.
+
+        Four: what each plan costs
+        ==========================
+        Plan    Premiums  Share of bills  Account paid  Cost to family  Plan paid  Left in account
+        Saver  $2,400.00       $1,500.00     $1,200.00       $2,700.00      $0.00        $1,200.00
+        Full   $4,800.00           $0.00         $0.00       $4,800.00  $1,500.00            $0.00
+
+        Cost in      Saver       Full
+        2027     $1,500.00  $2,400.00
+        2028     $1,200.00  $2,400.00
+
+        No plan overtook another.
+
+        Saver costs the least, $2,100.00 less than Full.
+
+        What each plan costs each family
+        ================================
+        Family      Saver       Full  Costs the least
+        One     $1,500.00  $2,400.00  Saver
+        Two     $2,400.00  $4,800.00  Saver
+        Four    $2,700.00  $4,800.00  Saver
+
+        """,
+    }
+  })
+}
+
+test "an account in a plan that the options leave out adds no columns" with scenarios {
+  description = saver(["account $1,000 a year"]) + full
+  with_tool(() => {
+    expect run_on(description, three_bills, "--brief --plan Full") == CommandResult {
+      stdout: """
+        Lee: what each plan costs
+        =========================
+        Plan   Premiums  Share of bills  Cost to family  Plan paid
+        Full  $2,400.00           $0.00       $2,400.00  $2,500.00
+
+
+        """,
     }
   })
 }

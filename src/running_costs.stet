@@ -1,6 +1,7 @@
 // What each plan had cost a family so far, day by day.
 import time { Date }
-import ./money { Money }
+import ./accounts
+import ./money { Dollars, Money }
 import ./statements { Statement, YearStatement }
 
 // The day of each month on which premiums are paid.
@@ -29,9 +30,10 @@ pub fn of(family_statements: [Statement]) -> RunningCosts {
   RunningCosts { days, costs: all_payments.map(payments => add_up(payments, days)) }
 }
 
-data Payment { date: Date, amount: Money }
+// What the account pays is a negative amount.
+data Payment { date: Date, amount: Dollars }
 
-// Returns the premiums and the family's shares, by date.
+// Returns the premiums, the family's shares and the account's payments, by date.
 fn payments_in(statement: Statement) -> List<Payment> {
   claim every date: Date { paid_by(result, date) == cost_by(statement, date) }
   claim total(result) == statement.cost_in_cents() and are_by_date(result)
@@ -54,7 +56,7 @@ fn payments_in(statement: Statement) -> List<Payment> {
 
 fn payments_in_year(year: YearStatement, premium: Money) -> List<Payment> {
   claim every date: Date { paid_by(result, date) == year_cost_by(year, premium, date) }
-  claim total(result) == 12 * premium.units + year.family_cents()
+  claim total(result) == 12 * premium.units + year.family_cents() - year.account_cents()
 
   var payments = List<Payment>()
   for month in 1..13 {
@@ -79,6 +81,22 @@ fn payments_in_year(year: YearStatement, premium: Money) -> List<Payment> {
     invariant total(payments) == 12 * premium.units + year.splits[..done].sum(s => s.family_cents())
 
     payments.push(Payment { date: split.bill.date, amount: split.family_pays() })
+  }
+
+  for done, entry in year.account {
+    invariant every date: Date {
+      paid_by(payments, date)
+        == premium.units * months_begun(year.number, date)
+          + shares_by(year.splits, date)
+          - accounts.cents_paid_by(year.account[..done], date)
+    }
+
+    invariant total(payments)
+      == 12 * premium.units + year.family_cents() - accounts.paid_cents(year.account[..done])
+
+    if entry.cause.is_payment() {
+      payments.push(Payment { date: entry.date, amount: -Dollars(entry.amount) })
+    }
   }
 
   payments
@@ -113,7 +131,7 @@ fn add_up(payments: [Payment], days: [Date]) -> List<Money> {
 
   claim cents_after(result, days.size) == total(payments)
 
-  var costs = List<Money>(), so_far: Money = 0, next = 0
+  var costs = List<Money>(), so_far: Dollars = 0, next = 0
   for done, day in days {
     invariant every at in 0..next { done > 0 and payments[at].date <= days[done - 1] }
     invariant costs.size == done
@@ -146,13 +164,15 @@ fn add_up(payments: [Payment], days: [Date]) -> List<Money> {
 // The rest of this file gives the terms that the claims use.
 
 // What the plan had cost the family by the end of a date: a premium for each month that had begun,
-// and its share of the bills so far.
+// and its share of the bills so far, less what the account had paid.
 pub spec fn cost_by(statement: Statement, date: Date) -> Int {
   statement.years.sum(year => year_cost_by(year, statement.monthly_premium, date))
 }
 
 spec fn year_cost_by(year: YearStatement, premium: Money, date: Date) -> Int {
-  premium.units * months_begun(year.number, date) + shares_by(year.splits, date)
+  premium.units * months_begun(year.number, date)
+    + shares_by(year.splits, date)
+    - accounts.cents_paid_by(year.account, date)
 }
 
 spec fn months_begun(year: Int, date: Date) -> Int {

@@ -26,3 +26,22 @@ test "a year that isn't listed costs nothing, and a day's payments are added tog
     == ["1000-01-01 13.00", "1000-12-01 123.00", "9999-01-01 133.00", "9999-12-31 247.00"]
   expect running.costs[1] == running.days.map(_ => Money(0))
 }
+
+test "each of an account's payments counts on its own date, so a cost so far can fall" {
+  text = """
+    care office
+    plan Saver
+      premium $1 a month
+      account $10 a month
+      for office
+        stage all: family pays 100%
+    family Lee
+      people Ann
+      year 2027
+        Jan 2 Ann office $25
+    """
+  description = descriptions.read([Source { name: "test", text }])
+  running = of([statements.run(description.plans[0], description.families[0])])
+  expect running.costs[0][..5] == [1, 16, 7, 3, 4]
+  expect running.costs[0].last() == 12
+}

@@ -37,7 +37,12 @@ pub data YearStatement {
   account: List<Entry>,
 }
 
-pub data Statement { plan: Text, monthly_premium: Money, years: List<YearStatement> }
+pub data Statement {
+  plan: Text,
+  monthly_premium: Money,
+  has_account: Bool,
+  years: List<YearStatement>,
+}
 
 pub data TooLarge { family: Text, plan: Text }
 
@@ -89,7 +94,7 @@ pub fn run(plan: Plan, family: Family) -> Statement {
     years.push(YearStatement { number: year.number, splits, readings, account })
   }
 
-  Statement { plan: plan.name, monthly_premium, years }
+  Statement { plan: plan.name, monthly_premium, has_account: account_terms is not none, years }
 }
 
 // What's in the account after these years.
@@ -203,11 +208,11 @@ fn Books.read_meters(self, year: time.Year, people: Size) -> List<Reading> {
   readings
 }
 
-// `family` and `plan` are their shares of the bills.
-pub data Totals { premiums: Money, family: Money, plan: Money }
+// `family` and `plan` are their shares of the bills. `account` is what it paid of the family's.
+pub data Totals { premiums: Money, family: Money, plan: Money, account: Money = 0 }
 
 // All that the family pays.
-pub fn Totals.cost(self) -> Money { @premiums + @family }
+pub fn Totals.cost(self) -> Money { @premiums + @family - @account }
 
 pub fn Totals.billed(self) -> Money { @family + @plan }
 
@@ -215,15 +220,18 @@ pub fn Statement.totals_in(self, year: YearStatement) -> Totals {
   claim result.premiums.units == 12 * @monthly_premium.units
   claim result.family.units == year.family_cents()
   claim result.family.units + result.plan.units == year.billed_cents()
+  claim result.account.units == year.account_cents()
 
   // So the year's total of bills, and its cost, are right as they're printed.
   claim result.billed().units == year.billed_cents()
-  claim result.cost().units == 12 * @monthly_premium.units + year.family_cents()
+  claim result.cost().units
+    == 12 * @monthly_premium.units + year.family_cents() - year.account_cents()
 
   Totals {
     premiums: @monthly_premium * 12,
     family: year.splits.sum(each_split => each_split.family_pays()),
     plan: year.splits.sum(each_split => each_split.plan_pays()),
+    account: accounts.paid(year.account),
   }
 }
 
@@ -231,12 +239,14 @@ pub fn Statement.totals(self) -> Totals {
   claim result.premiums.units == 12 * @monthly_premium.units * @years.size
   claim result.family.units == @years.sum(year => year.family_cents())
   claim result.family.units + result.plan.units == @years.sum(year => year.billed_cents())
+  claim result.account.units == @years.sum(year => year.account_cents())
 
   yearly = @years.map(year => @totals_in(year))
   Totals {
     premiums: yearly.sum(totals => totals.premiums),
     family: yearly.sum(totals => totals.family),
     plan: yearly.sum(totals => totals.plan),
+    account: yearly.sum(totals => totals.account),
   }
 }
 
@@ -247,16 +257,21 @@ pub fn Statement.cost(self) -> Money {
   @totals().cost()
 }
 
+pub fn Statement.left_in_account(self) -> Money { kept_after(@years) }
+
 // The rest of this file gives the terms that the claims use.
 
-// A plan's cost is twelve premiums for each year, plus the family's share of every bill.
+// A plan's cost is twelve premiums for each year, plus the family's share of every bill, less what
+// the account paid.
 pub spec fn Statement.cost_in_cents(self) -> Int {
-  @years.sum(year => 12 * @monthly_premium.units + year.family_cents())
+  @years.sum(year => 12 * @monthly_premium.units + year.family_cents() - year.account_cents())
 }
 
 pub spec fn Split.family_cents(self) -> Int { @parts.sum(part => part.shares.family.units) }
 
 pub spec fn YearStatement.family_cents(self) -> Int { @splits.sum(split => split.family_cents()) }
+
+pub spec fn YearStatement.account_cents(self) -> Int { accounts.paid_cents(@account) }
 
 spec fn YearStatement.billed_cents(self) -> Int { @splits.sum(split => split.bill.amount.units) }
 
