@@ -6,7 +6,7 @@ import ./money { Money, show }
 import ./overtakes { Overtake }
 import ./rankings { Verdict }
 import ./running_costs
-import ./statement_report { heading, month_and_day }
+import ./statement_report { bill_name, heading, month_and_day }
 import ./statements { Statement }
 
 // Takes the family's statement under each plan.
@@ -90,7 +90,7 @@ fn payments_on(date: Date, family: Family) -> Text {
   if date.day == running_costs.premium_day { payments.push("premiums") }
   match family.bills_on(date) {
     [] => {}
-    [bill] => payments.push("{family.people[bill.person]}'s {show(bill.amount)} {bill.care} bill")
+    [bill] => payments.push(bill_name(family, bill))
     bills => payments.push("{bills.size} bills for {show(bills.sum(bill => bill.amount))}")
   }
 

@@ -650,3 +650,124 @@ test "an account in a plan that the options leave out adds no columns" with scen
     }
   })
 }
+
+test "a year's statement ends with what went through the account" with scenarios {
+  description = saver(["account $1,000 a year"]) + full
+  with_tool(() => {
+    expect run_on(description, three_bills) == CommandResult {
+      stdout: """
+        Lee under Saver, 2027
+        ---------------------
+        Date   Who  Care           Bill  Stage          Family     Plan  Limit reached
+        Mar 5  Ann  office      $400.00  deductible    $400.00    $0.00
+        Jun 9  Ann  hospital  $2,000.00  deductible  $1,600.00    $0.00  deductible (family)
+                                         shared         $40.00  $360.00
+        Jul 2  Ann  office      $100.00  shared         $10.00   $90.00
+        Total                 $2,500.00              $2,050.00  $450.00
+
+        Counter         Limit              At the end of 2027
+        deductible  $2,000.00  per family  $2,000.00 (full)
+
+        Date   Account                               In      Out    Balance
+        Jan 1  deposit                        $1,000.00           $1,000.00
+        Mar 5  Ann's $400.00 office bill                 $400.00    $600.00
+        Jun 9  Ann's $2,000.00 hospital bill             $600.00      $0.00
+
+        Lee under Full, 2027
+        --------------------
+        Date   Who  Care           Bill  Stage    Family       Plan  Limit reached
+        Mar 5  Ann  office      $400.00  covered   $0.00    $400.00
+        Jun 9  Ann  hospital  $2,000.00  covered   $0.00  $2,000.00
+        Jul 2  Ann  office      $100.00  covered   $0.00    $100.00
+        Total                 $2,500.00            $0.00  $2,500.00
+
+        Lee: what each plan costs
+        =========================
+        Plan    Premiums  Share of bills  Account paid  Cost to family  Plan paid  Left in account
+        Saver  $1,200.00       $2,050.00     $1,000.00       $2,250.00    $450.00            $0.00
+        Full   $2,400.00           $0.00         $0.00       $2,400.00  $2,500.00            $0.00
+
+        Date         Became cheaper       Cost so far    Against  After
+        Jun 9, 2027  Full overtook Saver    $1,200.00  $1,640.00  Ann's $2,000.00 hospital bill
+        Nov 1, 2027  Saver overtook Full    $2,150.00  $2,200.00  premiums
+
+        Saver costs the least, $150.00 less than Full.
+
+
+        """,
+    }
+  })
+}
+
+test "the account's table shows what's lost, and what's carried over a gap in the years"
+    with scenarios {
+  description =
+    saver(["account carries over up to $300", "account $500 a year", "account only for hospital"])
+  families = """
+    family Lee
+      people Ann
+      year 2027
+        Mar 5 Ann office $400
+        Dec 31 Ann hospital $50.25
+      year 2029
+        Jan 1 Ann hospital $1,000 "fall"
+      year 2030
+    """
+  with_tool(() => {
+    expect run_on(description, families) == CommandResult {
+      stdout: """
+        Lee under Saver, 2027
+        ---------------------
+        Date    Who  Care         Bill  Stage        Family   Plan  Limit reached
+        Mar 5   Ann  office    $400.00  deductible  $400.00  $0.00
+        Dec 31  Ann  hospital   $50.25  deductible   $50.25  $0.00
+        Total                  $450.25              $450.25  $0.00
+
+        Counter         Limit              At the end of 2027
+        deductible  $2,000.00  per family  $450.25
+
+        Date    Account                          In      Out  Balance
+        Jan 1   deposit                     $500.00           $500.00
+        Dec 31  Ann's $50.25 hospital bill            $50.25  $449.75
+        Dec 31  lost                                 $149.75  $300.00
+
+        Lee under Saver, 2029
+        ---------------------
+        Date   Who  Care                 Bill  Stage          Family   Plan  Limit reached
+        Jan 1  Ann  hospital: fall  $1,000.00  deductible  $1,000.00  $0.00
+        Total                       $1,000.00              $1,000.00  $0.00
+
+        Counter         Limit              At the end of 2029
+        deductible  $2,000.00  per family  $1,000.00
+
+        Date   Account                             In      Out  Balance
+        Jan 1  carried over                   $300.00           $300.00
+        Jan 1  deposit                        $500.00           $800.00
+        Jan 1  Ann's $1,000.00 hospital bill           $800.00    $0.00
+
+        Lee under Saver, 2030
+        ---------------------
+        No bills.
+
+        Counter         Limit              At the end of 2030
+        deductible  $2,000.00  per family  $0.00
+
+        Date    Account       In      Out  Balance
+        Jan 1   deposit  $500.00           $500.00
+        Dec 31  lost              $200.00  $300.00
+
+        Lee: what each plan costs
+        =========================
+        Plan    Premiums  Share of bills  Account paid  Cost to family  Plan paid  Left in account
+        Saver  $3,600.00       $1,450.25       $850.25       $4,200.00      $0.00          $300.00
+
+        Cost in      Saver
+        2027     $1,600.00
+        2029     $1,400.00
+        2030     $1,200.00
+
+
+        """,
+    }
+  })
+}

@@ -1,7 +1,9 @@
-// Prints a statement: who paid each part of each bill, and where the counters ended the year.
+// Prints a statement: who paid each part of each bill, where the counters ended the year, and what
+// went through the account.
 import time { Date }
 import unicode { Align }
-import ./families { Family }
+import ./accounts { Cause, Entry }
+import ./families { Bill, Family }
 import ./ledger { Part }
 import ./money { Money, show }
 import ./stages { Limit }
@@ -19,6 +21,7 @@ pub fn text(family: Family, statement: Statement) -> Text {
     out += heading("{family.name} under {statement.plan}, {year.number}", "-")
     out += if year.splits.is_empty() { "No bills.\n" } else { bill_table(family, statement, year) }
     out += "\n{counter_table(family, year)}"
+    out += account_table(family, year.account)
   }
 
   out
@@ -31,6 +34,11 @@ pub fn heading(title: Str, rule: Str) -> Text {
 // As in Mar 5.
 pub fn month_and_day(date: Date) -> Text {
   "{time.month_names[date.month - 1].first_bytes(3)} {date.day}"
+}
+
+// As in Ann's $400.00 office bill.
+pub fn bill_name(family: Family, bill: Bill) -> Text {
+  "{family.people[bill.person]}'s {show(bill.amount)} {bill.care} bill"
 }
 
 fn bill_table(family: Family, statement: Statement, year: YearStatement) -> Text {
@@ -100,4 +108,30 @@ fn totals_text(family: Family, reading: Reading) -> Text {
 
 fn total_text(total: Money, limit: Limit) -> Text {
   if total == limit.amount { "{show(total)} (full)" } else { show(total) }
+}
+
+fn account_table(family: Family, entries: [Entry]) -> Text {
+  if entries.is_empty() { return "" }
+  var rows: List<List<Text>> = [["Date", "Account", "In", "Out", "Balance"]]
+  for Entry { date, cause, amount, balance } in entries {
+    in_and_out: List<Text> = if cause.is_money_in() {
+      [show(amount), ""]
+    } else {
+      ["", show(amount)]
+    }
+
+    rows.push([month_and_day(date), cause_text(family, cause)] + in_and_out + [show(balance)])
+  }
+
+  unicode.format_table(rows, [Align.left, Align.left, Align.right, Align.right, Align.right]) + "\n"
+}
+
+fn cause_text(family: Family, cause: Cause) -> Text {
+  match cause {
+    :carried_over => "carried over"
+    :deposit => "deposit"
+    :payback => "payback"
+    :bill(bill) => bill_name(family, bill)
+    :lost => "lost"
+  }
 }
