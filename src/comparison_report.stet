@@ -17,7 +17,7 @@ pub fn text(family: Family, family_statements: [Statement]) -> Text {
   ]
   if family.years.size > 1 { sections.push(year_table(family, ranked)) }
   if ranked.size > 1 {
-    sections.push(overtake_table(family, overtakes.find(family_statements)))
+    sections.push(overtake_table(family, family_statements))
     sections.push("{verdict_text(rankings.verdict(ranked))}\n")
   }
 
@@ -68,26 +68,44 @@ fn year_table(family: Family, ranked: [Statement]) -> Text {
   amounts_table(rows)
 }
 
-fn overtake_table(family: Family, found: [Overtake]) -> Text {
+fn overtake_table(family: Family, family_statements: [Statement]) -> Text {
+  found = overtakes.find(family_statements)
   if found.is_empty() { return "No plan overtook another.\n" }
+  paybacks = payback_days(family_statements)
   var rows: List<List<Text>> = [["Date", "Became cheaper", "Cost so far", "Against", "After"]]
   for Overtake { date, cheaper, dearer } in found {
+    has_payback = paybacks.has((cheaper.plan, date)) or paybacks.has((dearer.plan, date))
     rows.push([
       "{month_and_day(date)}, {date.year}",
       "{cheaper.plan} overtook {dearer.plan}",
       show(cheaper.cost_so_far),
       show(dearer.cost_so_far),
-      payments_on(date, family),
+      payments_on(date, family, has_payback),
     ])
   }
 
   unicode.format_table(rows, [Align.left, Align.left, Align.right, Align.right])
 }
 
+// Returns each plan's name with each day on which its account paid back.
+fn payback_days(family_statements: [Statement]) -> Set<(Text, Date)> {
+  var days = Set<(Text, Date)>()
+  for statement in family_statements {
+    for year in statement.years {
+      for entry in year.account {
+        if entry.cause is :payback { days.add((statement.plan, entry.date)) }
+      }
+    }
+  }
+
+  days
+}
+
 // Says what was paid on a day, as in "premiums and Bo's $900.00 hospital bill".
-fn payments_on(date: Date, family: Family) -> Text {
+fn payments_on(date: Date, family: Family, has_payback: Bool) -> Text {
   var payments = List<Text>()
   if date.day == running_costs.premium_day { payments.push("premiums") }
+  if has_payback { payments.push("payback") }
   match family.bills_on(date) {
     [] => {}
     [bill] => payments.push(bill_name(family, bill))

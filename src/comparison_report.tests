@@ -73,3 +73,21 @@ test "an account of $0 still gives the cost table its columns" {
 
     """
 }
+
+test "an overtake names a payback by either of its two plans, and not by a third" {
+  saver = "{low.replace("Low", "Saver")}account $1 a month\n"
+  expect compare(
+    "{low}{high}{saver}",
+    "Feb 2 Ann office $200\nMay 1 Ann office $5\nJun 1 Ann office $500",
+  )
+    .contains("""
+      Date         Became cheaper       Cost so far  Against  After
+      Feb 2, 2027  High overtook Low        $140.00  $220.00  Ann's $200.00 office bill
+      Feb 2, 2027  High overtook Saver      $140.00  $218.00  Ann's $200.00 office bill
+      Apr 1, 2027  Saver overtook High      $236.00  $240.00  premiums and payback
+      May 1, 2027  Low overtook High        $255.00  $291.00  premiums and Ann's $5.00 office bill
+      Jun 1, 2027  High overtook Low        $441.00  $765.00  premiums and Ann's $500.00 office bill
+      Jun 1, 2027  High overtook Saver      $441.00  $759.00  premiums and payback and Ann's $500.00 office bill
+
+      """)
+}

@@ -771,3 +771,72 @@ test "the account's table shows what's lost, and what's carried over a gap in th
     }
   })
 }
+
+test "monthly deposits pay the family back, which can put a plan ahead" with scenarios {
+  description = saver(["account $150 a month"]) + full
+  families = """
+    family Lee
+      people Ann
+      year 2027
+        Feb 10 Ann hospital $1,000
+        Nov 1 Ann office $900
+    """
+  with_tool(() => {
+    expect run_on(description, families) == CommandResult {
+      stdout: """
+        Lee under Saver, 2027
+        ---------------------
+        Date    Who  Care           Bill  Stage          Family   Plan  Limit reached
+        Feb 10  Ann  hospital  $1,000.00  deductible  $1,000.00  $0.00
+        Nov 1   Ann  office      $900.00  deductible    $900.00  $0.00
+        Total                  $1,900.00              $1,900.00  $0.00
+
+        Counter         Limit              At the end of 2027
+        deductible  $2,000.00  per family  $1,900.00
+
+        Date    Account                             In      Out  Balance
+        Jan 1   deposit                        $150.00           $150.00
+        Feb 1   deposit                        $150.00           $300.00
+        Feb 10  Ann's $1,000.00 hospital bill           $300.00    $0.00
+        Mar 1   deposit                        $150.00           $150.00
+        Mar 1   payback                                 $150.00    $0.00
+        Apr 1   deposit                        $150.00           $150.00
+        Apr 1   payback                                 $150.00    $0.00
+        May 1   deposit                        $150.00           $150.00
+        May 1   payback                                 $150.00    $0.00
+        Jun 1   deposit                        $150.00           $150.00
+        Jun 1   payback                                 $150.00    $0.00
+        Jul 1   deposit                        $150.00           $150.00
+        Jul 1   payback                                 $100.00   $50.00
+        Aug 1   deposit                        $150.00           $200.00
+        Sep 1   deposit                        $150.00           $350.00
+        Oct 1   deposit                        $150.00           $500.00
+        Nov 1   deposit                        $150.00           $650.00
+        Nov 1   Ann's $900.00 office bill               $650.00    $0.00
+        Dec 1   deposit                        $150.00           $150.00
+        Dec 1   payback                                 $150.00    $0.00
+
+        Lee under Full, 2027
+        --------------------
+        Date    Who  Care           Bill  Stage    Family       Plan  Limit reached
+        Feb 10  Ann  hospital  $1,000.00  covered   $0.00  $1,000.00
+        Nov 1   Ann  office      $900.00  covered   $0.00    $900.00
+        Total                  $1,900.00            $0.00  $1,900.00
+
+        Lee: what each plan costs
+        =========================
+        Plan    Premiums  Share of bills  Account paid  Cost to family  Plan paid  Left in account
+        Saver  $1,200.00       $1,900.00     $1,800.00       $1,300.00      $0.00            $0.00
+        Full   $2,400.00           $0.00         $0.00       $2,400.00  $1,900.00            $0.00
+
+        Date          Became cheaper       Cost so far    Against  After
+        Feb 10, 2027  Full overtook Saver      $400.00    $900.00  Ann's $1,000.00 hospital bill
+        May 1, 2027   Saver overtook Full      $750.00  $1,000.00  premiums and payback
+
+        Saver costs the least, $1,100.00 less than Full.
+
+
+        """,
+    }
+  })
+}
