@@ -8,6 +8,17 @@ pub data Limit { counter: Text, cents: Int, scope: Text }
 // `rate` is the family's share, out of 10,000.
 pub data Stage { name: Text, rate: Int, family: List<Text>, plan: List<Text> }
 
+pub data Deposit { cents: Int, is_monthly: Bool }
+
+// `deposits` are by family size, as premiums are. `only_for` is empty if there's no such line.
+// `most_kept` only matters if it carries over.
+pub data Account {
+  deposits: List<Deposit?>,
+  only_for: List<Text>,
+  carries_over: Bool,
+  most_kept: Int?,
+}
+
 // `premiums` and each counter's limits are by family size, from 1. None means no line for it.
 pub data Plan {
   name: Text,
@@ -15,6 +26,7 @@ pub data Plan {
   counters: List<List<List<Limit>?>>,
   office: List<Stage>,
   other: List<Stage>,
+  account: Account?,
 }
 
 pub data Bill { date: Date, person: Text, care: Text, cents: Int, note: Text }
@@ -67,7 +79,24 @@ fn invent_plan(edit rng: Rng, name: Str) -> Plan {
     })),
     office,
     other,
+    account: if rng.below(2) == 0 { some(invent_account(edit rng)) } else { none },
   }
+}
+
+fn invent_account(edit rng: Rng) -> Account {
+  Account {
+    deposits: List.filled_by(3, at => {
+      if at == 0 or rng.below(3) == 0 { some(invent_deposit(edit rng)) } else { none }
+    }),
+    only_for: if rng.below(2) == 0 { pick_some(edit rng, kinds_of_care, 3) } else { [] },
+    carries_over: rng.below(3) != 0,
+    most_kept: pick<Int?>(edit rng, [none, none, 0, 10, 60]),
+  }
+}
+
+fn invent_deposit(edit rng: Rng) -> Deposit {
+  is_monthly = rng.below(3) != 0
+  Deposit { cents: pick(edit rng, [0, 1, 4, 10, 25]) * if is_monthly { 1 } else { 10 }, is_monthly }
 }
 
 fn invent_limits(edit rng: Rng, counter: Str) -> List<Limit> {
@@ -132,6 +161,7 @@ fn plan_text(plan: Plan) -> Text {
     }
   }
 
+  if plan.account is some(account) { text += account_text(account) }
   for tiers in plan.counters {
     for at, tier in tiers {
       limits = tier else continue
@@ -142,6 +172,21 @@ fn plan_text(plan: Plan) -> Text {
 
   text += "for anything else\n{plan.other.map(stage_text).join("")}"
   text + "for office\n{plan.office.map(stage_text).join("")}"
+}
+
+// One of the optional lines goes above the deposits, and the other below.
+fn account_text(account: Account) -> Text {
+  var text = ""
+  if not account.only_for.is_empty() { text += "account only for {account.only_for.join(", ")}\n" }
+  for at, tier in account.deposits {
+    deposit = tier else continue
+    period = if deposit.is_monthly { "month" } else { "year" }
+    text += "account {dollars(deposit.cents)} a {period}{size_text(at + 1)}\n"
+  }
+
+  if not account.carries_over { return text }
+  cents = account.most_kept else return "{text}account carries over\n"
+  "{text}account carries over up to {dollars(cents)}\n"
 }
 
 fn size_text(people: Int) -> Text {

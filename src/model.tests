@@ -2,13 +2,22 @@
 // at a time, and works out every total from the history. Its lines have single spaces, and there
 // are no blank lines or underlines.
 import time { Date }
-import ./invented { Bill, Family, Limit, Plan, Stage, World, dollars, short_date }
+import ./invented { Account, Bill, Family, Limit, Plan, Stage, World, dollars, short_date }
 
 // One payer's part of the bill with this number.
 data Payment { number: Int, bill: Bill, is_family: Bool, toward: List<Text>, cents: Int }
 
+// Money that went into the account, or out of it if `cents` is negative.
+data Movement { date: Date, label: Text, cents: Int }
+
 // One family under one plan.
-data Run { plan: Plan, family: Family, history: List<Payment> = [], lines: List<Text> = [] }
+data Run {
+  plan: Plan,
+  family: Family,
+  history: List<Payment> = [],
+  movements: List<Movement> = [],
+  lines: List<Text> = [],
+}
 
 pub fn report(world: World, is_brief: Bool) -> List<Text> {
   var lines = List<Text>(), overview = List<Text>()
@@ -72,7 +81,23 @@ fn Run.premium(self) -> Int { for_size(@plan.premiums, @family) }
 
 fn Run.premiums(self) -> Int { 12 * @family.years.size * @premium() }
 
-fn Run.cost(self) -> Int { @premiums() + @paid(by_family: true) }
+fn Run.cost(self) -> Int {
+  @premiums() + @paid(by_family: true) - @account_paid(_ => true)
+}
+
+fn Run.balance(self) -> Int { @movements.sum(movement => movement.cents) }
+
+fn Run.account_paid(self, is_counted: fn(Date) -> Bool) -> Int {
+  -@movements.sum(m => if m.cents < 0 and m.label != "lost" and is_counted(m.date) {
+    m.cents
+  } else {
+    0
+  })
+}
+
+fn Run.paid_back_on(self, date: Date) -> Bool {
+  @movements.any(movement => movement.label == "payback" and movement.date == date)
+}
 
 fn run_of(plan: Plan, family: Family) -> Run {
   var run = Run { plan, family }
@@ -96,6 +121,7 @@ fn run_of(plan: Plan, family: Family) -> Run {
     }
 
     run.lines.append(run.readings(year))
+    if plan.account is some(account) { run.lines.append(run.keep_account(account, year)) }
   }
 
   run
@@ -181,14 +207,77 @@ fn Run.readings(self, year: Int) -> List<Text> {
   if rows.is_empty() { [] } else { ["Counter Limit At the end of {year}"] + rows }
 }
 
+// Walks through every day of the year, and returns the account's table.
+fn Run.keep_account(edit self, account: Account, year: time.Year) -> List<Text> {
+  deposit = for_size(account.deposits, @family)
+  bills = @family.bills.sorted_by(bill => bill.date)
+  last_day = Date { year, month: 12, day: 31 }
+  var rows = List<Text>(), unpaid = 0
+  if @balance() > 0 {
+    rows.push("Jan 1 carried over {dollars(@balance())} {dollars(@balance())}")
+  }
+
+  for date in Date { year, month: 1, day: 1 }.through(last_day) {
+    if date.day == 1 and (deposit.is_monthly or date.month == 1) {
+      rows.append(@move(date, "deposit", deposit.cents))
+      repaid = @affordable(unpaid)
+      rows.append(@move(date, "payback", -repaid))
+      unpaid -= repaid
+    }
+
+    for number, bill in bills {
+      if bill.date != date { continue }
+      if not account.only_for.is_empty() and not account.only_for.has(bill.care) { continue }
+      share = @history.sum(p => if p.is_family and p.number == number { p.cents } else { 0 })
+      cents = @affordable(share)
+      rows.append(@move(date, "{bill.person}'s {dollars(bill.cents)} {bill.care} bill", -cents))
+      unpaid += share - cents
+    }
+  }
+
+  kept = if account.carries_over { @affordable(account.most_kept else @balance()) } else { 0 }
+  rows.append(@move(last_day, "lost", kept - @balance()))
+  if rows.is_empty() { [] } else { ["Date Account In Out Balance"] + rows }
+}
+
+// How many of the wanted cents the account has.
+fn Run.affordable(self, wanted: Int) -> Int {
+  balance = @balance()
+  var cents = 0
+  while cents < wanted and cents < balance { cents += 1 }
+  cents
+}
+
+// Returns the movement's row, if it has one.
+fn Run.move(edit self, date: Date, label: Str, cents: Int) -> List<Text> {
+  if cents == 0 { return [] }
+  @movements.push(Movement { date, label, cents })
+  ["{short_date(date)} {label} {dollars(cents.abs())} {dollars(@balance())}"]
+}
+
 fn comparison(family: Family, runs: [Run]) -> List<Text> {
   ranked = runs.sorted_by(run => run.cost())
+  has_account = runs.any(run => run.plan.account is not none)
   var lines: List<Text> = [
     "{family.name}: what each plan costs",
-    "Plan Premiums Share of bills Cost to family Plan paid",
+    if has_account {
+      "Plan Premiums Share of bills Account paid Cost to family Plan paid Left in account"
+    } else {
+      "Plan Premiums Share of bills Cost to family Plan paid"
+    },
   ]
   for run in ranked {
-    amounts = [run.premiums(), run.paid(by_family: true), run.cost(), run.paid(by_family: false)]
+    var amounts: List<Int> = [
+      run.premiums(),
+      run.paid(by_family: true),
+      run.cost(),
+      run.paid(by_family: false),
+    ]
+    if has_account {
+      amounts.insert(2, run.account_paid(_ => true))
+      amounts.push(run.balance())
+    }
+
     lines.push("{run.plan.name} {amounts.map(dollars).join(" ")}")
   }
 
@@ -197,7 +286,9 @@ fn comparison(family: Family, runs: [Run]) -> List<Text> {
     for year in family.years {
       costs = ranked.map(
         run => dollars(
-          12 * run.premium() + run.paid(by_family: true, Span { first: year, last: year })
+          12 * run.premium()
+            + run.paid(by_family: true, Span { first: year, last: year })
+            - run.account_paid(date => date.year == year)
         )
       )
       lines.push("{year} {costs.join(" ")}")
@@ -240,13 +331,16 @@ fn overtakes(family: Family, runs: [Run]) -> List<Text> {
       } else {
         0
       })
+
+      costs[at] -= run.account_paid(day => day == date)
     }
 
     for a in 0..runs.size {
       for b in 0..runs.size {
         if costs[a] < costs[b] and was_dearer[a][b] {
           change = "{runs[a].plan.name} overtook {runs[b].plan.name} {dollars(costs[a])} {dollars(costs[b])}"
-          rows.push("{short_date(date)}, {date.year} {change} {paid_on(date, family)}")
+          after = paid_on(date, family, runs[a].paid_back_on(date) or runs[b].paid_back_on(date))
+          rows.push("{short_date(date)}, {date.year} {change} {after}")
         }
 
         if costs[a] != costs[b] { was_dearer[a][b] = costs[a] > costs[b] }
@@ -261,12 +355,13 @@ fn overtakes(family: Family, runs: [Run]) -> List<Text> {
   }
 }
 
-fn paid_on(date: Date, family: Family) -> Text {
+fn paid_on(date: Date, family: Family, paid_back: Bool) -> Text {
+  monthly = if paid_back { "premiums and payback" } else { "premiums" }
   bills = match family.bills.filter(bill => bill.date == date) {
-    [] => return "premiums"
+    [] => return monthly
     [bill] => "{bill.person}'s {dollars(bill.cents)} {bill.care} bill"
     several => "{several.size} bills for {dollars(several.sum(bill => bill.cents))}"
   }
 
-  if date.day == 1 { "premiums and {bills}" } else { bills }
+  if date.day == 1 { "{monthly} and {bills}" } else { bills }
 }
