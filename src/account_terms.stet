@@ -1,5 +1,5 @@
 // What a plan says about the health account that the employer pairs with it.
-import time
+import time { Date }
 import ./money { Money }
 
 // A yearly deposit arrives on January 1, and a monthly one on the 1st of each month.
@@ -44,6 +44,15 @@ pub spec fn Deposit.cents_in_first(self, months: Int) -> Int {
   match self {
     :yearly(amount) => if months > 0 { amount.units } else { 0 }
     :monthly(amount) => months * amount.units
+  }
+}
+
+// What a year's deposits have come to by the end of a date.
+pub spec fn Deposit.cents_by(self, year: Int, date: Date) -> Int {
+  if date.year < year {
+    0
+  } else {
+    @cents_in_first(if date.year == year { date.month } else { 12 })
   }
 }
 

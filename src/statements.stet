@@ -70,6 +70,18 @@ pub fn run(plan: Plan, family: Family) -> Statement {
     end_with_readings(result.years, plan.limits(family.people.size), family.people.size)
   }
 
+  // The account begins empty, and each year opens with what the one before it kept.
+  claim if succeeds {
+    result.has_account == (plan.account_terms(family.people.size) is not none)
+      and keep_account(result.years, plan.account_terms(family.people.size))
+  }
+
+  // Every cent deposited is paid out, lost or left.
+  claim if succeeds {
+    cents_deposited(plan.account_terms(family.people.size), family.years.size)
+      == cents_accounted_for(result.years)
+  }
+
   monthly_premium = plan.monthly_premium(family.people.size)
   account_terms = plan.account_terms(family.people.size)
   if not can_add_up(family, monthly_premium) or not can_add_up_deposits(family, account_terms) {
@@ -82,6 +94,8 @@ pub fn run(plan: Plan, family: Family) -> Statement {
     invariant books.counters.limits() == limits and books.paid == all_splits(years)
     invariant lists_bills_of(years, family.years[..done])
     invariant end_with_readings(years, limits, family.people.size)
+    invariant keep_account(years, account_terms)
+    invariant cents_deposited(account_terms, done) == cents_accounted_for(years)
 
     splits = books.pay_all(plan, year.bills)
     readings = books.read_meters(year.number, family.people.size)
@@ -99,6 +113,8 @@ pub fn run(plan: Plan, family: Family) -> Statement {
 
 // What's in the account after these years.
 fn kept_after(years: [YearStatement]) -> Money {
+  claim result.units == cents_left(years)
+
   last = years.last() else return 0
   accounts.closing_balance(last.account)
 }
@@ -257,7 +273,11 @@ pub fn Statement.cost(self) -> Money {
   @totals().cost()
 }
 
-pub fn Statement.left_in_account(self) -> Money { kept_after(@years) }
+pub fn Statement.left_in_account(self) -> Money {
+  claim result.units == cents_left(@years)
+
+  kept_after(@years)
+}
 
 // The rest of this file gives the terms that the claims use.
 
@@ -282,6 +302,27 @@ spec fn cents_at_stake(family: Family, monthly_premium: Money) -> Int {
 
 spec fn cents_deposited(account_terms: AccountTerms?, years: Int) -> Int {
   if account_terms is some(terms) { terms.deposit.cents_in_first(12) * years } else { 0 }
+}
+
+spec fn cents_left(years: [YearStatement]) -> Int {
+  if years.size == 0 { 0 } else { accounts.cents_left(years[years.size - 1].account) }
+}
+
+// All that the account has paid out or lost, and what it has left.
+spec fn cents_accounted_for(years: [YearStatement]) -> Int {
+  years.sum(year => year.account_cents() + accounts.cents_for(year.account, :lost))
+    + cents_left(years)
+}
+
+spec fn keep_account(years: [YearStatement], account_terms: AccountTerms?) -> Bool {
+  every at, year in years {
+    if account_terms is some(terms) {
+      accounts.follow_terms(year.account, terms, year.number, cents_left(years[..at]), year.splits)
+        and accounts.never_overpay(year.account, terms, year.splits)
+    } else {
+      year.account.is_empty()
+    }
+  }
 }
 
 spec fn all_splits(years: [YearStatement]) -> [Split] { years.flat_map(year => year.splits) }
