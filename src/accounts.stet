@@ -26,6 +26,7 @@ pub fn run_year(
   proved require are_by_date_in(splits, year)
   claim follow_terms(result, terms, year, opening.units, splits)
   claim never_overpay(result, terms, splits)
+  claim paid_cents(result) <= splits.sum(split => split.family_cents())
 
   var account = Account { terms, today: Date { year, month: 1, day: 1 } }
   account.record(:carried_over, opening)
@@ -41,6 +42,13 @@ pub fn run_year(
   }
 
   account.advance_to(Date { year, month: 12, day: 31 })
+
+  // These steps make the proof quicker and steadier.
+  prove cents_due_by(splits, terms, account.today) <= splits.sum(split => split.family_cents())
+  prove every date: Date {
+    has_paid_all_it_can(account.entries, terms, year, opening.units, splits, date)
+  }
+
   account.record(:lost, account.balance - terms.carry_over.kept_of(account.balance))
   account.entries
 }

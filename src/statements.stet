@@ -30,12 +30,14 @@ pub fn Split.plan_pays(self) -> Money {
 pub data Reading { limit: Limit, totals: List<Money> }
 
 // `account` is empty if the plan has none, or if no money was in it.
-pub data YearStatement {
-  number: time.Year,
-  splits: List<Split>,
-  readings: List<Reading>,
-  account: List<Entry>,
+pub type YearStatement {
+  pub readonly number: time.Year,
+  pub readonly splits: List<Split>,
+  pub readonly readings: List<Reading>,
+  pub readonly account: List<Entry>,
 }
+  // The family never makes money from its account, so a year costs at least its premiums.
+  claim @account_cents() <= @family_cents()
 
 pub data Statement {
   plan: Text,
