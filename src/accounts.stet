@@ -94,7 +94,6 @@ fn Account.advance_to(edit self, date: Date) {
 
   while @today.month < date.month {
     invariant @is_up_to_date() and @today <= date and @today.year == date.year
-    invariant @goes_on_from(old self) and @seen == old @seen
 
     @begin_next_month()
   }

@@ -67,6 +67,8 @@ pub fn find(family_statements: [Statement]) -> List<Overtake> {
   var found = List<Overtake>()
   for at, own in family_statements {
     invariant every overtake in found { is_real(overtake, family_statements) }
+
+    // Nothing has been missed for the plans so far.
     invariant every done in 0..at {
       every rival in family_statements { has_all(found, family_statements[done], rival) }
     }

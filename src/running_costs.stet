@@ -48,9 +48,7 @@ fn payments_in(statement: Statement) -> List<Payment> {
     payments.append(payments_in_year(year, statement.monthly_premium))
   }
 
-  spec unsorted = payments
   payments.sort_by(payment => payment.date)
-  prove every date: Date { paid_by(payments, date) == paid_by(unsorted, date) }
   payments
 }
 

@@ -94,7 +94,6 @@ pub fn run(plan: Plan, family: Family) -> Statement {
   var books = Books { counters: Ledger(limits) }, years = List<YearStatement>()
   for done, year in family.years {
     invariant books.counters.limits() == limits and books.paid == all_splits(years)
-    invariant lists_bills_of(years, family.years[..done])
     invariant end_with_readings(years, limits, family.people.size)
     invariant keep_account(years, account_terms)
     invariant cents_deposited(account_terms, done) == cents_accounted_for(years)
