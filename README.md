@@ -7,7 +7,7 @@
     tmp/whopays examples/*.txt --brief
     tmp/whopays examples/*.txt --family Parks --plan Silver --plan Gold
 
-`--brief` leaves out the bill-by-bill statements. The exit code is 1 for a mistake in a description or an unknown name in an option, 2 for a wrong command line or a file that can't be read, and 3 if the output couldn't be written. If a pipe's reader stops early, as `head` does, it ends quietly with 141.
+`--brief` leaves out the bill-by-bill statements, and their accounts' tables. The exit code is 1 for a mistake in a description or an unknown name in an option, 2 for a wrong command line or a file that can't be read, and 3 if the output couldn't be written. If a pipe's reader stops early, as `head` does, it ends quietly with 141.
 
 ## An example
 
@@ -69,6 +69,9 @@ Each line says one thing. Indentation is only for the reader. Plans, families an
 | `care office, drugs` | The kinds of care that a bill can be for. |
 | `plan NAME` | Begins a plan. |
 | `premium $100 a month` | What the family pays on the 1st of each month. |
+| `account $1,000 a year` or `account $150 a month` | What the employer deposits in the family's health account. |
+| `account only for office, drugs` | The account pays for no other kinds of care. |
+| `account carries over` or `account carries over up to $500` | What's kept of the balance at the end of a year. |
 | `counter NAME: $1,000 per person, $1,500 per family` | A counter, with one or more limits. It goes above the stages that name it. |
 | `for office, drugs` or `for anything else` | Begins the stages for those kinds of care. |
 | `stage NAME: family pays 20% toward A, B; plan pays 80% toward C` | A stage, with a clause for each payer. `toward` is optional. If there's just one clause, the other payer pays the rest. |
@@ -86,11 +89,63 @@ Each line says one thing. Indentation is only for the reader. Plans, families an
 
 **Limits.** A limit is `per bill`, `per person`, `per family`, `per person for life` or `per family for life`. Those that are `per person` or `per family` start again each year. A counter is full for a bill once any of its limits is. So a copay is a counter with a limit `per bill`, and a cap on benefits is a counter that the plan pays toward. examples/plans.txt has both.
 
-**Family sizes.** Later lines can give larger families other terms, as in `premium $260 a month for 2 or more` and `counter deductible for 2 or more: $7,000 per family`. The largest size that fits replaces the others.
+**Family sizes.** Later lines can give larger families other terms, as in `premium $260 a month for 2 or more`, `account $150 a month for 2 or more` and `counter deductible for 2 or more: $7,000 per family`. The largest size that fits replaces the others.
 
-**Overtaking.** A plan's cost is its premiums plus the family's share of the bills. It overtakes another plan on the day that its cost so far becomes the lower of the two, after being the higher.
+**Overtaking.** A plan's cost is its premiums plus the family's share of the bills, less what its account paid. It overtakes another plan on the day that its cost so far becomes the lower of the two, after being the higher.
 
 NOTES.md has the rules for rounding, and other details.
+
+## Health accounts
+
+An employer can pair a plan with an account that pays the family's share. Add these lines to Basic, in the example above:
+
+```
+  account $400 a month
+  account only for hospital
+  account carries over up to $500
+```
+
+Each year's statement then ends with a table of the account, and the comparison comes out the other way:
+
+```
+Date    Account                              In        Out    Balance
+Jan 1   deposit                         $400.00               $400.00
+Feb 1   deposit                         $400.00               $800.00
+Mar 1   deposit                         $400.00             $1,200.00
+Mar 5   Ann's $10,000.00 hospital bill           $1,200.00      $0.00
+Apr 1   deposit                         $400.00               $400.00
+Apr 1   payback                                    $400.00      $0.00
+May 1   deposit                         $400.00               $400.00
+May 1   payback                                    $400.00      $0.00
+Jun 1   deposit                         $400.00               $400.00
+Jul 1   deposit                         $400.00               $800.00
+Aug 1   deposit                         $400.00             $1,200.00
+Sep 1   deposit                         $400.00             $1,600.00
+Oct 1   deposit                         $400.00             $2,000.00
+Nov 1   deposit                         $400.00             $2,400.00
+Dec 1   deposit                         $400.00             $2,800.00
+Dec 31  lost                                     $2,300.00    $500.00
+
+Lee: what each plan costs
+=========================
+Plan    Premiums  Share of bills  Account paid  Cost to family   Plan paid  Left in account
+Basic  $1,200.00       $2,520.00     $2,000.00       $1,720.00   $8,080.00          $500.00
+Full   $3,600.00           $0.00         $0.00       $3,600.00  $10,600.00            $0.00
+
+Date         Became cheaper       Cost so far    Against  After
+Mar 5, 2027  Full overtook Basic      $900.00  $1,100.00  Ann's $10,000.00 hospital bill
+Apr 1, 2027  Basic overtook Full      $800.00  $1,200.00  premiums and payback
+
+Basic costs the least, $1,880.00 less than Full.
+```
+
+**Describing it.** An `account` line may go wherever a premium may. A plan with an account needs a deposit, even if it's $0, and one family size may have a yearly deposit and another a monthly one. `only for` and `carries over` are optional. Each may be given once, and applies to every size.
+
+**Paying.** Each family has one account under the plan, which begins empty. In each listed year, a yearly deposit arrives on January 1, and a monthly one on the 1st of each month, before that day's bills. The stages split a bill as they would with no account, so the counters advance just the same. The account then pays as much of the family's share as its balance allows. What it lacked the money for is paid back from later deposits of the same year, as each arrives. It never pays for an earlier year's bill, or for care that `only for` leaves out.
+
+**The end of a year.** After December 31's bills, the balance is lost, even in the last year. `account carries over` keeps all of it, and `up to` keeps at most that amount. What's kept opens the next listed year.
+
+**Cost.** Each payment lowers the plan's cost on its own date, so a cost so far can fall. "Left in account" is what's kept after the last year, and doesn't lower the cost. That column and "Account paid" are there only if a plan that's being compared has an account.
 
 ## What's proved, and what's tested
 
@@ -109,22 +164,31 @@ The proofs begin with the plans and families as they've been read, and end with 
 - Every bill is paid once, in order of date, in its own year, and by the stages that the plan holds for its care.
 - The room that a bill finds under a limit is that limit, less what earlier bills put toward it for the same person, family or year, as the limit's words say. A limit per bill always begins empty.
 - Each year ends with a reading of every limit that outlasts a bill, which equals the money that the statement shows going toward it.
-- The premium and the limits are those for the largest size that fits the family. No limit is there twice. At every size, each counter that a stage names has a limit.
+- The premium, the deposit and the limits are those for the largest size that fits the family. No limit is there twice. At every size, each counter that a stage names has a limit.
 - Each of the family's years is from 1000 to 9999.
-- A plan's cost is twelve premiums for each year, plus the family's share of every bill.
+- A plan's cost is twelve premiums for each year, plus the family's share of every bill, less what the account paid. No year costs less than its premiums.
+
+**Proved of an account:**
+
+- Every cent deposited is paid out, lost or left. Each balance is the one before it, with that row's money added or taken away, so none is negative. No row is for $0.
+- At no date has it paid more in a year than the family's share so far of that year's bills that it's for.
+- By the end of each date it has paid all of that share, or else all that it has had that year, which is what was carried over and the deposits so far.
+- It begins empty, and gets the plan's deposits in each listed year. It keeps just what the plan lets it carry over, and that opens the next listed year. "Left in account" is what the last year kept.
+- Under a plan with no account, nothing is deposited or paid.
 
 **Proved of a comparison:**
 
 - The plans are ranked by cost. Those named as costing the least are exactly those that no other costs less than, and the amount saved is the difference from the next cheapest.
-- A cost so far is the premiums and shares up to the end of its date, and the last one is the plan's whole cost.
+- A cost so far is the premiums and shares up to the end of its date, less what the account had paid by then, and the last one is the plan's whole cost.
 - Every date on which one plan overtook another is found, and no other, with both plans' costs so far, in order of date. None is listed twice, given that the plans have different names. That the reader refuses two plans with one name is only tested.
 
 **Only tested:**
 
 - Reading the descriptions, and refusing their mistakes. That includes where a comment begins, kinds of care that differ only in case, how a year is written, which `for` line a kind of care gets, the dates of a bill that repeats, and the order of one day's bills.
+- The order and dates of an account's rows, and how one day's payments are divided between a payback and that day's bills.
 - Choosing plans and families by the options, and running each chosen family under each chosen plan.
-- All that's printed: putting each amount and name in its cell, the "After" column, and the exit codes.
+- All that's printed: putting each amount and name in its cell, the "After" column, which columns the cost table has, and the exit codes.
 
-For those, the tests invent plans and families, write them down, run the command, and compare every word that it prints with a slow model that pays a cent at a time (src/model.tests). test/large.sh checks that each of 264,000 printed bills adds up.
+For those, the tests invent plans and families, write them down, run the command, and compare every word that it prints with a slow model that pays a cent at a time (src/model.tests). test/large.sh checks that each of 264,000 printed bills adds up, and test/large_accounts.sh that 9,000 years of deposits do.
 
-**Checked on each run:** a family's premiums and bills have to be small enough to add up, which means less than about $92 quadrillion. It's proved that a plan and a family that have been read are refused only if they aren't.
+**Checked on each run:** a family's premiums and bills have to be small enough to add up, which means less than about $92 quadrillion. So do its deposits, by themselves. It's proved that a plan and a family that have been read are refused only if they aren't.
