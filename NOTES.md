@@ -1,18 +1,18 @@
 # Notes
 
 ## Open questions
-- **Are deposits added to the premiums and bills, to judge what's too large?** They're taken not to be, since no total has both. A family's deposits over all its years have to fit in about $92 quadrillion by themselves, even if the account never keeps them.
+- **What does a credit do when it's more than a limit has room for?** The ticket advances a counter by the credit's amount, but no counter may go beyond its limit (rule 4). So each limit is taken to stop when it's full, while the counter's other limits still get the whole amount. With $1,000 per person and $1,500 per family, a credit of $1,200 leaves Ann at $1,000 and the family at $1,200, though her bills could only have put $1,000 toward the family's limit. The statement's line shows the amount as it was written.
 
 ## Rules that must always hold
 1. The family's share and the plan's share add up to each bill exactly, and neither is negative.
 2. A limit that's reached partway through a bill takes effect at that cent. The rest of the bill goes to the next stage.
-3. Money advances only the counters that its clause names, and only for the person, family, year or bill that it belongs to.
-4. No counter ever goes beyond its limit.
+3. Money advances only the counters that its clause or its credit names, and only for the person, family, year or bill that it belongs to.
+4. No counter ever goes beyond its limit, even by a credit.
 5. Each part of a bill is shared by its stage's percentages, to the nearest cent.
 6. Every time that one plan overtakes another is reported, and no other.
 7. A description with a mistake in it, such as a misspelled name, is refused with its file and line. It never gives numbers.
 8. Every bill is paid once, by the stages for its care. Each counter that those stages name has a limit at every family size.
-9. The limits reached and the year-end readings agree with the parts that the statement shows.
+9. The limits reached and the year-end readings agree with the parts and the credits that the statement shows. Only a bill's part is listed as reaching a limit.
 10. The plans that are named as costing the least do, and the last cost so far is the cost in the table.
 11. No two kinds of care differ only in upper and lower case.
 12. Text is dropped as a comment only after a `#` that begins its line, apart from white space, or that stands alone.
@@ -20,6 +20,8 @@
 14. Every cent deposited in an account is paid out, lost or left, and the balance is never negative.
 15. At no date has an account paid more in a year than the family's share so far of that year's bills that it's for.
 16. A comparison in which no plan has an account prints nothing about accounts: no table, column or word.
+17. A credit isn't a bill. Nobody pays it, the account included, and it changes a cost only through how the bills are split.
+18. A family with no credit gets a report that credits have no part in: no line, blank line or amount.
 
 ## Other rules that a user would notice
 - A plan's cost is the family's premiums plus its share of the bills, less what its account paid. Money that's left in the account doesn't lower it. The employer's part of the premium, and taxes, are left out.
@@ -31,10 +33,13 @@
 - Bills are paid in order of date, and those of one day in the order that they're written.
 - Twelve premiums are charged for each listed year, even one with no bills. A year that isn't listed costs nothing.
 - Deposits arrive in each listed year, even one with no bills. A year that isn't listed adds nothing to an account, and loses nothing from it.
+- Deposits are judged too large by themselves, and not together with the premiums and bills. A family's deposits over all its years have to fit in about $92 quadrillion, even if the account never keeps them.
 - An account's payment counts on its own date, so a payback can make a cost so far fall. What's still owed after December's deposit is never paid back.
 - A deposit makes at most one `payback` row, however many bills it's for. A bill's row names the whole bill, without its note.
 - "After" joins all that it names with "and", as in `premiums and payback and Ann's $400.00 office bill`. A third plan's payback isn't named.
 - If a plan has no deposit, and has both `account only for` and `account carries over`, the earlier line is reported.
+- A credit's line names a counter even if the credit doesn't move it, as when the credit is for $0, or the counter is full or only has a limit per bill.
+- Credits are never too large to add up, since each limit stops when it's full.
 - Costs so far, and limits for life, run on across all of a family's years. Years that are alternatives to each other have to be written as separate families.
 - A monthly bill that begins on the 31st falls on the last day of each shorter month.
 - A stage that names a full counter takes nothing, even if the clause that names it pays 0%.
@@ -47,5 +52,5 @@
 - Names and keywords are case-sensitive. A month is written as `Mar` or `March`.
 - In a name, invisible characters are dropped, any run of spaces is one space, and it doesn't matter how an accent was typed. That holds in the options too.
 - Quotes in the name of a plan or a family don't make a note, so `plan "Option #1"` is a mistake. A tab or a no-break space beside a `#` counts as a space.
-- Only one mistake is reported, and it isn't always the earliest, since every file's headings and `care` lines are checked first, along with most misplaced `#`s. It's reported even if it's in a plan or a family that the options leave out.
+- Only one mistake is reported, and it isn't always the earliest, since every file's headings and `care` lines are checked first, along with most misplaced `#`s, and whether any plan has a credit's counters is checked last. It's reported even if it's in a plan or a family that the options leave out.
 - Plans that tie are all named as costing the least. The amount saved is against the next cheapest plan.
