@@ -6,8 +6,11 @@ import ./money { Money }
 // `person` is a position in the family's people. `note` is empty if the bill has none.
 pub data Bill { date: Date, person: Size, care: Text, amount: Money, note: Text = "" }
 
-// The bills of one day are in the order that they were written.
-pub data Year { number: time.Year, bills: List<Bill> }
+// What a person had already put toward some counters when the year began. Nobody pays it.
+pub data Credit { year: time.Year, person: Size, amount: Money, counters: List<Text> }
+
+// The credits, and the bills of one day, are in the order that they were written.
+pub data Year { number: time.Year, credits: List<Credit>, bills: List<Bill> }
 
 pub type Family {
   pub readonly name: Text,
@@ -17,6 +20,7 @@ pub type Family {
   claim @people.size > 0 and @years.size > 0 and are_in_order(@years)
   claim every year in @years { 1000 <= year.number <= 9999 }
   claim every year in @years { year.has_own_bills(@people.size) and year.is_by_date() }
+  claim every year in @years { year.has_own_credits(@people.size) }
 
 pub fn Family.bills_on(self, date: Date) -> [Bill] {
   claim every bill in result {
@@ -43,6 +47,7 @@ pub fn read(name: Str, heading: Line, body: [Line], care: [Text]) -> Family {
   var people = List<Text>(), years = List<Year>()
   for source in body {
     invariant are_in_order(years) and every year in years { year.has_own_bills(people.size) }
+    invariant every year in years { year.has_own_credits(people.size) }
 
     var line = copy source
     if line.eat("people") {
@@ -55,8 +60,13 @@ pub fn read(name: Str, heading: Line, body: [Line], care: [Text]) -> Family {
       bill = read_bill(edit line, read_day(edit line, year.number, month), people, care)
       dates = if line.eat("every") { read_repeats(edit line, bill.date) } else { [bill.date] }
       for date in dates { year.bills.push(Bill { ..bill, date }) }
+    } else if line.eat("credit") {
+      edit year = years.last() else fail line.mistake("a credit goes below a \"year\" line")
+      year.credits.push(read_credit(edit line, year.number, people))
     } else {
-      fail line.mistake("a line of a family begins with people, year, or a date such as Mar 5")
+      fail line.mistake(
+        "a line of a family begins with people, year, credit, or a date such as Mar 5"
+      )
     }
 
     line.expect_end()
@@ -69,7 +79,7 @@ pub fn read(name: Str, heading: Line, body: [Line], care: [Text]) -> Family {
 }
 
 fn read_year(edit line: Line, after: Int?) -> Year {
-  claim if succeeds { result.bills.is_empty() }
+  claim if succeeds { result.credits.is_empty() and result.bills.is_empty() }
   claim if succeeds and after is some(previous) { result.number > previous }
 
   number = line.year()
@@ -77,7 +87,17 @@ fn read_year(edit line: Line, after: Int?) -> Year {
     fail line.mistake("the years have to be in order, and this one isn't after {previous}")
   }
 
-  Year { number, bills: [] }
+  Year { number, credits: [], bills: [] }
+}
+
+// What follows "credit": Ann $400 toward deductible, out-of-pocket
+fn read_credit(edit line: Line, year: time.Year, people: [Text]) -> Credit {
+  claim if succeeds { result.year == year and result.person < people.size }
+
+  person = line.choice("a person in this family", people)
+  amount = line.money()
+  line.expect_words("toward")
+  Credit { year, person, amount, counters: line.names("a counter") }
 }
 
 // Consumes the name of a month, in full or as its first three letters.
@@ -182,6 +202,10 @@ spec fn are_in_order(years: [Year]) -> Bool {
 // Whether each bill is dated in this year, and is for one of the family's people.
 pub spec fn Year.has_own_bills(self, people: Int) -> Bool {
   every bill in @bills { bill.date.year == @number and bill.person < people }
+}
+
+spec fn Year.has_own_credits(self, people: Int) -> Bool {
+  every credit in @credits { credit.year == @number and credit.person < people }
 }
 
 spec fn Year.is_by_date(self) -> Bool {

@@ -61,7 +61,43 @@ test "mistakes in bills" {
   expect bill_mistake("Feb 1 Ann spa $1") == `4: "spa" isn't a kind of care (try office, hospital)`
   expect bill_mistake(`Feb 1 Ann office $1 "flu`) == "4: this quote is never closed"
   expect bill_mistake("5 Mar Ann office $1")
-    == "4: a line of a family begins with people, year, or a date such as Mar 5"
+    == "4: a line of a family begins with people, year, credit, or a date such as Mar 5"
+}
+
+test "credits may be anywhere among a year's bills, and keep their order" {
+  parks = family("""
+    people Ann, Bo
+    year 2027
+      credit Bo $1,200.50 toward maximum, deductible  # a comment
+      Mar 5 Ann office $1
+      credit Ann $0 toward deductible
+    year 2028
+    year 2029
+      credit Ann $7 toward maximum
+    """)
+  expect parks.years.map(year => year.bills.size) == [1, 0, 0]
+  expect parks.years.map(year => year.credits) == [
+    [
+      Credit { year: 2027, person: 1, amount: 1200.50, counters: ["maximum", "deductible"] },
+      Credit { year: 2027, person: 0, amount: 0, counters: ["deductible"] },
+    ],
+    [],
+    [Credit { year: 2029, person: 0, amount: 7, counters: ["maximum"] }],
+  ]
+}
+
+test "mistakes in credits" {
+  expect mistake("people Ann|credit Ann $1 toward a|year 2027")
+    == `3: a credit goes below a "year" line`
+  expect bill_mistake("credit Bo $1 toward a") == `4: "Bo" isn't a person in this family (try Ann)`
+  expect bill_mistake("credit Ann $1 toward a, b, a") == `4: "a" is listed twice`
+  expect bill_mistake("credit Ann {each("1", "-$1", "$-1")} toward a")
+    == "4: expected an amount, such as $1,500 or $19.99"
+  expect bill_mistake("credit Ann $1") == `4: expected "toward"`
+  expect bill_mistake("credit Ann $1 toward{each("", " a,")}")
+    == "4: expected the name of a counter"
+  expect bill_mistake("credit Ann $1 toward a {each("b", "every month", `"note"`)}")
+    == "4: expected the end of the line"
 }
 
 fn dates(start: Str, repeats: Str) -> Text {
