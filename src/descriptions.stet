@@ -33,6 +33,7 @@ pub fn read(sources: [Source]) -> Description {
   for source in sources { outline(source, edit care, edit blocks) }
 
   var description = Description { plans: [], families: [] }, seen = Set<(Subject, Text)>()
+  var credited_counters = List<Line>()
   for Block { subject, name, heading, body } in blocks {
     if not seen.add((subject, name)) {
       fail heading.mistake("there's already a {subject.name} called \"{name}\"")
@@ -40,11 +41,23 @@ pub fn read(sources: [Source]) -> Description {
 
     match subject {
       :plan => description.plans.push(plans.read(name, heading, body, care.kinds))
-      :family => description.families.push(families.read(name, heading, body, care.kinds))
+      :family => description.families.push(
+        families.read(name, heading, body, care.kinds, edit credited_counters)
+      )
     }
   }
 
+  refuse_unknown_counters(credited_counters, description.plans)
   description
+}
+
+// Each plan ignores a counter that it doesn't have, so a misspelled one would quietly do nothing.
+fn refuse_unknown_counters(credited_counters: [Line], all_plans: [Plan]) {
+  known = Set.of(all_plans.flat_map(plan => plan.counter_names())).keys()
+  for written in credited_counters {
+    var line = copy written
+    _ = line.names("a counter of any plan", known)
+  }
 }
 
 // Adds the file's kinds of care and its blocks to those found so far.

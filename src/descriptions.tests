@@ -43,6 +43,34 @@ test "a stray clause isn't taken for a heading" {
     == `first:5:3: this clause has to be on a line that begins "stage NAME:"`
 }
 
+fn plan_with(name: Str, counter: Str) -> Text {
+  """
+    plan {name}
+      premium $0 a month
+      counter {counter}: $1 per bill
+      for anything else
+        stage first: family pays 100% toward {counter}
+        stage then: plan pays 100%
+
+    """
+}
+
+test "each of a credit's counters has to be in some plan, in any of the files" {
+  credited = "care office\n{family_text}credit Ann $1 toward cap, copay\n"
+  expect mistake(plan_with("A", "cap") + credited, plan_with("B", "copay")) == "no mistake"
+  expect mistake(credited, plan_with("A", "cap") + plan_with("B", "Copay") + plan_with("C", "cap"))
+    == `first:6:27: "copay" isn't a counter of any plan (try cap, Copay)`
+  expect mistake(credited, each("", plan_text))
+    == `first:6:22: "cap" isn't a counter of any plan (none is declared)`
+}
+
+test "a credit isn't blamed for a slip in the line that declares its counter" {
+  expect mistake(
+    "care office\n{family_text}credit Ann $1 toward cap",
+    plan_with("A", "cap").replace("counter", "countr"),
+  ) == "second:3:3: a line of a plan begins with premium, account, counter, for or stage"
+}
+
 test "invented plans and families read back as they were written" (seed: u64) {
   world = invented.world(seed)
   description = describe(world.description())

@@ -43,7 +43,17 @@ pub fn Family.bills_on(self, date: Date) -> [Bill] {
 }
 
 // Reads the lines below `heading`. `care` lists all the kinds of care.
-pub fn read(name: Str, heading: Line, body: [Line], care: [Text]) -> Family {
+// The plans may not have been read yet, so each credit's line is added to `credited_counters`, from
+// where its counters begin, for the caller to check.
+pub fn read(
+  name: Str,
+  heading: Line,
+  body: [Line],
+  care: [Text],
+  edit credited_counters: List<Line>,
+) -> Family {
+  from body
+
   var people = List<Text>(), years = List<Year>()
   for source in body {
     invariant are_in_order(years) and every year in years { year.has_own_bills(people.size) }
@@ -62,7 +72,7 @@ pub fn read(name: Str, heading: Line, body: [Line], care: [Text]) -> Family {
       for date in dates { year.bills.push(Bill { ..bill, date }) }
     } else if line.eat("credit") {
       edit year = years.last() else fail line.mistake("a credit goes below a \"year\" line")
-      year.credits.push(read_credit(edit line, year.number, people))
+      year.credits.push(read_credit(edit line, year.number, people, edit credited_counters))
     } else {
       fail line.mistake(
         "a line of a family begins with people, year, credit, or a date such as Mar 5"
@@ -91,12 +101,18 @@ fn read_year(edit line: Line, after: Int?) -> Year {
 }
 
 // What follows "credit": Ann $400 toward deductible, out-of-pocket
-fn read_credit(edit line: Line, year: time.Year, people: [Text]) -> Credit {
+fn read_credit(
+  edit line: Line,
+  year: time.Year,
+  people: [Text],
+  edit credited_counters: List<Line>,
+) -> Credit {
   claim if succeeds { result.year == year and result.person < people.size }
 
   person = line.choice("a person in this family", people)
   amount = line.money()
   line.expect_words("toward")
+  credited_counters.push(line)
   Credit { year, person, amount, counters: line.names("a counter") }
 }
 

@@ -3,7 +3,8 @@ fn family(body: Str) -> Family {
   text = "family Test\n" + body.replace("|", "\n")
   all_lines = lines.split("test", text)
   care: List<Text> = ["office", "hospital"]
-  read("Test", all_lines[0], all_lines[1..], care)
+  var credited_counters = List<Line>()
+  read("Test", all_lines[0], all_lines[1..], care, edit credited_counters)
 }
 
 fn mistake(body: Str) -> Text {

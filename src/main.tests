@@ -251,6 +251,7 @@ const every_form = """
   people Ann
   year 2027
   Mar 5 Ann office $1,180 "note" every 2 weeks until June 30
+  credit Ann $40.50 toward cap
   April 6 Ann hospital $1 every month
   """
 
@@ -332,6 +333,7 @@ const every_name = """
   family [Les Pérez]
     people [José], [Jose], [josé]
     year 2027
+      credit [José] $1 toward [dépense]
       Mar 5 [José] [café] $10
       Mar 6 [Jose] [cafe] $20
       Mar 7 [josé] [café] $30
@@ -838,5 +840,70 @@ test "monthly deposits pay the family back, which can put a plan ahead" with sce
 
         """,
     }
+  })
+}
+
+const basic = """
+  care office, hospital
+
+  plan Basic
+    premium $100 a month
+    counter deductible:    $1,000 per person, $1,500 per family
+    counter out-of-pocket: $2,000 per person
+    for anything else
+      stage deductible:  family pays 100% toward deductible, out-of-pocket
+      stage coinsurance: family pays 20% toward out-of-pocket; plan pays 80%
+      stage covered:     plan pays 100%
+
+  """
+
+const copay = """
+
+  plan Copay
+    premium $150 a month
+    counter copay:         $50 per bill
+    counter out-of-pocket: $3,000 per family
+    for anything else
+      stage copay:   family pays 100% toward copay, out-of-pocket
+      stage covered: plan pays 100%
+
+  """
+
+test "a mistake in a credit is refused at its own line" with scenarios {
+  lee = """
+    family Lee
+      people Ann
+      year 2027
+        credit Ann $400 toward out-of-pocket, deductable
+        Mar 5  Ann  office  $200
+    """
+  early = """
+    family Lee
+      people Ann
+      credit Ann $400 toward deductible
+      year 2027
+        Mar 5  Ann  office  $200
+    """
+  stranger = """
+    family Lee
+      people Ann
+      year 2027
+        credit Ann $100 toward deductible
+        credit Bo $400 toward deductible
+    """
+  with_tool(() => {
+    misspelled = refusal(
+      1,
+      `families.txt:4:43: "deductable" isn't a counter of any plan (try deductible, out-of-pocket, copay)`,
+    )
+    expect run_on(basic + copay, lee) == misspelled
+    expect run_on(basic + copay, "{lee}\nfamily Cy\npeople Cy\nyear 2027", "--family Cy")
+      == misspelled
+    expect run_on(basic + copay, lee.replace("deductable", "out-of-pocket"))
+      == refusal(1, `families.txt:4:43: "out-of-pocket" is listed twice`)
+    expect run_on(basic + copay, early)
+      == refusal(1, `families.txt:3:3: a credit goes below a "year" line`)
+    expect run_on(basic + copay, stranger)
+      == refusal(1, `families.txt:5:12: "Bo" isn't a person in this family (try Ann)`)
   })
 }

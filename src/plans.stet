@@ -90,6 +90,9 @@ pub fn Plan.limits(self, people: Size) -> List<Limit> {
   limits
 }
 
+// A plan has the same counters at every family size.
+pub fn Plan.counter_names(self) -> List<Text> { @counters.keys() }
+
 pub fn Plan.stages_for(self, care: Str) -> read Stages {
   claim result == @stages_of(care)
 
