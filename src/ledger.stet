@@ -160,6 +160,15 @@ pub fn Ledger.pay(edit self, stages: Stages, occasion: Occasion, amount: Money) 
   parts
 }
 
+// Advances these counters by a credit. Each of their limits stops when it's full, whatever room the
+// others have.
+pub fn Ledger.credit(edit self, counters: [Text], occasion: Occasion, amount: Money) {
+  for edit meter in @meters {
+    if meter.limit.scope == :per_bill or not counters.has(meter.limit.counter) { continue }
+    meter.advance(occasion, min(amount, meter.room(occasion)))
+  }
+}
+
 // The rest of this file gives the terms that the claims use.
 
 // Whether the stages split the amount into these parts, when their limits began with this room.

@@ -2,7 +2,7 @@
 import time
 import ./account_terms { AccountTerms }
 import ./accounts { Entry }
-import ./families { Bill, Family, Year }
+import ./families { Bill, Credit, Family, Year }
 import ./ledger { Ledger, Meter, Occasion, Part, Room }
 import ./money { Money }
 import ./plans { Plan }
@@ -98,6 +98,7 @@ pub fn run(plan: Plan, family: Family) -> Statement {
     invariant keep_account(years, account_terms)
     invariant cents_deposited(account_terms, done) == cents_accounted_for(years)
 
+    books.credit_all(year.credits)
     splits = books.pay_all(plan, year.bills)
     readings = books.read_meters(year.number, family.people.size)
     account = if account_terms is some(terms) {
@@ -166,6 +167,13 @@ type Books {
       }
     }
   }
+
+fn Books.credit_all(edit self, credits: [Credit]) {
+  for credit in credits {
+    occasion = Occasion { bill_number: @bill_number, person: credit.person, year: credit.year }
+    @counters.credit(credit.counters, occasion, credit.amount)
+  }
+}
 
 fn Books.pay_all(edit self, plan: Plan, bills: [Bill]) -> List<Split> {
   proved require plan.has_limits_in(@counters.limits())
