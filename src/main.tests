@@ -907,3 +907,295 @@ test "a mistake in a credit is refused at its own line" with scenarios {
       == refusal(1, `families.txt:5:12: "Bo" isn't a person in this family (try Ann)`)
   })
 }
+
+test "a credit is shown under the heading, and leaves the bills less room" with scenarios {
+  families = """
+    family Lee
+      people Ann, Bo
+      year 2027
+        credit Ann $400 toward deductible, out-of-pocket
+        Mar 5  Ann  hospital  $10,000
+        Jun 9  Bo   office    $600
+    """
+  with_tool(() => {
+    expect run_on(basic, families) == CommandResult {
+      stdout: """
+        Lee under Basic, 2027
+        ---------------------
+        Credit for Ann: $400.00 toward deductible, out-of-pocket
+
+        Date   Who  Care            Bill  Stage           Family       Plan  Limit reached
+        Mar 5  Ann  hospital  $10,000.00  deductible     $600.00      $0.00  deductible (Ann)
+                                          coinsurance  $1,000.00  $4,000.00  out-of-pocket (Ann)
+                                          covered          $0.00  $4,400.00
+        Jun 9  Bo   office       $600.00  deductible     $500.00      $0.00  deductible (family)
+                                          coinsurance     $20.00     $80.00
+        Total                 $10,600.00               $2,120.00  $8,480.00
+
+        Counter            Limit              At the end of 2027
+        deductible     $1,000.00  per person  Ann $1,000.00 (full), Bo $500.00
+        deductible     $1,500.00  per family  $1,500.00 (full)
+        out-of-pocket  $2,000.00  per person  Ann $2,000.00 (full), Bo $520.00
+
+        Lee: what each plan costs
+        =========================
+        Plan    Premiums  Share of bills  Cost to family  Plan paid
+        Basic  $1,200.00       $2,120.00       $3,320.00  $8,480.00
+
+
+        """,
+    }
+  })
+}
+
+test "credits add up, and each plan shows just its own counters" with scenarios {
+  families = """
+    family Lee
+      people Ann, Bo
+      year 2027
+        Jan 1  Ann  office  $200
+        credit Ann $700 toward out-of-pocket, deductible
+        Feb 2  Bo   office  $900
+        credit Ann $300 toward deductible
+        credit Bo $120.50 toward deductible
+      year 2028
+        Jan 1  Ann  office  $200
+    """
+  with_tool(() => {
+    expect run_on(basic + copay, families) == CommandResult {
+      stdout: """
+        Lee under Basic, 2027
+        ---------------------
+        Credit for Ann: $700.00 toward out-of-pocket, deductible
+        Credit for Ann: $300.00 toward deductible
+        Credit for Bo: $120.50 toward deductible
+
+        Date   Who  Care         Bill  Stage         Family     Plan  Limit reached
+        Jan 1  Ann  office    $200.00  coinsurance   $40.00  $160.00
+        Feb 2  Bo   office    $900.00  deductible   $379.50    $0.00  deductible (family)
+                                       coinsurance  $104.10  $416.40
+        Total               $1,100.00               $523.60  $576.40
+
+        Counter            Limit              At the end of 2027
+        deductible     $1,000.00  per person  Ann $1,000.00 (full), Bo $500.00
+        deductible     $1,500.00  per family  $1,500.00 (full)
+        out-of-pocket  $2,000.00  per person  Ann $740.00, Bo $483.60
+
+        Lee under Basic, 2028
+        ---------------------
+        Date   Who  Care       Bill  Stage        Family   Plan  Limit reached
+        Jan 1  Ann  office  $200.00  deductible  $200.00  $0.00
+        Total               $200.00              $200.00  $0.00
+
+        Counter            Limit              At the end of 2028
+        deductible     $1,000.00  per person  Ann $200.00, Bo $0.00
+        deductible     $1,500.00  per family  $200.00
+        out-of-pocket  $2,000.00  per person  Ann $200.00, Bo $0.00
+
+        Lee under Copay, 2027
+        ---------------------
+        Credit for Ann: $700.00 toward out-of-pocket
+
+        Date   Who  Care         Bill  Stage     Family       Plan  Limit reached
+        Jan 1  Ann  office    $200.00  copay     $50.00      $0.00  copay (this bill)
+                                       covered    $0.00    $150.00
+        Feb 2  Bo   office    $900.00  copay     $50.00      $0.00  copay (this bill)
+                                       covered    $0.00    $850.00
+        Total               $1,100.00           $100.00  $1,000.00
+
+        Counter            Limit              At the end of 2027
+        out-of-pocket  $3,000.00  per family  $800.00
+
+        Lee under Copay, 2028
+        ---------------------
+        Date   Who  Care       Bill  Stage    Family     Plan  Limit reached
+        Jan 1  Ann  office  $200.00  copay    $50.00    $0.00  copay (this bill)
+                                     covered   $0.00  $150.00
+        Total               $200.00           $50.00  $150.00
+
+        Counter            Limit              At the end of 2028
+        out-of-pocket  $3,000.00  per family  $50.00
+
+        Lee: what each plan costs
+        =========================
+        Plan    Premiums  Share of bills  Cost to family  Plan paid
+        Basic  $2,400.00         $723.60       $3,123.60    $576.40
+        Copay  $3,600.00         $150.00       $3,750.00  $1,150.00
+
+        Cost in      Basic      Copay
+        2027     $1,723.60  $1,900.00
+        2028     $1,400.00  $1,850.00
+
+        Date         Became cheaper        Cost so far    Against  After
+        Feb 2, 2027  Copay overtook Basic      $400.00    $723.60  Bo's $900.00 office bill
+        Sep 1, 2027  Basic overtook Copay    $1,423.60  $1,450.00  premiums
+
+        Basic costs the least, $626.40 less than Copay.
+
+
+        """,
+    }
+  })
+}
+
+test "a credit goes on counting under a limit for life, and leaves a limit per bill alone"
+    with scenarios {
+  dental = """
+    care braces
+
+    plan Dental
+      premium $30 a month
+      counter benefit: $400 per bill, $1,000 per person, $1,500 per person for life
+      for anything else
+        stage shared:      plan pays 50% toward benefit
+        stage not-covered: family pays 100%
+    """
+  families = """
+    family Diaz
+      people Cy, Di
+      year 2027
+        credit Cy $300 toward benefit
+        Apr 1  Cy  braces  $1,000  every 6 months
+      year 2028
+        credit Di $250 toward benefit
+      year 2029
+        Apr 1  Cy  braces  $1,000  every 6 months
+    """
+  with_tool(() => {
+    expect run_on(dental, families) == CommandResult {
+      stdout: """
+        Diaz under Dental, 2027
+        -----------------------
+        Credit for Cy: $300.00 toward benefit
+
+        Date   Who  Care         Bill  Stage           Family     Plan  Limit reached
+        Apr 1  Cy   braces  $1,000.00  shared         $400.00  $400.00  benefit (this bill)
+                                       not-covered    $200.00    $0.00
+        Oct 1  Cy   braces  $1,000.00  shared         $300.00  $300.00  benefit (Cy)
+                                       not-covered    $400.00    $0.00
+        Total               $2,000.00               $1,300.00  $700.00
+
+        Counter      Limit                       At the end of 2027
+        benefit  $1,000.00  per person           Cy $1,000.00 (full), Di $0.00
+        benefit  $1,500.00  per person for life  Cy $1,000.00, Di $0.00
+
+        Diaz under Dental, 2028
+        -----------------------
+        Credit for Di: $250.00 toward benefit
+
+        No bills.
+
+        Counter      Limit                       At the end of 2028
+        benefit  $1,000.00  per person           Cy $0.00, Di $250.00
+        benefit  $1,500.00  per person for life  Cy $1,000.00, Di $250.00
+
+        Diaz under Dental, 2029
+        -----------------------
+        Date   Who  Care         Bill  Stage           Family     Plan  Limit reached
+        Apr 1  Cy   braces  $1,000.00  shared         $400.00  $400.00  benefit (this bill)
+                                       not-covered    $200.00    $0.00
+        Oct 1  Cy   braces  $1,000.00  shared         $100.00  $100.00  benefit (Cy, for life)
+                                       not-covered    $800.00    $0.00
+        Total               $2,000.00               $1,500.00  $500.00
+
+        Counter      Limit                       At the end of 2029
+        benefit  $1,000.00  per person           Cy $500.00, Di $0.00
+        benefit  $1,500.00  per person for life  Cy $1,500.00 (full), Di $250.00
+
+        Diaz: what each plan costs
+        ==========================
+        Plan     Premiums  Share of bills  Cost to family  Plan paid
+        Dental  $1,080.00       $2,800.00       $3,880.00  $1,200.00
+
+        Cost in     Dental
+        2027     $1,660.00
+        2028       $360.00
+        2029     $1,860.00
+
+
+        """,
+    }
+  })
+}
+
+test "the account doesn't pay a credit, and --brief doesn't show one" with scenarios {
+  description =
+    basic.replace("a month", "a month\naccount $500 a year\naccount carries over") + copay
+  families = """
+    family Plain
+      people Ann
+      year 2027
+        Mar 5  Ann  hospital  $2,000
+
+    family Credited
+      people Ann
+      year 2027
+        credit Ann $900 toward deductible
+        Mar 5  Ann  hospital  $2,000
+    """
+  with_tool(() => {
+    expect run_on(description, families, "--brief") == CommandResult {
+      stdout: """
+        Plain: what each plan costs
+        ===========================
+        Plan    Premiums  Share of bills  Account paid  Cost to family  Plan paid  Left in account
+        Copay  $1,800.00          $50.00         $0.00       $1,850.00  $1,950.00            $0.00
+        Basic  $1,200.00       $1,200.00       $500.00       $1,900.00    $800.00            $0.00
+
+        Date         Became cheaper        Cost so far    Against  After
+        Mar 5, 2027  Copay overtook Basic      $500.00  $1,000.00  Ann's $2,000.00 hospital bill
+
+        Copay costs the least, $50.00 less than Basic.
+
+        Credited: what each plan costs
+        ==============================
+        Plan    Premiums  Share of bills  Account paid  Cost to family  Plan paid  Left in account
+        Basic  $1,200.00         $480.00       $480.00       $1,200.00  $1,520.00           $20.00
+        Copay  $1,800.00          $50.00         $0.00       $1,850.00  $1,950.00            $0.00
+
+        No plan overtook another.
+
+        Basic costs the least, $650.00 less than Copay.
+
+        What each plan costs each family
+        ================================
+        Family        Basic      Copay  Costs the least
+        Plain     $1,900.00  $1,850.00  Copay
+        Credited  $1,200.00  $1,850.00  Basic
+
+        """,
+    }
+  })
+}
+
+test "a credit may be toward a counter of a plan that the options leave out" with scenarios {
+  families = """
+    family Lee
+      people Ann
+      year 2027
+        credit Ann $400 toward deductible
+        Mar 5  Ann  office  $200
+    """
+  with_tool(() => {
+    expect run_on(basic + copay, families, "--plan Copay") == CommandResult {
+      stdout: """
+        Lee under Copay, 2027
+        ---------------------
+        Date   Who  Care       Bill  Stage    Family     Plan  Limit reached
+        Mar 5  Ann  office  $200.00  copay    $50.00    $0.00  copay (this bill)
+                                     covered   $0.00  $150.00
+        Total               $200.00           $50.00  $150.00
+
+        Counter            Limit              At the end of 2027
+        out-of-pocket  $3,000.00  per family  $50.00
+
+        Lee: what each plan costs
+        =========================
+        Plan    Premiums  Share of bills  Cost to family  Plan paid
+        Copay  $1,800.00          $50.00       $1,850.00    $150.00
+
+
+        """,
+    }
+  })
+}

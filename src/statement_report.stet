@@ -1,9 +1,9 @@
-// Prints a statement: who paid each part of each bill, where the counters ended the year, and what
-// went through the account.
+// Prints a statement: the credits, who paid each part of each bill, where the counters ended the
+// year, and what went through the account.
 import time { Date }
 import unicode { Align }
 import ./accounts { Cause, Entry }
-import ./families { Bill, Family }
+import ./families { Bill, Credit, Family }
 import ./ledger { Part }
 import ./money { Money, show }
 import ./stages { Limit }
@@ -19,6 +19,7 @@ pub fn text(family: Family, statement: Statement) -> Text {
   var out = ""
   for year in statement.years {
     out += heading("{family.name} under {statement.plan}, {year.number}", "-")
+    out += credit_lines(family, year.credits)
     out += if year.splits.is_empty() { "No bills.\n" } else { bill_table(family, statement, year) }
     out += "\n{counter_table(family, year)}"
     out += account_table(family, year.account)
@@ -39,6 +40,16 @@ pub fn month_and_day(date: Date) -> Text {
 // As in Ann's $400.00 office bill.
 pub fn bill_name(family: Family, bill: Bill) -> Text {
   "{family.people[bill.person]}'s {show(bill.amount)} {bill.care} bill"
+}
+
+fn credit_lines(family: Family, credits: [Credit]) -> Text {
+  if credits.is_empty() { return "" }
+  var out = ""
+  for Credit { person, amount, counters, .. } in credits {
+    out += "Credit for {family.people[person]}: {show(amount)} toward {counters.join(", ")}\n"
+  }
+
+  out + "\n"
 }
 
 fn bill_table(family: Family, statement: Statement, year: YearStatement) -> Text {

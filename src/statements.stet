@@ -29,9 +29,11 @@ pub fn Split.plan_pays(self) -> Money {
 // Where a limit stood at the end of a year: a total for each person, or one for the family.
 pub data Reading { limit: Limit, totals: List<Money> }
 
-// `account` is empty if the plan has none, or if no money was in it.
+// `credits` name just the counters that the plan has. `account` is empty if the plan has none, or
+// if no money was in it.
 pub type YearStatement {
   pub readonly number: time.Year,
+  pub readonly credits: List<Credit>,
   pub readonly splits: List<Split>,
   pub readonly readings: List<Reading>,
   pub readonly account: List<Entry>,
@@ -107,10 +109,19 @@ pub fn run(plan: Plan, family: Family) -> Statement {
       []
     }
 
-    years.push(YearStatement { number: year.number, splits, readings, account })
+    credits = credits_under(plan, year.credits)
+    years.push(YearStatement { number: year.number, credits, splits, readings, account })
   }
 
   Statement { plan: plan.name, monthly_premium, has_account: account_terms is not none, years }
+}
+
+// Leaves out the counters that the plan doesn't have, and any credit that has no others.
+fn credits_under(plan: Plan, credits: [Credit]) -> List<Credit> {
+  known = plan.counter_names()
+  credits
+    .map(credit => Credit { ..credit, counters: credit.counters.filter(name => known.has(name)) })
+    .filter(credit => not credit.counters.is_empty())
 }
 
 // What's in the account after these years.
