@@ -31,8 +31,16 @@ pub data Plan {
 
 pub data Bill { date: Date, person: Text, care: Text, cents: Int, note: Text }
 
+pub data Credit { year: time.Year, person: Text, cents: Int, counters: List<Text> }
+
 // The bills are in the order that they're written, which isn't by date.
-pub data Family { name: Text, people: List<Text>, years: List<time.Year>, bills: List<Bill> }
+pub data Family {
+  name: Text,
+  people: List<Text>,
+  years: List<time.Year>,
+  bills: List<Bill>,
+  credits: List<Credit>,
+}
 
 pub data World { plans: List<Plan>, families: List<Family> }
 
@@ -60,8 +68,13 @@ fn pick_some(edit rng: Rng, choices: [Text], most: Int) -> List<Text> {
 pub fn world(seed: u64) -> World {
   var rng = random.new(seed)
   plans = List.filled_by(1 + rng.below(4), at => invent_plan(edit rng, "Plan {9 - at}"))
-  families = List.filled_by(1 + rng.below(2), at => invent_family(edit rng, "The {at}s"))
+  declared = counters.filter(counter => plans.any(plan => plan.has_counter(counter)))
+  families = List.filled_by(1 + rng.below(2), at => invent_family(edit rng, "The {at}s", declared))
   World { plans, families }
+}
+
+pub fn Plan.has_counter(self, name: Str) -> Bool {
+  @counters.any(tiers => tiers[0] is some(limits) and limits[0].counter == name)
 }
 
 fn invent_plan(edit rng: Rng, name: Str) -> Plan {
@@ -124,7 +137,8 @@ fn invent_stages(edit rng: Rng, prefix: Str) -> List<Stage> {
   })
 }
 
-fn invent_family(edit rng: Rng, name: Str) -> Family {
+// `declared` lists the counters that some plan has.
+fn invent_family(edit rng: Rng, name: Str, declared: [Text]) -> Family {
   people = pick_some(edit rng, ["Ann", "Bo", "Cy", "Di"], 4)
   years = pick<List<time.Year>>(edit rng, [[2027], [2027, 2028], [2026, 2028, 2029]])
   bills = List.filled_by(rng.below(14), _ => Bill {
@@ -139,7 +153,15 @@ fn invent_family(edit rng: Rng, name: Str) -> Family {
     note: pick<Text>(edit rng, ["", "", "sore knee"]),
   })
 
-  Family { name, people, years, bills }
+  has_credits = not declared.is_empty() and rng.below(2) == 0
+  credits = List.filled_by(if has_credits { 1 + rng.below(5) } else { 0 }, _ => Credit {
+    year: pick(edit rng, years),
+    person: pick(edit rng, people),
+    cents: pick(edit rng, [0, 1, 3, 7, 13, 20, 50]),
+    counters: pick_some(edit rng, declared, 3),
+  })
+
+  Family { name, people, years, bills, credits }
 }
 
 pub fn dollars(cents: Int) -> Text { "${cents / 100}.{(cents % 100).zero_pad(2)}" }
@@ -216,11 +238,24 @@ fn family_text(family: Family) -> Text {
   var text = "family {family.name}\npeople {family.people.join(", ")}\n"
   for year in family.years {
     text += "year {year}\n"
-    for bill in family.bills.filter(each_bill => each_bill.date.year == year) {
-      note = if bill.note.is_empty() { "" } else { " \"{bill.note}\"" }
-      text += "{short_date(bill.date)} {bill.person} {bill.care} {dollars(bill.cents)}{note}\n"
+    bills = family.bills.filter(bill => bill.date.year == year)
+    credits = family.credits.filter(credit => credit.year == year)
+
+    // Bills and credits take turns, for as long as there are both.
+    for at in 0..max(bills.size, credits.size) {
+      if bills.get(at) is some(bill) { text += bill_text(bill) }
+      if credits.get(at) is some(credit) { text += credit_text(credit) }
     }
   }
 
   text
+}
+
+fn bill_text(bill: Bill) -> Text {
+  note = if bill.note.is_empty() { "" } else { " \"{bill.note}\"" }
+  "{short_date(bill.date)} {bill.person} {bill.care} {dollars(bill.cents)}{note}\n"
+}
+
+fn credit_text(credit: Credit) -> Text {
+  "credit {credit.person} {dollars(credit.cents)} toward {credit.counters.join(", ")}\n"
 }

@@ -2,10 +2,13 @@
 // at a time, and works out every total from the history. Its lines have single spaces, and there
 // are no blank lines or underlines.
 import time { Date }
-import ./invented { Account, Bill, Family, Limit, Plan, Stage, World, dollars, short_date }
+import ./invented { Account, Bill, Credit, Family, Limit, Plan, Stage, World, dollars, short_date }
 
 // One payer's part of the bill with this number.
 data Payment { number: Int, bill: Bill, is_family: Bool, toward: List<Text>, cents: Int }
+
+// The cents of a credit that one limit took.
+data Advance { credit: Credit, limit: Limit, cents: Int }
 
 // Money that went into the account, or out of it if `cents` is negative.
 data Movement { date: Date, label: Text, cents: Int }
@@ -15,6 +18,7 @@ data Run {
   plan: Plan,
   family: Family,
   history: List<Payment> = [],
+  advances: List<Advance> = [],
   movements: List<Movement> = [],
   lines: List<Text> = [],
 }
@@ -51,17 +55,28 @@ fn for_size<T: Copy>(tiers: [T?], family: Family) -> T {
 fn Run.limits(self) -> List<Limit> { @plan.counters.flat_map(tiers => for_size(tiers, @family)) }
 
 fn Run.counted(self, limit: Limit, number: Int, person: Str, year: Int) -> Int {
-  @history
+  credited = @advances
     .filter(
-      payment => payment.toward.has(limit.counter) and match limit.scope {
-        "per bill" => payment.number == number
-        "per person" => payment.bill.person == person and payment.bill.date.year == year
-        "per family" => payment.bill.date.year == year
-        "per person for life" => payment.bill.person == person
+      advance => advance.limit == limit and match limit.scope {
+        "per person" => advance.credit.person == person and advance.credit.year == year
+        "per family" => advance.credit.year == year
+        "per person for life" => advance.credit.person == person
         else => true
       }
     )
-    .sum(payment => payment.cents)
+    .sum(advance => advance.cents)
+  credited
+    + @history
+      .filter(
+        payment => payment.toward.has(limit.counter) and match limit.scope {
+          "per bill" => payment.number == number
+          "per person" => payment.bill.person == person and payment.bill.date.year == year
+          "per family" => payment.bill.date.year == year
+          "per person for life" => payment.bill.person == person
+          else => true
+        }
+      )
+      .sum(payment => payment.cents)
 }
 
 fn Run.rooms(self, number: Int, bill: Bill) -> List<Int> {
@@ -103,6 +118,10 @@ fn run_of(plan: Plan, family: Family) -> Run {
   var run = Run { plan, family }
   for year in family.years {
     run.lines.push("{family.name} under {plan.name}, {year}")
+    for credit in family.credits {
+      if credit.year == year { run.give(credit) }
+    }
+
     if family.bills.any(bill => bill.date.year == year) {
       run.lines.push("Date Who Care Bill Stage Family Plan Limit reached")
       for number, bill in family.bills.sorted_by(each_bill => each_bill.date) {
@@ -125,6 +144,20 @@ fn run_of(plan: Plan, family: Family) -> Run {
   }
 
   run
+}
+
+// Each limit takes the credit a cent at a time, while it isn't full.
+fn Run.give(edit self, credit: Credit) {
+  named = credit.counters.filter(counter => @plan.has_counter(counter))
+  if named.is_empty() { return }
+  @lines.push("Credit for {credit.person}: {dollars(credit.cents)} toward {named.join(", ")}")
+  for limit in @limits() {
+    if limit.scope == "per bill" or not named.has(limit.counter) { continue }
+    before = @counted(limit, -1, credit.person, credit.year)
+    var cents = 0
+    while cents < credit.cents and before + cents < limit.cents { cents += 1 }
+    @advances.push(Advance { credit, limit, cents })
+  }
 }
 
 // A stage takes one more cent unless a counter would be full before the middle of that cent.
