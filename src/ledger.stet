@@ -163,6 +163,11 @@ pub fn Ledger.pay(edit self, stages: Stages, occasion: Occasion, amount: Money) 
 // Advances these counters by a credit. Each of their limits stops when it's full, whatever room the
 // others have.
 pub fn Ledger.credit(edit self, counters: [Text], occasion: Occasion, amount: Money) {
+  claim @meters.size == old @meters.size
+  claim every at, before in old @meters {
+    has_advanced(before, @meters[at], occasion, before.credit_due(counters, occasion, amount))
+  }
+
   for edit meter in @meters {
     if meter.limit.scope == :per_bill or not counters.has(meter.limit.counter) { continue }
     meter.advance(occasion, min(amount, meter.room(occasion)))
@@ -247,6 +252,15 @@ spec fn Part.ends_by_filling(self, counter: Text, room: Int) -> Bool {
   @is_bound_by(counter)
     and @cents_toward(counter) == room
     and money.is_filling_point(@amount(), @stage.percent_toward(counter), room)
+}
+
+// The cents of a credit toward these counters that the meter should take.
+spec fn Meter.credit_due(self, counters: [Text], occasion: Occasion, amount: Money) -> Int {
+  if @limit.scope != :per_bill and counters.has(@limit.counter) {
+    min(amount.units, @room(occasion).units)
+  } else {
+    0
+  }
 }
 
 // Whether the occasion's account went up by `cents`, and nothing else changed.

@@ -64,14 +64,20 @@ pub fn run(plan: Plan, family: Family) -> Statement {
   // Every bill is paid once, in its own year and in order.
   claim if succeeds { lists_bills_of(result.years, family.years) }
 
-  // Each is split by the stages for its care, with the room that the bills before it left.
+  // Each is split by the stages for its care, with the room that the credits so far and the bills
+  // before it left.
   claim if succeeds {
-    are_paid_in_turn(all_splits(result.years), plan, plan.limits(family.people.size))
+    pay_in_turn(result.years, family.years, plan, plan.limits(family.people.size))
   }
 
-  // Each year ends with the money that the bills so far have put toward each limit.
+  // Each year ends with the money that the credits and bills so far have put toward each limit.
   claim if succeeds {
-    end_with_readings(result.years, plan.limits(family.people.size), family.people.size)
+    end_with_readings(
+      result.years,
+      family.years,
+      plan.limits(family.people.size),
+      family.people.size,
+    )
   }
 
   // The account begins empty, and each year opens with what the one before it kept.
@@ -96,7 +102,9 @@ pub fn run(plan: Plan, family: Family) -> Statement {
   var books = Books { counters: Ledger(limits) }, years = List<YearStatement>()
   for done, year in family.years {
     invariant books.counters.limits() == limits and books.paid == all_splits(years)
-    invariant end_with_readings(years, limits, family.people.size)
+    invariant years.size == done and books.credited == all_credits(family.years[..done])
+    invariant pay_in_turn(years, family.years, plan, limits)
+    invariant end_with_readings(years, family.years, limits, family.people.size)
     invariant keep_account(years, account_terms)
     invariant cents_deposited(account_terms, done) == cents_accounted_for(years)
 
@@ -161,6 +169,7 @@ fn can_add_up_deposits(family: Family, account_terms: AccountTerms?) -> Bool {
 type Books {
   counters: Ledger,
   bill_number: Size = 0,
+  credited: ProofOnly<List<Credit>> = proof_only([]),
   paid: ProofOnly<List<Split>> = proof_only([]),
 }
   // No bill that's still to come has been counted yet.
@@ -170,28 +179,39 @@ type Books {
     }
   }
 
-  // Each counter is where the bills so far have put it.
+  // Each counter is where the credits and bills so far have put it, and it lacks none of the bills'
+  // money.
   claim every meter in @counters.meters {
     every person: Size {
       every year: time.Year {
-        standing(meter, person, year) == counted(@paid, meter.limit, person, year)
+        standing(meter, person, year) == counted(@credited, @paid, meter.limit, person, year)
+          and from_bills(@paid, meter.limit, person, year) <= standing(meter, person, year)
       }
     }
   }
 
 fn Books.credit_all(edit self, credits: [Credit]) {
-  for credit in credits {
-    occasion = Occasion { bill_number: @bill_number, person: credit.person, year: credit.year }
-    @counters.credit(credit.counters, occasion, credit.amount)
-  }
+  claim @credited == old @credited + credits and @paid == old @paid
+  claim @counters.limits() == (old @counters).limits()
+
+  for credit in credits { @credit(credit) }
+}
+
+fn Books.credit(edit self, credit: Credit) {
+  claim @credited == old @credited + [credit] and @paid == old @paid
+  claim @counters.limits() == (old @counters).limits()
+
+  occasion = Occasion { bill_number: @bill_number, person: credit.person, year: credit.year }
+  @counters.credit(credit.counters, occasion, credit.amount)
+  @credited = proof_only(@credited + [credit])
 }
 
 fn Books.pay_all(edit self, plan: Plan, bills: [Bill]) -> List<Split> {
   proved require plan.has_limits_in(@counters.limits())
-  proved require are_paid_in_turn(@paid, plan, @counters.limits())
   claim result.map(split => split.bill) == bills and @paid == old @paid + result
   claim @counters.limits() == (old @counters).limits()
-  claim are_paid_in_turn(@paid, plan, @counters.limits())
+  claim @credited == old @credited
+  claim are_paid_in_turn(result, @credited, old @paid, plan, @counters.limits())
 
   var splits = List<Split>()
   for bill in bills { splits.push(@pay(plan.stages_for(bill.care), bill)) }
@@ -202,32 +222,32 @@ fn Books.pay_all(edit self, plan: Plan, bills: [Bill]) -> List<Split> {
 fn Books.pay(edit self, stages: Stages, bill: Bill) -> Split {
   // A stage whose counter had no meter would never end, and would take the whole bill.
   proved require every stage in stages { stage.has_limits_in(@counters.limits()) }
-  claim result.bill == bill and @paid == old @paid + [result]
+  claim result.bill == bill and @paid == old @paid + [result] and @credited == old @credited
   claim @counters.limits() == (old @counters).limits()
   claim ledger.is_split_by(
     result.parts,
     bill.amount,
     stages,
-    rooms_left(old @paid, @counters.limits(), bill),
+    rooms_left(@credited, old @paid, @counters.limits(), bill),
   )
 
   @bill_number += 1
   occasion = Occasion { bill_number: @bill_number, person: bill.person, year: bill.date.year }
-  prove @counters.rooms(occasion) == rooms_left(@paid, @counters.limits(), bill)
+  prove @counters.rooms(occasion) == rooms_left(@credited, @paid, @counters.limits(), bill)
   split = Split { bill, parts: @counters.pay(stages, occasion, bill.amount) }
   @paid = proof_only(@paid + [split])
   split
 }
 
 fn Books.read_meters(self, year: time.Year, people: Size) -> List<Reading> {
-  claim are_readings(result, @paid, @counters.limits(), year, people)
+  claim are_readings(result, @credited, @paid, @counters.limits(), year, people)
 
   var readings = List<Reading>()
   for done, meter in @counters.meters {
-    invariant are_readings(readings, @paid, @counters.limits()[..done], year, people)
+    invariant are_readings(readings, @credited, @paid, @counters.limits()[..done], year, people)
 
     prove every person: Size {
-      standing(meter, person, year) == counted(@paid, meter.limit, person, year)
+      standing(meter, person, year) == counted(@credited, @paid, meter.limit, person, year)
     }
 
     totals = match meter.limit.scope {
@@ -345,6 +365,8 @@ spec fn keep_account(years: [YearStatement], account_terms: AccountTerms?) -> Bo
   }
 }
 
+spec fn all_credits(years: [Year]) -> [Credit] { years.flat_map(year => year.credits) }
+
 spec fn all_splits(years: [YearStatement]) -> [Split] { years.flat_map(year => year.splits) }
 
 spec fn lists_bills_of(years: [YearStatement], described: [Year]) -> Bool {
@@ -354,27 +376,65 @@ spec fn lists_bills_of(years: [YearStatement], described: [Year]) -> Bool {
   }
 }
 
-spec fn are_paid_in_turn(splits: [Split], plan: Plan, limits: [Limit]) -> Bool {
+// A year's bills come after all of its credits, and before any of a later year's.
+spec fn pay_in_turn(
+  years: [YearStatement],
+  described: [Year],
+  plan: Plan,
+  limits: [Limit],
+) -> Bool {
+  years.size <= described.size and every at, year in years {
+    are_paid_in_turn(
+      year.splits,
+      all_credits(described[..=at]),
+      all_splits(years[..at]),
+      plan,
+      limits,
+    )
+  }
+}
+
+spec fn are_paid_in_turn(
+  splits: [Split],
+  credits: [Credit],
+  earlier: [Split],
+  plan: Plan,
+  limits: [Limit],
+) -> Bool {
   every at, split in splits {
     ledger.is_split_by(
       split.parts,
       split.bill.amount,
       plan.stages_of(split.bill.care),
-      rooms_left(splits[..at], limits, split.bill),
+      rooms_left(credits, earlier + splits[..at], limits, split.bill),
     )
   }
 }
 
-spec fn end_with_readings(years: [YearStatement], limits: [Limit], people: Int) -> Bool {
-  every at, year in years {
-    are_readings(year.readings, all_splits(years[..=at]), limits, year.number, people)
+spec fn end_with_readings(
+  years: [YearStatement],
+  described: [Year],
+  limits: [Limit],
+  people: Int,
+) -> Bool {
+  years.size <= described.size and every at, year in years {
+    are_readings(
+      year.readings,
+      all_credits(described[..=at]),
+      all_splits(years[..=at]),
+      limits,
+      year.number,
+      people,
+    )
   }
 }
 
-// Whether there's a reading for each limit that outlasts a bill, and it's what these bills put
-// toward that limit. None is beyond its limit.
+// Whether there's a reading for each limit that outlasts a bill, and it's what these credits and
+// bills put toward that limit. None is beyond its limit, and none lacks a cent that a bill put
+// there.
 spec fn are_readings(
   readings: [Reading],
+  credits: [Credit],
   splits: [Split],
   limits: [Limit],
   year: Int,
@@ -385,17 +445,18 @@ spec fn are_readings(
       reading.totals.size
           == (if reading.limit.scope is :per_person | :per_person_for_life { people } else { 1 })
         and every person, total in reading.totals {
-          total.units == counted(splits, reading.limit, person, year)
+          total.units == counted(credits, splits, reading.limit, person, year)
+            and from_bills(splits, reading.limit, person, year) <= total.units
             and total <= reading.limit.amount
         }
     }
 }
 
-// The room that the earlier bills leave this one under each limit.
-spec fn rooms_left(earlier: [Split], limits: [Limit], bill: Bill) -> [Room] {
+// The room that the credits and the earlier bills leave this one under each limit.
+spec fn rooms_left(credits: [Credit], earlier: [Split], limits: [Limit], bill: Bill) -> [Room] {
   limits.map(limit => Room {
     limit,
-    cents: limit.amount.units - counted(earlier, limit, bill.person, bill.date.year),
+    cents: limit.amount.units - counted(credits, earlier, limit, bill.person, bill.date.year),
   })
 }
 
@@ -405,8 +466,30 @@ spec fn standing(meter: Meter, person: Size, year: time.Year) -> Int {
   meter.total(Occasion { bill_number: 0, person, year }.account(meter.limit.scope)).units
 }
 
-// The cents that these bills put toward a limit, as it stands for one person in one year.
-spec fn counted(splits: [Split], limit: Limit, person: Int, year: Int) -> Int {
+// The cents that these credits and bills put toward a limit, as it stands for one person in one
+// year. It stops when it's full.
+spec fn counted(credits: [Credit], splits: [Split], limit: Limit, person: Int, year: Int) -> Int {
+  min(
+    from_credits(credits, limit, person, year) + from_bills(splits, limit, person, year),
+    limit.amount.units,
+  )
+}
+
+spec fn from_credits(credits: [Credit], limit: Limit, person: Int, year: Int) -> Int {
+  credits.sum(credit => {
+    is_counted = credit.counters.has(limit.counter) and match limit.scope {
+      :per_bill => false
+      :per_person => credit.person == person and credit.year == year
+      :per_family => credit.year == year
+      :per_person_for_life => credit.person == person
+      :per_family_for_life => true
+    }
+
+    if is_counted { credit.amount.units } else { 0 }
+  })
+}
+
+spec fn from_bills(splits: [Split], limit: Limit, person: Int, year: Int) -> Int {
   splits.sum(split => {
     is_counted = match limit.scope {
       :per_bill => false
