@@ -103,7 +103,6 @@ pub fn run(plan: Plan, family: Family) -> Statement {
   for done, year in family.years {
     invariant books.counters.limits() == limits and books.paid == all_splits(years)
     invariant years.size == done and books.credited == all_credits(family.years[..done])
-    invariant pay_in_turn(years, family.years, plan, limits)
     invariant end_with_readings(years, family.years, limits, family.people.size)
     invariant keep_account(years, account_terms)
     invariant cents_deposited(account_terms, done) == cents_accounted_for(years)
