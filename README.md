@@ -7,7 +7,7 @@
     tmp/whopays examples/*.txt --brief
     tmp/whopays examples/*.txt --family Parks --plan Silver --plan Gold
 
-`--brief` leaves out the bill-by-bill statements, and their accounts' tables. The exit code is 1 for a mistake in a description or an unknown name in an option, 2 for a wrong command line or a file that can't be read, and 3 if the output couldn't be written. If a pipe's reader stops early, as `head` does, it ends quietly with 141.
+`--brief` leaves out the bill-by-bill statements, with their credits and their accounts' tables. The exit code is 1 for a mistake in a description or an unknown name in an option, 2 for a wrong command line or a file that can't be read, and 3 if the output couldn't be written. If a pipe's reader stops early, as `head` does, it ends quietly with 141.
 
 ## An example
 
@@ -76,10 +76,11 @@ Each line says one thing. Indentation is only for the reader. Plans, families an
 | `for office, drugs` or `for anything else` | Begins the stages for those kinds of care. |
 | `stage NAME: family pays 20% toward A, B; plan pays 80% toward C` | A stage, with a clause for each payer. `toward` is optional. If there's just one clause, the other payer pays the rest. |
 | `family NAME` | Begins a family. |
-| `people Ann, Bo` | Who is in it. This goes above the bills. |
+| `people Ann, Bo` | Who is in it. This goes above the bills and credits. |
 | `year 2027` | Begins a calendar year, which is written with exactly four digits, from 1000 to 9999. There may be several, in order. |
 | `Mar 5 Ann office $180 "a note"` | A bill. The note is optional. |
 | `Mar 5 Ann drugs $40 every 2 weeks until Jun 30` | A bill that repeats, by days, weeks or months, as in `every month`. With no `until`, it goes on to the end of its year. |
+| `credit Ann $400 toward A, B` | What Ann had already put toward those counters when the year began. |
 
 **Comments.** A `#` begins a comment where nothing but white space comes before it on its line. It also does where it stands alone, with white space just before it, and white space or the end of the line just after it. Inside a bill's quoted note, or a comment, it's ordinary text. Anywhere else it's a mistake, as in `Kid#1` or `plan Option #1`. It's never part of a name, so `plan Option # 1` is a plan called Option.
 
@@ -147,6 +148,43 @@ Basic costs the least, $1,880.00 less than Full.
 
 **Cost.** Each payment lowers the plan's cost on its own date, so a cost so far can fall. "Left in account" is what's kept after the last year, and doesn't lower the cost. That column and "Account paid" are there only if a plan that's being compared has an account.
 
+## Credits
+
+A new insurer may give credit for what a family paid toward its old deductible, and a family may have used part of a limit for life already. Add this line below `year 2027`, in the first example:
+
+```
+    credit Ann $400 toward deductible, out-of-pocket
+```
+
+Ann then has $600 of her deductible left to pay, and the family's share falls from $2,520 to $2,120:
+
+```
+Lee under Basic, 2027
+---------------------
+Credit for Ann: $400.00 toward deductible, out-of-pocket
+
+Date   Who  Care            Bill  Stage           Family       Plan  Limit reached
+Mar 5  Ann  hospital  $10,000.00  deductible     $600.00      $0.00  deductible (Ann)
+                                  coinsurance  $1,000.00  $4,000.00  out-of-pocket (Ann)
+                                  covered          $0.00  $4,400.00
+Jun 9  Bo   office       $600.00  deductible     $500.00      $0.00  deductible (family)
+                                  coinsurance     $20.00     $80.00
+Total                 $10,600.00               $2,120.00  $8,480.00
+
+Counter            Limit              At the end of 2027
+deductible     $1,000.00  per person  Ann $1,000.00 (full), Bo $500.00
+deductible     $1,500.00  per family  $1,500.00 (full)
+out-of-pocket  $2,000.00  per person  Ann $2,000.00 (full), Bo $520.00
+```
+
+**Counting.** A credit may be anywhere among its year's bills, and counts before all of them. Several add up. Under every plan, it advances each counter that it names, for that person and for the family. It lasts for that year under a yearly limit, and from then on under a limit for life. Limits per bill are untouched. A limit stops when it's full, so a credit of $1,200 toward Basic's deductible would leave Ann at $1,000 and the family at $1,200.
+
+**Cost.** A credit isn't a bill, and nobody pays it, not even an account. It changes a cost only through how the bills are split. That can raise the cost, as when it uses up part of a cap on benefits.
+
+**In the statement.** A plan ignores a name that isn't one of its counters. So each line under the heading names just that plan's counters, and is left out if there are none. The year-end readings include credits, but "Limit reached" lists only what a bill fills.
+
+**Mistakes.** A credit is refused if it's above the family's first `year`, is for an unknown person, lists a counter twice, or names one that no plan in the files has. A plan that `--plan` leaves out still counts for that.
+
 ## What's proved, and what's tested
 
 The proofs begin with the plans and families as they've been read, and end with the amounts and names that are handed over to be printed. They cover the runs that finish, and don't rule out a crash.
@@ -162,11 +200,11 @@ The proofs begin with the plans and families as they've been read, and end with 
 **Proved of a family under a plan:**
 
 - Every bill is paid once, in order of date, in its own year, and by the stages that the plan holds for its care.
-- The room that a bill finds under a limit is that limit, less what earlier bills put toward it for the same person, family or year, as the limit's words say. A limit per bill always begins empty.
-- Each year ends with a reading of every limit that outlasts a bill, which equals the money that the statement shows going toward it.
+- The room that a bill finds under a limit is that limit, less what earlier bills and the credits so far put toward it for the same person, family or year, as the limit's words say. If they come to more, there's no room. The credits so far are all of that year's and earlier years'. A limit per bill always begins empty.
+- Each year ends with a reading of every limit that outlasts a bill, which equals the family's credits toward it plus the money that the statement's bills put toward it, or the limit itself if that's less. The bills alone never come to more than the limit.
 - The premium, the deposit and the limits are those for the largest size that fits the family. No limit is there twice. At every size, each counter that a stage names has a limit.
 - Each of the family's years is from 1000 to 9999.
-- A plan's cost is twelve premiums for each year, plus the family's share of every bill, less what the account paid. No year costs less than its premiums.
+- A plan's cost is twelve premiums for each year, plus the family's share of every bill, less what the account paid. No credit is a part of that sum, and no year costs less than its premiums.
 
 **Proved of an account:**
 
@@ -184,11 +222,12 @@ The proofs begin with the plans and families as they've been read, and end with 
 
 **Only tested:**
 
-- Reading the descriptions, and refusing their mistakes. That includes where a comment begins, kinds of care that differ only in case, how a year is written, which `for` line a kind of care gets, the dates of a bill that repeats, and the order of one day's bills.
+- Reading the descriptions, and refusing their mistakes. That includes where a comment begins, kinds of care that differ only in case, how a year is written, which `for` line a kind of care gets, the dates of a bill that repeats, the order of one day's bills, and whether any plan has a credit's counters.
+- Which credits a statement shows, and which of their counters it names.
 - The order and dates of an account's rows, and how one day's payments are divided between a payback and that day's bills.
 - Choosing plans and families by the options, and running each chosen family under each chosen plan.
 - All that's printed: putting each amount and name in its cell, the "After" column, which columns the cost table has, and the exit codes.
 
-For those, the tests invent plans and families, write them down, run the command, and compare every word that it prints with a slow model that pays a cent at a time (src/model.tests). test/large.sh checks that each of 264,000 printed bills adds up, and test/large_accounts.sh that 9,000 years of deposits do.
+For those, the tests invent plans and families, write them down, run the command, and compare every word that it prints with a slow model that pays a cent at a time (src/model.tests). test/large.sh checks that each of 264,000 printed bills adds up, test/large_accounts.sh that 9,000 years of deposits do, and test/large_credits.sh that 90,000 credits are counted.
 
 **Checked on each run:** a family's premiums and bills have to be small enough to add up, which means less than about $92 quadrillion. So do its deposits, by themselves. It's proved that a plan and a family that have been read are refused only if they aren't.
