@@ -193,15 +193,16 @@ The proofs begin with the plans and families as they've been read, and end with 
 
 - The family's and the plan's shares add up to it exactly, and no share is negative.
 - Each part is shared by its stage's percentages, to the nearest cent, and a half cent goes to the family's share.
-- A stage never runs past the cent at which a counter that it names fills. It leaves something for the next stage only at such a cent, and that counter is then exactly full.
+- A stage takes the bill up to the point where a counter that it names fills, to the nearest cent. It passes money on to the next stage only if such a counter is exactly full.
 - Each counter advances by exactly the money whose clause names it, and never goes beyond its limit.
 - The limits that a part lists as reached are exactly those that had room before it, and none after it.
 
 **Proved of a family under a plan:**
 
 - Every bill is paid once, in order of date, in its own year, and by the stages that the plan holds for its care.
-- The room that a bill finds under a limit is that limit, less what earlier bills and the credits so far put toward it for the same person, family or year, as the limit's words say. If they come to more, there's no room. The credits so far are all of that year's and earlier years'. A limit per bill always begins empty.
-- Each year ends with a reading of every limit that outlasts a bill, which equals the family's credits toward it plus the money that the statement's bills put toward it, or the limit itself if that's less. The bills alone never come to more than the limit.
+- A limit counts just the credits and bills that its words cover: one person's or the whole family's, for one year or for life. It stops when it's full. A limit per bill begins empty for each bill.
+- A bill finds each limit where the earlier bills and credits left it. A year's credits count before its first bill.
+- Each year ends with a reading of what every limit has counted, apart from limits per bill. The bills alone never put more toward a limit than it allows.
 - The premium, the deposit and the limits are those for the largest size that fits the family. No limit is there twice. At every size, each counter that a stage names has a limit.
 - Each of the family's years is from 1000 to 9999.
 - A plan's cost is twelve premiums for each year, plus the family's share of every bill, less what the account paid. No credit is a part of that sum, and no year costs less than its premiums.
@@ -228,6 +229,6 @@ The proofs begin with the plans and families as they've been read, and end with 
 - Choosing plans and families by the options, and running each chosen family under each chosen plan.
 - All that's printed: putting each amount and name in its cell, the "After" column, which columns the cost table has, and the exit codes.
 
-For those, the tests invent plans and families, write them down, run the command, and compare every word that it prints with a slow model that pays a cent at a time (src/model.tests). test/large.sh checks that each of 264,000 printed bills adds up, test/large_accounts.sh that 9,000 years of deposits do, and test/large_credits.sh that 90,000 credits are counted.
+The tests invent plans and families, write them down, run the command, and compare every word that it prints with a slow model that pays a cent at a time (src/model.tests). Those descriptions have small amounts, and no mistakes, comments or bills that repeat. Such things have tests of their own, as do `--plan`, `--family` and the exit codes. test/large.sh checks that each of 264,000 printed bills adds up, test/large_accounts.sh that 9,000 years of deposits do, and test/large_credits.sh that 90,000 credits are counted.
 
-**Checked on each run:** a family's premiums and bills have to be small enough to add up, which means less than about $92 quadrillion. So do its deposits, by themselves. It's proved that a plan and a family that have been read are refused only if they aren't.
+**Checked on each run:** a run is refused if a family's premiums and bills under a plan come to more than about $92 quadrillion, or if its deposits alone do. It's proved that this check refuses those totals and no smaller ones.
