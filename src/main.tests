@@ -1199,3 +1199,157 @@ test "a credit may be toward a counter of a plan that the options leave out" wit
     }
   })
 }
+
+// With `basic`, these two make README.md's first example.
+const full_cover = """
+  plan Full
+    premium $300 a month
+    for anything else
+      stage covered: plan pays 100%
+
+  """
+
+const two_bills = """
+  family Lee
+    people Ann, Bo
+    year 2027
+      Mar 5  Ann  hospital  $10,000
+      Jun 9  Bo   office    $600
+
+  """
+
+test "a credit beyond Ann's deductible doesn't lower Bo's" with scenarios {
+  with_tool(() => {
+    report = run_on(basic + full_cover, "{two_bills}credit Ann $1,200 toward deductible").stdout
+    expect report.contains("Credit for Ann: $1,200.00 toward deductible\n")
+    expect report.contains("Basic  $1,200.00       $2,520.00       $3,720.00")
+    expect report.contains("Full costs the least, $120.00 less than Basic.")
+  })
+}
+
+test "the family gets only as much of each credit as the person had room for" with scenarios {
+  gold = """
+    care hospital
+
+    plan Gold
+      premium $760 a month
+      counter deductible:    $500 per person, $1,000 per family
+      counter out-of-pocket: $2,000 per person, $4,000 per family
+      for anything else
+        stage deductible:  family pays 100% toward deductible, out-of-pocket
+        stage coinsurance: family pays 10% toward out-of-pocket; plan pays 90%
+        stage covered:     plan pays 100%
+    """
+  families = """
+    family Lee
+      people Ann, Bo, Cy
+      year 2027
+        credit Ann $1,500 toward deductible, out-of-pocket
+        credit Ann $3,000 toward out-of-pocket
+        Mar 5   Bo  hospital  $12,000
+        Sep 14  Cy  hospital  $2,400
+    """
+  with_tool(() => {
+    expect run_on(gold, families) == CommandResult {
+      stdout: """
+        Lee under Gold, 2027
+        --------------------
+        Credit for Ann: $1,500.00 toward deductible, out-of-pocket
+        Credit for Ann: $3,000.00 toward out-of-pocket
+
+        Date    Who  Care            Bill  Stage           Family        Plan  Limit reached
+        Mar 5   Bo   hospital  $12,000.00  deductible     $500.00       $0.00  deductible (Bo), deductible (family)
+                                           coinsurance  $1,150.00  $10,350.00
+        Sep 14  Cy   hospital   $2,400.00  coinsurance    $240.00   $2,160.00
+        Total                  $14,400.00               $1,890.00  $12,510.00
+
+        Counter            Limit              At the end of 2027
+        deductible       $500.00  per person  Ann $500.00 (full), Bo $500.00 (full), Cy $0.00
+        deductible     $1,000.00  per family  $1,000.00 (full)
+        out-of-pocket  $2,000.00  per person  Ann $2,000.00 (full), Bo $1,650.00, Cy $240.00
+        out-of-pocket  $4,000.00  per family  $3,890.00
+
+        Lee: what each plan costs
+        =========================
+        Plan   Premiums  Share of bills  Cost to family   Plan paid
+        Gold  $9,120.00       $1,890.00      $11,010.00  $12,510.00
+
+
+        """,
+    }
+  })
+}
+
+test "yearly limits and limits for life don't hold back each other's credits" with scenarios {
+  dental = """
+    care braces
+
+    plan Dental
+      premium $10 a month
+      counter deductible: $900 per family
+      counter cap: $1,000 per person, $1,800 per family, $2,000 per person for life, $3,500 per family for life
+      for anything else
+        stage deductible:  family pays 100% toward deductible
+        stage covered:     plan pays 100% toward cap
+        stage not-covered: family pays 100%
+    """
+  families = """
+    family Lee
+      people Ann, Bo
+      year 2027
+        credit Ann $1,200 toward cap, deductible
+        Mar 5  Bo  braces  $900
+      year 2028
+        credit Ann $950 toward cap
+        Mar 5  Bo  braces  $2,000
+    """
+  with_tool(() => {
+    expect run_on(dental, families) == CommandResult {
+      stdout: """
+        Lee under Dental, 2027
+        ----------------------
+        Credit for Ann: $1,200.00 toward cap, deductible
+
+        Date   Who  Care       Bill  Stage         Family     Plan  Limit reached
+        Mar 5  Bo   braces  $900.00  covered        $0.00  $800.00  cap (family)
+                                     not-covered  $100.00    $0.00
+        Total               $900.00               $100.00  $800.00
+
+        Counter         Limit                       At the end of 2027
+        deductible    $900.00  per family           $900.00 (full)
+        cap         $1,000.00  per person           Ann $1,000.00 (full), Bo $800.00
+        cap         $1,800.00  per family           $1,800.00 (full)
+        cap         $2,000.00  per person for life  Ann $1,200.00, Bo $800.00
+        cap         $3,500.00  per family for life  $2,000.00
+
+        Lee under Dental, 2028
+        ----------------------
+        Credit for Ann: $950.00 toward cap
+
+        Date   Who  Care         Bill  Stage           Family     Plan  Limit reached
+        Mar 5  Bo   braces  $2,000.00  deductible     $900.00    $0.00  deductible (family)
+                                       covered          $0.00  $700.00  cap (family, for life)
+                                       not-covered    $400.00    $0.00
+        Total               $2,000.00               $1,300.00  $700.00
+
+        Counter         Limit                       At the end of 2028
+        deductible    $900.00  per family           $900.00 (full)
+        cap         $1,000.00  per person           Ann $950.00, Bo $700.00
+        cap         $1,800.00  per family           $1,650.00
+        cap         $2,000.00  per person for life  Ann $2,000.00 (full), Bo $1,500.00
+        cap         $3,500.00  per family for life  $3,500.00 (full)
+
+        Lee: what each plan costs
+        =========================
+        Plan    Premiums  Share of bills  Cost to family  Plan paid
+        Dental   $240.00       $1,400.00       $1,640.00  $1,500.00
+
+        Cost in     Dental
+        2027       $220.00
+        2028     $1,420.00
+
+
+        """,
+    }
+  })
+}
