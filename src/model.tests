@@ -146,16 +146,22 @@ fn run_of(plan: Plan, family: Family) -> Run {
   run
 }
 
-// Each limit takes the credit a cent at a time, while it isn't full.
+// Each limit takes the credit a cent at a time, while it isn't full. A limit for the family also
+// stops at the room that the person had under the limit with the same words for a person.
 fn Run.give(edit self, credit: Credit) {
   named = credit.counters.filter(counter => @plan.has_counter(counter))
   if named.is_empty() { return }
   @lines.push("Credit for {credit.person}: {dollars(credit.cents)} toward {named.join(", ")}")
+  rooms = @limits().map(limit => {
+    (limit, limit.cents - @counted(limit, -1, credit.person, credit.year))
+  })
+
   for limit in @limits() {
     if limit.scope == "per bill" or not named.has(limit.counter) { continue }
-    before = @counted(limit, -1, credit.person, credit.year)
+    scopes = [limit.scope, limit.scope.replace("family", "person")]
+    stops = rooms.filter(((other, _)) => other.counter == limit.counter and scopes.has(other.scope))
     var cents = 0
-    while cents < credit.cents and before + cents < limit.cents { cents += 1 }
+    while cents < credit.cents and stops.all(((_, room)) => cents < room) { cents += 1 }
     @advances.push(Advance { credit, limit, cents })
   }
 }

@@ -41,6 +41,9 @@ pub type YearStatement {
   // The family never makes money from its account, so a year costs at least its premiums.
   claim @account_cents() <= @family_cents()
 
+  // The family never gets nearer to a limit than its people, taken together, have brought it.
+  claim are_backed_by_people(@readings)
+
 pub data Statement {
   plan: Text,
   monthly_premium: Money,
@@ -449,6 +452,19 @@ spec fn are_readings(
             and total <= reading.limit.amount
         }
     }
+}
+
+// Whether no reading for the family is more than its people's matching readings added up.
+spec fn are_backed_by_people(readings: [Reading]) -> Bool {
+  every whole in readings {
+    every own in readings {
+      if whole.limit.counter == own.limit.counter
+          and (whole.limit.scope, own.limit.scope) is (:per_family, :per_person)
+            | (:per_family_for_life, :per_person_for_life) {
+        whole.totals.sum(total => total.units) <= own.totals.sum(total => total.units)
+      }
+    }
+  }
 }
 
 // The room that the credits and the earlier bills leave this one under each limit.
