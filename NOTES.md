@@ -1,7 +1,7 @@
 # Notes
 
 ## Open questions
-- **What does a credit do when it's more than a limit has room for?** The ticket advances a counter by the credit's amount, but no counter may go beyond its limit (rule 4). So each limit is taken to stop when it's full, while the counter's other limits still get the whole amount. With $1,000 per person and $1,500 per family, a credit of $1,200 leaves Ann at $1,000 and the family at $1,200, though her bills could only have put $1,000 toward the family's limit. The statement's line shows the amount as it was written.
+None.
 
 ## Rules that must always hold
 1. The family's share and the plan's share add up to each bill exactly, and neither is negative.
@@ -22,6 +22,7 @@
 16. A comparison in which no plan has an account prints nothing about accounts: no table, column or word.
 17. A credit isn't a bill. Nobody pays it, the account included, and it changes a cost only through how the bills are split.
 18. A family with no credit gets a report that credits have no part in: no line, blank line or amount.
+19. Where a counter has matching limits for a person and a family, the family's reading is never more than its people's readings added up.
 
 ## Other rules that a user would notice
 - A plan's cost is the family's premiums plus its share of the bills, less what its account paid. Money that's left in the account doesn't lower it. The employer's part of the premium, and taxes, are left out.

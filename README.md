@@ -177,7 +177,9 @@ deductible     $1,500.00  per family  $1,500.00 (full)
 out-of-pocket  $2,000.00  per person  Ann $2,000.00 (full), Bo $520.00
 ```
 
-**Counting.** A credit may be anywhere among its year's bills, and counts before all of them. Several add up. Under every plan, it advances each counter that it names, for that person and for the family. It lasts for that year under a yearly limit, and from then on under a limit for life. Limits per bill are untouched. A limit stops when it's full, so a credit of $1,200 toward Basic's deductible would leave Ann at $1,000 and the family at $1,200.
+**Counting.** A credit may be anywhere among its year's bills, and counts before all of them. Several add up. Under every plan, it advances each counter that it names, for that person and for the family. It lasts for that year under a yearly limit, and from then on under a limit for life. Limits per bill are untouched.
+
+**More than there's room for.** A limit stops when it's full. A counter's `per family` limit gets only as much of a credit as that person's `per person` limit had room for, and `per family for life` only what `per person for life` had room for. So a credit of $1,200 toward Basic's deductible would leave both Ann and the family at $1,000, though its line would still say $1,200. Without the matching personal limit, the family's gets the whole credit, until it's full. Yearly limits and limits for life don't hold each other back.
 
 **Cost.** A credit isn't a bill, and nobody pays it, not even an account. It changes a cost only through how the bills are split. That can raise the cost, as when it uses up part of a cap on benefits.
 
@@ -201,6 +203,7 @@ The proofs begin with the plans and families as they've been read, and end with 
 
 - Every bill is paid once, in order of date, in its own year, and by the stages that the plan holds for its care.
 - A limit counts just the credits and bills that its words cover: one person's or the whole family's, for one year or for life. It stops when it's full. A limit per bill begins empty for each bill.
+- Where a counter has matching limits for a person and a family, the family's counts just what its people's have counted, until it's full. So its reading is never more than theirs added up.
 - A bill finds each limit where the earlier bills and credits left it. A year's credits count before its first bill.
 - Each year ends with a reading of what every limit has counted, apart from limits per bill. The bills alone never put more toward a limit than it allows.
 - The premium, the deposit and the limits are those for the largest size that fits the family. No limit is there twice. At every size, each counter that a stage names has a limit.

@@ -160,17 +160,33 @@ pub fn Ledger.pay(edit self, stages: Stages, occasion: Occasion, amount: Money) 
   parts
 }
 
-// Advances these counters by a credit. Each of their limits stops when it's full, whatever room the
-// others have.
+// Returns how much of a person's credit gets to this limit. The family's limit gets only what the
+// person's matching one has room for.
+fn Ledger.passed_to(self, limit: Limit, occasion: Occasion, amount: Money) -> Money {
+  own = @meters.first_where(meter => meter.limit.is_personal_match(limit)) else return amount
+  min(amount, own.room(occasion))
+}
+
+// Advances these counters by a credit. Each of their limits stops when it's full.
 pub fn Ledger.credit(edit self, counters: [Text], occasion: Occasion, amount: Money) {
   claim @meters.size == old @meters.size
   claim every at, before in old @meters {
-    has_advanced(before, @meters[at], occasion, before.credit_due(counters, occasion, amount))
+    has_advanced(
+      before,
+      @meters[at],
+      occasion,
+      (old self).credit_due(before, counters, occasion, amount),
+    )
   }
 
-  for edit meter in @meters {
-    if meter.limit.scope == :per_bill or not counters.has(meter.limit.counter) { continue }
-    meter.advance(occasion, min(amount, meter.room(occasion)))
+  // These are all worked out first, since they depend on the room from before the credit.
+  advances: List<Money> = @meters.map(meter => {
+    if meter.limit.scope == :per_bill or not counters.has(meter.limit.counter) { return 0 }
+    min(@passed_to(meter.limit, occasion, amount), meter.room(occasion))
+  })
+
+  for at, edit meter in @meters {
+    if advances[at] > 0 { meter.advance(occasion, advances[at]) }
   }
 }
 
@@ -255,9 +271,15 @@ spec fn Part.ends_by_filling(self, counter: Text, room: Int) -> Bool {
 }
 
 // The cents of a credit toward these counters that the meter should take.
-spec fn Meter.credit_due(self, counters: [Text], occasion: Occasion, amount: Money) -> Int {
-  if @limit.scope != :per_bill and counters.has(@limit.counter) {
-    min(amount.units, @room(occasion).units)
+spec fn Ledger.credit_due(
+  self,
+  meter: Meter,
+  counters: [Text],
+  occasion: Occasion,
+  amount: Money,
+) -> Int {
+  if meter.limit.scope != :per_bill and counters.has(meter.limit.counter) {
+    min(@passed_to(meter.limit, occasion, amount).units, meter.room(occasion).units)
   } else {
     0
   }

@@ -440,7 +440,7 @@ spec fn defines(counter: Text, tiers: [Tier<List<Limit>>]) -> Bool {
 }
 
 // Whether no counter has two limits with the same scope.
-spec fn have_own_scopes(limits: [Limit]) -> Bool {
+pub spec fn have_own_scopes(limits: [Limit]) -> Bool {
   every later in 0..limits.size {
     every earlier in 0..later {
       limits[earlier].counter != limits[later].counter

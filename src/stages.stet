@@ -14,6 +14,15 @@ pub table Scope       | words: Str {
 // goes toward the counter counts against all of them.
 pub data Limit { counter: Text, amount: Money, scope: Scope }
 
+// Whether this is the limit for one person that matches `whole`, a limit for the family.
+pub fn Limit.is_personal_match(self, whole: Limit) -> Bool {
+  @counter == whole.counter and match whole.scope {
+    :per_family => @scope == :per_person
+    :per_family_for_life => @scope == :per_person_for_life
+    :per_bill | :per_person | :per_person_for_life => false
+  }
+}
+
 // A stage has a clause for the family and one for the plan, and each names the counters that its
 // money advances. The stage takes a bill until any counter that it names is full.
 pub data Stage {

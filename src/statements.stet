@@ -70,7 +70,13 @@ pub fn run(plan: Plan, family: Family) -> Statement {
   // Each is split by the stages for its care, with the room that the credits so far and the bills
   // before it left.
   claim if succeeds {
-    pay_in_turn(result.years, family.years, plan, plan.limits(family.people.size))
+    pay_in_turn(
+      result.years,
+      family.years,
+      plan,
+      plan.limits(family.people.size),
+      family.people.size,
+    )
   }
 
   // Each year ends with the money that the credits and bills so far have put toward each limit.
@@ -102,9 +108,11 @@ pub fn run(plan: Plan, family: Family) -> Statement {
   }
 
   limits = plan.limits(family.people.size)
-  var books = Books { counters: Ledger(limits) }, years = List<YearStatement>()
+  var books = Books { counters: Ledger(limits), people: family.people.size }
+  var years = List<YearStatement>()
   for done, year in family.years {
     invariant books.counters.limits() == limits and books.paid == all_splits(years)
+    invariant books.people == family.people.size
     invariant years.size == done and books.credited == all_credits(family.years[..done])
     invariant end_with_readings(years, family.years, limits, family.people.size)
     invariant keep_account(years, account_terms)
@@ -112,7 +120,7 @@ pub fn run(plan: Plan, family: Family) -> Statement {
 
     books.credit_all(year.credits)
     splits = books.pay_all(plan, year.bills)
-    readings = books.read_meters(year.number, family.people.size)
+    readings = books.read_meters(year.number)
     account = if account_terms is some(terms) {
       accounts.run_year(terms, year.number, opening: kept_after(years), splits)
     } else {
@@ -170,6 +178,7 @@ fn can_add_up_deposits(family: Family, account_terms: AccountTerms?) -> Bool {
 // A family's counters, part of the way through its bills.
 type Books {
   counters: Ledger,
+  people: Size,
   bill_number: Size = 0,
   credited: ProofOnly<List<Credit>> = proof_only([]),
   paid: ProofOnly<List<Split>> = proof_only([]),
@@ -186,22 +195,25 @@ type Books {
   claim every meter in @counters.meters {
     every person: Size {
       every year: time.Year {
-        standing(meter, person, year) == counted(@credited, @paid, meter.limit, person, year)
+        standing(meter, person, year)
+            == counted(@credited, @paid, @counters.limits(), @people, meter.limit, person, year)
           and from_bills(@paid, meter.limit, person, year) <= standing(meter, person, year)
       }
     }
   }
 
 fn Books.credit_all(edit self, credits: [Credit]) {
+  proved require every credit in credits { credit.person < @people }
   claim @credited == old @credited + credits and @paid == old @paid
-  claim @counters.limits() == (old @counters).limits()
+  claim @counters.limits() == (old @counters).limits() and @people == old @people
 
   for credit in credits { @credit(credit) }
 }
 
 fn Books.credit(edit self, credit: Credit) {
+  proved require credit.person < @people
   claim @credited == old @credited + [credit] and @paid == old @paid
-  claim @counters.limits() == (old @counters).limits()
+  claim @counters.limits() == (old @counters).limits() and @people == old @people
 
   occasion = Occasion { bill_number: @bill_number, person: credit.person, year: credit.year }
   @counters.credit(credit.counters, occasion, credit.amount)
@@ -210,10 +222,11 @@ fn Books.credit(edit self, credit: Credit) {
 
 fn Books.pay_all(edit self, plan: Plan, bills: [Bill]) -> List<Split> {
   proved require plan.has_limits_in(@counters.limits())
+  proved require every bill in bills { bill.person < @people }
   claim result.map(split => split.bill) == bills and @paid == old @paid + result
-  claim @counters.limits() == (old @counters).limits()
+  claim @counters.limits() == (old @counters).limits() and @people == old @people
   claim @credited == old @credited
-  claim are_paid_in_turn(result, @credited, old @paid, plan, @counters.limits())
+  claim are_paid_in_turn(result, @credited, old @paid, plan, @counters.limits(), @people)
 
   var splits = List<Split>()
   for bill in bills { splits.push(@pay(plan.stages_for(bill.care), bill)) }
@@ -224,45 +237,55 @@ fn Books.pay_all(edit self, plan: Plan, bills: [Bill]) -> List<Split> {
 fn Books.pay(edit self, stages: Stages, bill: Bill) -> Split {
   // A stage whose counter had no meter would never end, and would take the whole bill.
   proved require every stage in stages { stage.has_limits_in(@counters.limits()) }
+  proved require bill.person < @people
   claim result.bill == bill and @paid == old @paid + [result] and @credited == old @credited
-  claim @counters.limits() == (old @counters).limits()
+  claim @counters.limits() == (old @counters).limits() and @people == old @people
   claim ledger.is_split_by(
     result.parts,
     bill.amount,
     stages,
-    rooms_left(@credited, old @paid, @counters.limits(), bill),
+    rooms_left(@credited, old @paid, @counters.limits(), @people, bill),
   )
 
   @bill_number += 1
   occasion = Occasion { bill_number: @bill_number, person: bill.person, year: bill.date.year }
-  prove @counters.rooms(occasion) == rooms_left(@credited, @paid, @counters.limits(), bill)
+  prove @counters.rooms(occasion) == rooms_left(@credited, @paid, @counters.limits(), @people, bill)
   split = Split { bill, parts: @counters.pay(stages, occasion, bill.amount) }
+  prove fits(split, @credited, @paid, @counters.limits(), @people)
   @paid = proof_only(@paid + [split])
   split
 }
 
-fn Books.read_meters(self, year: time.Year, people: Size) -> List<Reading> {
-  claim are_readings(result, @credited, @paid, @counters.limits(), year, people)
+fn Books.read_meters(self, year: time.Year) -> List<Reading> {
+  proved require plans.have_own_scopes(@counters.limits())
+  claim are_readings(result, @credited, @paid, @counters.limits(), year, @people)
+  claim are_backed_by_people(result)
 
   var readings = List<Reading>()
   for done, meter in @counters.meters {
-    invariant are_readings(readings, @credited, @paid, @counters.limits()[..done], year, people)
+    invariant readings.map(reading => reading.limit)
+      == @counters.limits()[..done].filter(limit => limit.scope != :per_bill)
+    invariant every reading in readings {
+      reading.is_right(@credited, @paid, @counters.limits(), year, @people)
+    }
 
     prove every person: Size {
-      standing(meter, person, year) == counted(@credited, @paid, meter.limit, person, year)
+      standing(meter, person, year)
+        == counted(@credited, @paid, @counters.limits(), @people, meter.limit, person, year)
     }
 
     totals = match meter.limit.scope {
       :per_bill => continue
-      :per_person => List.filled_by(people, person => meter.total(:person_in_year(person, year)))
+      :per_person => List.filled_by(@people, person => meter.total(:person_in_year(person, year)))
       :per_family => [meter.total(:family_in_year(year))]
-      :per_person_for_life => List.filled_by(people, person => meter.total(:person(person)))
+      :per_person_for_life => List.filled_by(@people, person => meter.total(:person(person)))
       :per_family_for_life => [meter.total(:family)]
     }
 
     readings.push(Reading { limit: meter.limit, totals })
   }
 
+  proof right_readings_are_backed(readings, @credited, @paid, @counters.limits(), year, @people)
   readings
 }
 
@@ -384,6 +407,7 @@ spec fn pay_in_turn(
   described: [Year],
   plan: Plan,
   limits: [Limit],
+  people: Int,
 ) -> Bool {
   years.size <= described.size and every at, year in years {
     are_paid_in_turn(
@@ -392,6 +416,7 @@ spec fn pay_in_turn(
       all_splits(years[..at]),
       plan,
       limits,
+      people,
     )
   }
 }
@@ -402,13 +427,14 @@ spec fn are_paid_in_turn(
   earlier: [Split],
   plan: Plan,
   limits: [Limit],
+  people: Int,
 ) -> Bool {
   every at, split in splits {
     ledger.is_split_by(
       split.parts,
       split.bill.amount,
       plan.stages_of(split.bill.care),
-      rooms_left(credits, earlier + splits[..at], limits, split.bill),
+      rooms_left(credits, earlier + splits[..at], limits, people, split.bill),
     )
   }
 }
@@ -431,9 +457,7 @@ spec fn end_with_readings(
   }
 }
 
-// Whether there's a reading for each limit that outlasts a bill, and it's what these credits and
-// bills put toward that limit. None is beyond its limit, and none lacks a cent that a bill put
-// there.
+// Whether there's a reading for each limit that outlasts a bill, and each is right.
 spec fn are_readings(
   readings: [Reading],
   credits: [Credit],
@@ -443,14 +467,24 @@ spec fn are_readings(
   people: Int,
 ) -> Bool {
   readings.map(reading => reading.limit) == limits.filter(limit => limit.scope != :per_bill)
-    and every reading in readings {
-      reading.totals.size
-          == (if reading.limit.scope is :per_person | :per_person_for_life { people } else { 1 })
-        and every person, total in reading.totals {
-          total.units == counted(credits, splits, reading.limit, person, year)
-            and from_bills(splits, reading.limit, person, year) <= total.units
-            and total <= reading.limit.amount
-        }
+    and every reading in readings { reading.is_right(credits, splits, limits, year, people) }
+}
+
+// Whether it's what these credits and bills put toward its limit. No total is beyond the limit, and
+// none lacks a cent that a bill put there.
+spec fn Reading.is_right(
+  self,
+  credits: [Credit],
+  splits: [Split],
+  limits: [Limit],
+  year: Int,
+  people: Int,
+) -> Bool {
+  @totals.size == (if @limit.scope is :per_person | :per_person_for_life { people } else { 1 })
+    and every person, total in @totals {
+      total.units == counted(credits, splits, limits, people, @limit, person, year)
+        and from_bills(splits, @limit, person, year) <= total.units
+        and total <= @limit.amount
     }
 }
 
@@ -468,10 +502,17 @@ spec fn are_backed_by_people(readings: [Reading]) -> Bool {
 }
 
 // The room that the credits and the earlier bills leave this one under each limit.
-spec fn rooms_left(credits: [Credit], earlier: [Split], limits: [Limit], bill: Bill) -> [Room] {
+spec fn rooms_left(
+  credits: [Credit],
+  earlier: [Split],
+  limits: [Limit],
+  people: Int,
+  bill: Bill,
+) -> [Room] {
   limits.map(limit => Room {
     limit,
-    cents: limit.amount.units - counted(credits, earlier, limit, bill.person, bill.date.year),
+    cents: limit.amount.units
+      - counted(credits, earlier, limits, people, limit, bill.person, bill.date.year),
   })
 }
 
@@ -482,8 +523,42 @@ spec fn standing(meter: Meter, person: Size, year: time.Year) -> Int {
 }
 
 // The cents that these credits and bills put toward a limit, as it stands for one person in one
-// year. It stops when it's full.
-spec fn counted(credits: [Credit], splits: [Split], limit: Limit, person: Int, year: Int) -> Int {
+// year. A family's limit that has a match for one person counts just what its people's have
+// counted.
+spec fn counted(
+  credits: [Credit],
+  splits: [Split],
+  limits: [Limit],
+  people: Int,
+  limit: Limit,
+  person: Int,
+  year: Int,
+) -> Int {
+  if limits.first_where(other => other.is_personal_match(limit)) is some(own) {
+    min(counted_for_all(credits, splits, own, people, year), limit.amount.units)
+  } else {
+    counted_alone(credits, splits, limit, person, year)
+  }
+}
+
+spec fn counted_for_all(
+  credits: [Credit],
+  splits: [Split],
+  own: Limit,
+  people: Int,
+  year: Int,
+) -> Int {
+  range_list(0, people).sum(person => counted_alone(credits, splits, own, person, year))
+}
+
+// A limit that no other holds back counts all of its credits and bills, until it's full.
+spec fn counted_alone(
+  credits: [Credit],
+  splits: [Split],
+  limit: Limit,
+  person: Int,
+  year: Int,
+) -> Int {
   min(
     from_credits(credits, limit, person, year) + from_bills(splits, limit, person, year),
     limit.amount.units,
@@ -516,4 +591,141 @@ spec fn from_bills(splits: [Split], limit: Limit, person: Int, year: Int) -> Int
 
     if is_counted { ledger.total_toward(split.parts, limit.counter) } else { 0 }
   })
+}
+
+// A credit changes the people's total just by what it changes for its own person.
+proof fn credit_is_for_one_person(
+  credits: [Credit],
+  splits: [Split],
+  credit: Credit,
+  own: Limit,
+  people: Int,
+  year: Int,
+) {
+  about counted_for_all(credits + [credit], splits, own, people, year)
+
+  require credit.person < people and own.scope is :per_person | :per_person_for_life
+
+  claim counted_for_all(credits + [credit], splits, own, people, year)
+      - counted_for_all(credits, splits, own, people, year)
+    == counted_alone(credits + [credit], splits, own, credit.person, year)
+      - counted_alone(credits, splits, own, credit.person, year)
+
+  sum_differs_at(
+    range_list(0, people),
+    credit.person,
+    person => counted_alone(credits + [credit], splits, own, person, year),
+    person => counted_alone(credits, splits, own, person, year),
+  )
+}
+
+// A bill changes the people's total just by what it changes for its own person.
+proof fn bill_is_for_one_person(
+  credits: [Credit],
+  splits: [Split],
+  split: Split,
+  own: Limit,
+  people: Int,
+  year: Int,
+) {
+  require split.bill.person < people and own.scope is :per_person | :per_person_for_life
+
+  claim counted_for_all(credits, splits + [split], own, people, year)
+      - counted_for_all(credits, splits, own, people, year)
+    == counted_alone(credits, splits + [split], own, split.bill.person, year)
+      - counted_alone(credits, splits, own, split.bill.person, year)
+
+  sum_differs_at(
+    range_list(0, people),
+    split.bill.person,
+    person => counted_alone(credits, splits + [split], own, person, year),
+    person => counted_alone(credits, splits, own, person, year),
+  )
+}
+
+// Whether the bill puts no more toward any limit than the credits and earlier bills left room for.
+spec fn fits(
+  split: Split,
+  credits: [Credit],
+  earlier: [Split],
+  limits: [Limit],
+  people: Int,
+) -> Bool {
+  every limit in limits {
+    ledger.total_toward(split.parts, limit.counter)
+      <= limit.amount.units
+        - counted(credits, earlier, limits, people, limit, split.bill.person, split.bill.date.year)
+  }
+}
+
+// A bill that stays within every limit adds all of its money to each that covers it.
+proof fn bill_is_counted_in_full(
+  credits: [Credit],
+  splits: [Split],
+  split: Split,
+  limits: [Limit],
+  people: Int,
+  limit: Limit,
+  person: Int,
+  year: Int,
+) {
+  about counted(credits, splits + [split], limits, people, limit, person, year)
+
+  require split.bill.person < people
+    and limits.has(limit)
+    and fits(split, credits, splits, limits, people)
+
+  claim counted(credits, splits + [split], limits, people, limit, person, year)
+    == counted(credits, splits, limits, people, limit, person, year)
+      + from_bills([split], limit, person, year)
+
+  added = from_bills([split], limit, person, year)
+  prove ledger.total_toward(split.parts, limit.counter) >= 0
+  prove 0
+    <= added
+    <= limit.amount.units - counted(credits, splits, limits, people, limit, person, year)
+  if limits.first_where(other => other.is_personal_match(limit)) is some(own) {
+    prove limits.has(own) and limits.first_where(other => other.is_personal_match(own)) is none
+    prove counted_alone(credits, splits + [split], own, split.bill.person, year)
+      == counted_alone(credits, splits, own, split.bill.person, year) + added
+    bill_is_for_one_person(credits, splits, split, own, people, year)
+    prove counted_for_all(credits, splits + [split], own, people, year)
+      == counted_for_all(credits, splits, own, people, year) + added
+  }
+}
+
+proof fn right_readings_are_backed(
+  readings: [Reading],
+  credits: [Credit],
+  splits: [Split],
+  limits: [Limit],
+  year: Int,
+  people: Int,
+) {
+  require plans.have_own_scopes(limits)
+    and are_readings(readings, credits, splits, limits, year, people)
+  claim are_backed_by_people(readings)
+
+  prove every own in readings { limits.has(own.limit) }
+  prove every whole in readings {
+    every own in readings {
+      if own.limit.is_personal_match(whole.limit) {
+        limits.first_where(other => other.is_personal_match(whole.limit)) == own.limit
+      }
+    }
+  }
+
+  prove every own in readings {
+    if own.limit.scope is :per_person | :per_person_for_life {
+      own.totals.map(total => Int(total.units)) == range_list(0, people)
+        .map(person => counted_alone(credits, splits, own.limit, person, year))
+    }
+  }
+
+  prove every own in readings {
+    if own.limit.scope is :per_person | :per_person_for_life {
+      own.totals.sum(total => total.units)
+        == counted_for_all(credits, splits, own.limit, people, year)
+    }
+  }
 }

@@ -103,7 +103,7 @@ test "a credit fills each limit no further than it goes, and no bill is said to 
     credits: "credit Ann $120 toward deductible",
   ).years[0]
   expect "{year.readings.map(r => r.totals)}"
-    == "[[100.00, 30.00], [150.00], [110.00, 30.00], [150.00]]"
+    == "[[100.00, 50.00], [150.00], [110.00, 50.00], [160.00]]"
   expect year.splits.map(split => split.parts[0].filled.map(limit => limit.scope))
     == [[], [:per_family], []]
 }
