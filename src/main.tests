@@ -1353,3 +1353,91 @@ test "yearly limits and limits for life don't hold back each other's credits" wi
     }
   })
 }
+
+const capped = """
+  care braces
+
+  plan Dental
+    premium $10 a month
+    counter deductible: $50 per person
+    counter cap: $1,000 per person, $5,000 per person for life
+    for anything else
+      stage deductible:  family pays 100% toward deductible
+      stage covered:     plan pays 100% toward cap
+      stage not-covered: family pays 100%
+
+  """
+
+test "a credit for life leaves this year's limit alone" with scenarios {
+  families = """
+    family Lee
+      people Ann
+      year 2027
+        credit Ann $3,000 toward cap for life
+        Mar 5  Ann  braces  $800
+      year 2028
+        credit Ann $500 toward cap for life
+        credit Ann $100 toward cap
+        Mar 5  Ann  braces  $1,000
+    """
+  with_tool(() => {
+    expect run_on(capped, families) == CommandResult {
+      stdout: """
+        Lee under Dental, 2027
+        ----------------------
+        Credit for Ann: $3,000.00 toward cap for life
+
+        Date   Who  Care       Bill  Stage       Family     Plan  Limit reached
+        Mar 5  Ann  braces  $800.00  deductible  $50.00    $0.00  deductible (Ann)
+                                     covered      $0.00  $750.00
+        Total               $800.00              $50.00  $750.00
+
+        Counter         Limit                       At the end of 2027
+        deductible     $50.00  per person           Ann $50.00 (full)
+        cap         $1,000.00  per person           Ann $750.00
+        cap         $5,000.00  per person for life  Ann $3,750.00
+
+        Lee under Dental, 2028
+        ----------------------
+        Credit for Ann: $500.00 toward cap for life
+        Credit for Ann: $100.00 toward cap
+
+        Date   Who  Care         Bill  Stage         Family     Plan  Limit reached
+        Mar 5  Ann  braces  $1,000.00  deductible    $50.00    $0.00  deductible (Ann)
+                                       covered        $0.00  $650.00  cap (Ann, for life)
+                                       not-covered  $300.00    $0.00
+        Total               $1,000.00               $350.00  $650.00
+
+        Counter         Limit                       At the end of 2028
+        deductible     $50.00  per person           Ann $50.00 (full)
+        cap         $1,000.00  per person           Ann $750.00
+        cap         $5,000.00  per person for life  Ann $5,000.00 (full)
+
+        Lee: what each plan costs
+        =========================
+        Plan    Premiums  Share of bills  Cost to family  Plan paid
+        Dental   $240.00         $400.00         $640.00  $1,400.00
+
+        Cost in   Dental
+        2027     $170.00
+        2028     $470.00
+
+
+        """,
+    }
+  })
+}
+
+test "a credit for life is refused if one of its counters has no limit for life" with scenarios {
+  families = """
+    family Lee
+      people Ann
+      year 2027
+        credit Ann $3,000 toward cap, deductible for life
+    """
+  with_tool(() => {
+    mistake = refusal(1, `families.txt:4:35: "deductible" has no limit for life in any plan`)
+    expect run_on(capped, families) == mistake
+    expect run_on(capped, "{families}\nfamily Cy\npeople Cy\nyear 2027", "--family Cy") == mistake
+  })
+}
