@@ -1,5 +1,6 @@
 import unicode
 import ./invented
+import ./stages { Scope }
 
 const plan_text = "plan Free\npremium $0 a month\nfor anything else\nstage all: plan pays 100%\n"
 const family_text = "family The Parks\npeople Ann\nyear 2027\nMar 5 Ann office $1\n"
@@ -62,6 +63,27 @@ test "each of a credit's counters has to be in some plan, in any of the files" {
     == `first:6:27: "copay" isn't a counter of any plan (try cap, Copay)`
   expect mistake(credited, each("", plan_text))
     == `first:6:22: "cap" isn't a counter of any plan (none is declared)`
+}
+
+test "a credit may be for life just if some plan has a limit for life on its counter, at some size" {
+  (scope, place) = (each(Scope.all), each(0..4))
+  limits = List.filled_by(4, at => if at == place { scope.words } else { "per family" })
+  both_plans = [("A", 0), ("B", 2)].map(
+    ((name, first)) => plan_with(name, "cap")
+      .replace("per bill", "{limits[first]}\ncounter cap for 9 or more: $1 {limits[first + 1]}")
+  )
+
+  // Another counter's limit for life is of no help.
+  other = plan_with("C", "other").replace("per bill", "per person for life")
+  expect mistake(
+    "care office\n{family_text}credit Ann $1 toward other, cap for life\n{both_plans[0]}",
+    both_plans[1] + other,
+  )
+    == if scope.words.ends_with("for life") {
+      "no mistake"
+    } else {
+      `first:6:29: "cap" has no limit for life in any plan`
+    }
 }
 
 test "a credit isn't blamed for a slip in the line that declares its counter" {

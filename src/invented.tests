@@ -31,7 +31,13 @@ pub data Plan {
 
 pub data Bill { date: Date, person: Text, care: Text, cents: Int, note: Text }
 
-pub data Credit { year: time.Year, person: Text, cents: Int, counters: List<Text> }
+pub data Credit {
+  year: time.Year,
+  person: Text,
+  cents: Int,
+  counters: List<Text>,
+  is_for_life: Bool,
+}
 
 // The bills are in the order that they're written, which isn't by date.
 pub data Family {
@@ -68,13 +74,19 @@ fn pick_some(edit rng: Rng, choices: [Text], most: Int) -> List<Text> {
 pub fn world(seed: u64) -> World {
   var rng = random.new(seed)
   plans = List.filled_by(1 + rng.below(4), at => invent_plan(edit rng, "Plan {9 - at}"))
-  declared = counters.filter(counter => plans.any(plan => plan.has_counter(counter)))
-  families = List.filled_by(1 + rng.below(2), at => invent_family(edit rng, "The {at}s", declared))
+  families = List.filled_by(1 + rng.below(2), at => invent_family(edit rng, "The {at}s", plans))
   World { plans, families }
 }
 
 pub fn Plan.has_counter(self, name: Str) -> Bool {
   @counters.any(tiers => tiers[0] is some(limits) and limits[0].counter == name)
+}
+
+// At any family size.
+fn Plan.has_limit_for_life(self, name: Str) -> Bool {
+  @counters.any(tiers => tiers.any(tier => {
+    tier is some(limits) and limits.any(l => l.counter == name and l.scope.ends_with("for life"))
+  }))
 }
 
 fn invent_plan(edit rng: Rng, name: Str) -> Plan {
@@ -137,8 +149,7 @@ fn invent_stages(edit rng: Rng, prefix: Str) -> List<Stage> {
   })
 }
 
-// `declared` lists the counters that some plan has.
-fn invent_family(edit rng: Rng, name: Str, declared: [Text]) -> Family {
+fn invent_family(edit rng: Rng, name: Str, plans: [Plan]) -> Family {
   people = pick_some(edit rng, ["Ann", "Bo", "Cy", "Di"], 4)
   years = pick<List<time.Year>>(edit rng, [[2027], [2027, 2028], [2026, 2028, 2029]])
   bills = List.filled_by(rng.below(14), _ => Bill {
@@ -153,12 +164,18 @@ fn invent_family(edit rng: Rng, name: Str, declared: [Text]) -> Family {
     note: pick<Text>(edit rng, ["", "", "sore knee"]),
   })
 
+  declared = counters.filter(counter => plans.any(plan => plan.has_counter(counter)))
+  lifelong = counters.filter(counter => plans.any(plan => plan.has_limit_for_life(counter)))
   has_credits = not declared.is_empty() and rng.below(2) == 0
-  credits = List.filled_by(if has_credits { 1 + rng.below(5) } else { 0 }, _ => Credit {
-    year: pick(edit rng, years),
-    person: pick(edit rng, people),
-    cents: pick(edit rng, [0, 1, 3, 7, 13, 20, 50]),
-    counters: pick_some(edit rng, declared, 3),
+  credits = List.filled_by(if has_credits { 1 + rng.below(5) } else { 0 }, _ => {
+    is_for_life = not lifelong.is_empty() and rng.below(3) == 0
+    Credit {
+      year: pick(edit rng, years),
+      person: pick(edit rng, people),
+      cents: pick(edit rng, [0, 1, 3, 7, 13, 20, 50]),
+      counters: pick_some(edit rng, if is_for_life { lifelong } else { declared }, 3),
+      is_for_life,
+    }
   })
 
   Family { name, people, years, bills, credits }
@@ -257,5 +274,6 @@ fn bill_text(bill: Bill) -> Text {
 }
 
 fn credit_text(credit: Credit) -> Text {
-  "credit {credit.person} {dollars(credit.cents)} toward {credit.counters.join(", ")}\n"
+  ending = if credit.is_for_life { " for life" } else { "" }
+  "credit {credit.person} {dollars(credit.cents)} toward {credit.counters.join(", ")}{ending}\n"
 }

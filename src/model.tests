@@ -151,13 +151,17 @@ fn run_of(plan: Plan, family: Family) -> Run {
 fn Run.give(edit self, credit: Credit) {
   named = credit.counters.filter(counter => @plan.has_counter(counter))
   if named.is_empty() { return }
-  @lines.push("Credit for {credit.person}: {dollars(credit.cents)} toward {named.join(", ")}")
+  ending = if credit.is_for_life { " for life" } else { "" }
+  @lines.push(
+    "Credit for {credit.person}: {dollars(credit.cents)} toward {named.join(", ")}{ending}"
+  )
   rooms = @limits().map(limit => {
     (limit, limit.cents - @counted(limit, -1, credit.person, credit.year))
   })
 
   for limit in @limits() {
     if limit.scope == "per bill" or not named.has(limit.counter) { continue }
+    if credit.is_for_life and not limit.scope.ends_with("for life") { continue }
     scopes = [limit.scope, limit.scope.replace("family", "person")]
     stops = rooms.filter(((other, _)) => other.counter == limit.counter and scopes.has(other.scope))
     var cents = 0
