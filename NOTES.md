@@ -23,6 +23,7 @@ None.
 17. A credit isn't a bill. Nobody pays it, the account included, and it changes a cost only through how the bills are split.
 18. A family with no credit gets a report that credits have no part in: no line, blank line or amount.
 19. Where a counter has matching limits for a person and a family, the family's reading is never more than its people's readings added up.
+20. A credit `for life` never moves a yearly limit.
 
 ## Other rules that a user would notice
 - A plan's cost is the family's premiums plus its share of the bills, less what its account paid. Money that's left in the account doesn't lower it. The employer's part of the premium, and taxes, are left out.
@@ -39,7 +40,7 @@ None.
 - A deposit makes at most one `payback` row, however many bills it's for. A bill's row names the whole bill, without its note.
 - "After" joins all that it names with "and", as in `premiums and payback and Ann's $400.00 office bill`. A third plan's payback isn't named.
 - If a plan has no deposit, and has both `account only for` and `account carries over`, the earlier line is reported.
-- A credit's line names a counter even if the credit doesn't move it, as when the credit is for $0, or the counter is full or only has a limit per bill.
+- A credit's line names a counter even if the credit doesn't move it, as when the credit is for $0, or the counter is full or only has a limit per bill, or the credit is `for life` and this plan gives the counter no limit for life at this family's size.
 - Credits are never too large to add up, since each limit stops when it's full.
 - Costs so far, and limits for life, run on across all of a family's years. Years that are alternatives to each other have to be written as separate families.
 - A monthly bill that begins on the 31st falls on the last day of each shorter month.
@@ -53,5 +54,5 @@ None.
 - Names and keywords are case-sensitive. A month is written as `Mar` or `March`.
 - In a name, invisible characters are dropped, any run of spaces is one space, and it doesn't matter how an accent was typed. That holds in the options too.
 - Quotes in the name of a plan or a family don't make a note, so `plan "Option #1"` is a mistake. A tab or a no-break space beside a `#` counts as a space.
-- Only one mistake is reported, and it isn't always the earliest, since every file's headings and `care` lines are checked first, along with most misplaced `#`s, and whether any plan has a credit's counters is checked last. It's reported even if it's in a plan or a family that the options leave out.
+- Only one mistake is reported, and it isn't always the earliest, since every file's headings and `care` lines are checked first, along with most misplaced `#`s, and a credit's counters are checked against the plans last. It's reported even if it's in a plan or a family that the options leave out.
 - Plans that tie are all named as costing the least. The amount saved is against the next cheapest plan.

@@ -81,6 +81,7 @@ Each line says one thing. Indentation is only for the reader. Plans, families an
 | `Mar 5 Ann office $180 "a note"` | A bill. The note is optional. |
 | `Mar 5 Ann drugs $40 every 2 weeks until Jun 30` | A bill that repeats, by days, weeks or months, as in `every month`. With no `until`, it goes on to the end of its year. |
 | `credit Ann $400 toward A, B` | What Ann had already put toward those counters when the year began. |
+| `credit Ann $3,000 toward A, B for life` | The same, for just their limits for life. |
 
 **Comments.** A `#` begins a comment where nothing but white space comes before it on its line. It also does where it stands alone, with white space just before it, and white space or the end of the line just after it. Inside a bill's quoted note, or a comment, it's ordinary text. Anywhere else it's a mistake, as in `Kid#1` or `plan Option #1`. It's never part of a name, so `plan Option # 1` is a plan called Option.
 
@@ -179,13 +180,15 @@ out-of-pocket  $2,000.00  per person  Ann $2,000.00 (full), Bo $520.00
 
 **Counting.** A credit may be anywhere among its year's bills, and counts before all of them. Several add up. Under every plan, it advances each counter that it names, for that person and for the family. It lasts for that year under a yearly limit, and from then on under a limit for life. Limits per bill are untouched.
 
+**For life.** What was used in earlier years shouldn't fill this year's limits, so end its line with `for life`, after the last counter, as in `credit Ann $3,000 toward cap for life`. It then advances only the limits for life, of every counter that it names, and its line in the statement ends with `for life` too. A credit without those words advances both kinds of limit.
+
 **More than there's room for.** A limit stops when it's full. A counter's `per family` limit gets only as much of a credit as that person's `per person` limit had room for, and `per family for life` only what `per person for life` had room for. So a credit of $1,200 toward Basic's deductible would leave both Ann and the family at $1,000, though its line would still say $1,200. Without the matching personal limit, the family's gets the whole credit, until it's full. Yearly limits and limits for life don't hold each other back.
 
 **Cost.** A credit isn't a bill, and nobody pays it, not even an account. It changes a cost only through how the bills are split. That can raise the cost, as when it uses up part of a cap on benefits.
 
 **In the statement.** A plan ignores a name that isn't one of its counters. So each line under the heading names just that plan's counters, and is left out if there are none. The year-end readings include credits, but "Limit reached" lists only what a bill fills.
 
-**Mistakes.** A credit is refused if it's above the family's first `year`, is for an unknown person, lists a counter twice, or names one that no plan in the files has. A plan that `--plan` leaves out still counts for that.
+**Mistakes.** A credit is refused if it's above the family's first `year`, is for an unknown person, lists a counter twice, or names one that no plan in the files has. A credit `for life` is refused if it names a counter to which no plan gives a limit for life, at any family size. A plan that `--plan` leaves out still counts for that.
 
 ## What's proved, and what's tested
 
@@ -204,6 +207,7 @@ The proofs begin with the plans and families as they've been read, and end with 
 - Every bill is paid once, in order of date, in its own year, and by the stages that the plan holds for its care.
 - A limit counts just the credits and bills that its words cover: one person's or the whole family's, for one year or for life. It stops when it's full. A limit per bill begins empty for each bill.
 - Where a counter has matching limits for a person and a family, the family's counts just what its people's have counted, until it's full. So its reading is never more than theirs added up.
+- A credit `for life` never moves a yearly limit.
 - A bill finds each limit where the earlier bills and credits left it. A year's credits count before its first bill.
 - Each year ends with a reading of what every limit has counted, apart from limits per bill. The bills alone never put more toward a limit than it allows.
 - The premium, the deposit and the limits are those for the largest size that fits the family. No limit is there twice. At every size, each counter that a stage names has a limit.
@@ -226,7 +230,7 @@ The proofs begin with the plans and families as they've been read, and end with 
 
 **Only tested:**
 
-- Reading the descriptions, and refusing their mistakes. That includes where a comment begins, kinds of care that differ only in case, how a year is written, which `for` line a kind of care gets, the dates of a bill that repeats, the order of one day's bills, and whether any plan has a credit's counters.
+- Reading the descriptions, and refusing their mistakes. That includes where a comment begins, kinds of care that differ only in case, how a year is written, which `for` line a kind of care gets, the dates of a bill that repeats, the order of one day's bills, and whether any plan has a credit's counters, with a limit for life if it needs one.
 - Which credits a statement shows, and which of their counters it names.
 - The order and dates of an account's rows, and how one day's payments are divided between a payback and that day's bills.
 - Choosing plans and families by the options, and running each chosen family under each chosen plan.

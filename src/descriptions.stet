@@ -1,6 +1,6 @@
 // Reads all the files of a run into plans and families, which share the same kinds of care.
 import unicode
-import ./families { Family }
+import ./families { CreditLine, Family }
 import ./lines { Line }
 import ./plans { Plan }
 
@@ -33,7 +33,7 @@ pub fn read(sources: [Source]) -> Description {
   for source in sources { outline(source, edit care, edit blocks) }
 
   var description = Description { plans: [], families: [] }, seen = Set<(Subject, Text)>()
-  var credited_counters = List<Line>()
+  var credit_lines = List<CreditLine>()
   for Block { subject, name, heading, body } in blocks {
     if not seen.add((subject, name)) {
       fail heading.mistake("there's already a {subject.name} called \"{name}\"")
@@ -41,22 +41,30 @@ pub fn read(sources: [Source]) -> Description {
 
     match subject {
       :plan => description.plans.push(plans.read(name, heading, body, care.kinds))
-      :family => description.families.push(
-        families.read(name, heading, body, care.kinds, edit credited_counters)
-      )
+      :family =>
+        description.families.push(families.read(name, heading, body, care.kinds, edit credit_lines))
     }
   }
 
-  refuse_unknown_counters(credited_counters, description.plans)
+  check_credits(credit_lines, description.plans)
   description
 }
 
-// Each plan ignores a counter that it doesn't have, so a misspelled one would quietly do nothing.
-fn refuse_unknown_counters(credited_counters: [Line], all_plans: [Plan]) {
+// Each plan ignores a counter or a limit that it doesn't have, so a slip in a credit would quietly
+// do nothing.
+fn check_credits(credit_lines: [CreditLine], all_plans: [Plan]) {
   known = Set.of(all_plans.flat_map(plan => plan.counter_names())).keys()
-  for written in credited_counters {
-    var line = copy written
-    _ = line.names("a counter of any plan", known)
+  lifelong = Set.of(all_plans.flat_map(plan => plan.lifelong_counter_names()))
+  for credit in credit_lines {
+    var line = copy credit.counters
+    loop {
+      counter = known[line.choice("a counter of any plan", known)]
+      if credit.is_for_life and not lifelong.has(counter) {
+        fail line.mistake("\"{counter}\" has no limit for life in any plan")
+      }
+
+      if not line.eat_symbol(",") { break }
+    }
   }
 }
 

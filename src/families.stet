@@ -2,12 +2,30 @@
 import time { Date }
 import ./lines { Line }
 import ./money { Money }
+import ./stages { Limit }
 
 // `person` is a position in the family's people. `note` is empty if the bill has none.
 pub data Bill { date: Date, person: Size, care: Text, amount: Money, note: Text = "" }
 
 // What a person had already put toward some counters when the year began. Nobody pays it.
-pub data Credit { year: time.Year, person: Size, amount: Money, counters: List<Text> }
+pub data Credit {
+  year: time.Year,
+  person: Size,
+  amount: Money,
+  counters: List<Text>,
+  is_for_life: Bool = false,
+}
+
+pub fn Credit.counts_toward(self, limit: Limit) -> Bool {
+  @counters.has(limit.counter) and match limit.scope {
+    :per_bill => false
+    :per_person | :per_family => not @is_for_life
+    :per_person_for_life | :per_family_for_life => true
+  }
+}
+
+// A credit's line, from where its counters begin.
+pub data CreditLine { counters: Line, is_for_life: Bool }
 
 // The credits, and the bills of one day, are in the order that they were written.
 pub data Year { number: time.Year, credits: List<Credit>, bills: List<Bill> }
@@ -43,14 +61,14 @@ pub fn Family.bills_on(self, date: Date) -> [Bill] {
 }
 
 // Reads the lines below `heading`. `care` lists all the kinds of care.
-// The plans may not have been read yet, so each credit's line is added to `credited_counters`, from
-// where its counters begin, for the caller to check.
+// The plans may not have been read yet, so each credit's line is added to `credit_lines`, for the
+// caller to check.
 pub fn read(
   name: Str,
   heading: Line,
   body: [Line],
   care: [Text],
-  edit credited_counters: List<Line>,
+  edit credit_lines: List<CreditLine>,
 ) -> Family {
   from body
 
@@ -72,7 +90,7 @@ pub fn read(
       for date in dates { year.bills.push(Bill { ..bill, date }) }
     } else if line.eat("credit") {
       edit year = years.last() else fail line.mistake("a credit goes below a \"year\" line")
-      year.credits.push(read_credit(edit line, year.number, people, edit credited_counters))
+      year.credits.push(read_credit(edit line, year.number, people, edit credit_lines))
     } else {
       fail line.mistake(
         "a line of a family begins with people, year, credit, or a date such as Mar 5"
@@ -100,20 +118,23 @@ fn read_year(edit line: Line, after: Int?) -> Year {
   Year { number, credits: [], bills: [] }
 }
 
-// What follows "credit": Ann $400 toward deductible, out-of-pocket
+// What follows "credit": Ann $400 toward deductible, cap for life
 fn read_credit(
   edit line: Line,
   year: time.Year,
   people: [Text],
-  edit credited_counters: List<Line>,
+  edit credit_lines: List<CreditLine>,
 ) -> Credit {
   claim if succeeds { result.year == year and result.person < people.size }
 
   person = line.choice("a person in this family", people)
   amount = line.money()
   line.expect_words("toward")
-  credited_counters.push(line)
-  Credit { year, person, amount, counters: line.names("a counter") }
+  at_counters = line
+  counters = line.names("a counter")
+  is_for_life = line.eat("for life")
+  credit_lines.push(CreditLine { counters: at_counters, is_for_life })
+  Credit { year, person, amount, counters, is_for_life }
 }
 
 // Consumes the name of a month, in full or as its first three letters.

@@ -3,8 +3,8 @@ fn family(body: Str) -> Family {
   text = "family Test\n" + body.replace("|", "\n")
   all_lines = lines.split("test", text)
   care: List<Text> = ["office", "hospital"]
-  var credited_counters = List<Line>()
-  read("Test", all_lines[0], all_lines[1..], care, edit credited_counters)
+  var credit_lines = List<CreditLine>()
+  read("Test", all_lines[0], all_lines[1..], care, edit credit_lines)
 }
 
 fn mistake(body: Str) -> Text {
@@ -87,6 +87,16 @@ test "credits may be anywhere among a year's bills, and keep their order" {
   ]
 }
 
+test "a credit may end with \"for life\", and either word may still name a counter" {
+  (written, counters, is_for_life) = each<(Text, List<Text>, Bool)>(
+    ("a, b for life  # a comment", ["a", "b"], true),
+    ("for, life", ["for", "life"], false),
+    ("life, for for life", ["life", "for"], true),
+  )
+  expect family("people Ann|year 2027|credit Ann $1 toward {written}").years[0].credits
+    == [Credit { year: 2027, person: 0, amount: 1, counters, is_for_life }]
+}
+
 test "mistakes in credits" {
   expect mistake("people Ann|credit Ann $1 toward a|year 2027")
     == `3: a credit goes below a "year" line`
@@ -99,6 +109,9 @@ test "mistakes in credits" {
     == "4: expected the name of a counter"
   expect bill_mistake("credit Ann $1 toward a {each("b", "every month", `"note"`)}")
     == "4: expected the end of the line"
+  expect bill_mistake(
+    "credit Ann $1 toward {each("for life", "a, for life", "a for", "a for life, b")}"
+  ) == "4: expected the end of the line"
 }
 
 fn dates(start: Str, repeats: Str) -> Text {

@@ -1,4 +1,5 @@
 // One family's counters under one plan, and the splitting of each bill by them.
+import ./families { Credit }
 import ./money { Money, Shares }
 import ./stages { Limit, Scope, Stage, Stages }
 
@@ -167,22 +168,24 @@ fn Ledger.passed_to(self, limit: Limit, occasion: Occasion, amount: Money) -> Mo
   min(amount, own.room(occasion))
 }
 
-// Advances these counters by a credit. Each of their limits stops when it's full.
-pub fn Ledger.credit(edit self, counters: [Text], occasion: Occasion, amount: Money) {
+// Advances the limits that the credit counts toward. Each stops when it's full.
+pub fn Ledger.credit(edit self, credit: Credit, occasion: Occasion) {
   claim @meters.size == old @meters.size
   claim every at, before in old @meters {
-    has_advanced(
-      before,
-      @meters[at],
-      occasion,
-      (old self).credit_due(before, counters, occasion, amount),
-    )
+    has_advanced(before, @meters[at], occasion, (old self).credit_due(before, credit, occasion))
+  }
+
+  // A credit for life never moves a yearly limit.
+  claim every at, before in old @meters {
+    if credit.is_for_life and before.limit.scope is :per_person | :per_family {
+      has_advanced(before, @meters[at], occasion, 0)
+    }
   }
 
   // These are all worked out first, since they depend on the room from before the credit.
   advances: List<Money> = @meters.map(meter => {
-    if meter.limit.scope == :per_bill or not counters.has(meter.limit.counter) { return 0 }
-    min(@passed_to(meter.limit, occasion, amount), meter.room(occasion))
+    if not credit.counts_toward(meter.limit) { return 0 }
+    min(@passed_to(meter.limit, occasion, credit.amount), meter.room(occasion))
   })
 
   for at, edit meter in @meters {
@@ -270,16 +273,10 @@ spec fn Part.ends_by_filling(self, counter: Text, room: Int) -> Bool {
     and money.is_filling_point(@amount(), @stage.percent_toward(counter), room)
 }
 
-// The cents of a credit toward these counters that the meter should take.
-spec fn Ledger.credit_due(
-  self,
-  meter: Meter,
-  counters: [Text],
-  occasion: Occasion,
-  amount: Money,
-) -> Int {
-  if meter.limit.scope != :per_bill and counters.has(meter.limit.counter) {
-    min(@passed_to(meter.limit, occasion, amount).units, meter.room(occasion).units)
+// The cents of a credit that the meter should take.
+spec fn Ledger.credit_due(self, meter: Meter, credit: Credit, occasion: Occasion) -> Int {
+  if credit.counts_toward(meter.limit) {
+    min(@passed_to(meter.limit, occasion, credit.amount).units, meter.room(occasion).units)
   } else {
     0
   }

@@ -252,6 +252,7 @@ const every_form = """
   year 2027
   Mar 5 Ann office $1,180 "note" every 2 weeks until June 30
   credit Ann $40.50 toward cap
+  credit Ann $7 toward cap for life
   April 6 Ann hospital $1 every month
   """
 

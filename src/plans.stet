@@ -93,6 +93,17 @@ pub fn Plan.limits(self, people: Size) -> List<Limit> {
 // A plan has the same counters at every family size.
 pub fn Plan.counter_names(self) -> List<Text> { @counters.keys() }
 
+// The counters that have a limit for life at some family size.
+pub fn Plan.lifelong_counter_names(self) -> List<Text> {
+  @counters.filter_map((counter, tiers) => {
+    if tiers.any(tier => tier.terms.any(limit => limit.is_for_life())) {
+      some(counter)
+    } else {
+      none
+    }
+  })
+}
+
 pub fn Plan.stages_for(self, care: Str) -> read Stages {
   claim result == @stages_of(care)
 

@@ -14,6 +14,8 @@ pub table Scope       | words: Str {
 // goes toward the counter counts against all of them.
 pub data Limit { counter: Text, amount: Money, scope: Scope }
 
+pub fn Limit.is_for_life(self) -> Bool { @scope is :per_person_for_life | :per_family_for_life }
+
 // Whether this is the limit for one person that matches `whole`, a limit for the family.
 pub fn Limit.is_personal_match(self, whole: Limit) -> Bool {
   @counter == whole.counter and match whole.scope {

@@ -45,8 +45,9 @@ pub fn bill_name(family: Family, bill: Bill) -> Text {
 fn credit_lines(family: Family, credits: [Credit]) -> Text {
   if credits.is_empty() { return "" }
   var out = ""
-  for Credit { person, amount, counters, .. } in credits {
-    out += "Credit for {family.people[person]}: {show(amount)} toward {counters.join(", ")}\n"
+  for Credit { person, amount, counters, is_for_life, .. } in credits {
+    out += "Credit for {family.people[person]}: {show(amount)} toward {counters.join(", ")}"
+    out += if is_for_life { " for life\n" } else { "\n" }
   }
 
   out + "\n"

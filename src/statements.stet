@@ -216,7 +216,7 @@ fn Books.credit(edit self, credit: Credit) {
   claim @counters.limits() == (old @counters).limits() and @people == old @people
 
   occasion = Occasion { bill_number: @bill_number, person: credit.person, year: credit.year }
-  @counters.credit(credit.counters, occasion, credit.amount)
+  @counters.credit(credit, occasion)
   @credited = proof_only(@credited + [credit])
 }
 
@@ -569,8 +569,8 @@ spec fn from_credits(credits: [Credit], limit: Limit, person: Int, year: Int) ->
   credits.sum(credit => {
     is_counted = credit.counters.has(limit.counter) and match limit.scope {
       :per_bill => false
-      :per_person => credit.person == person and credit.year == year
-      :per_family => credit.year == year
+      :per_person => credit.person == person and credit.year == year and not credit.is_for_life
+      :per_family => credit.year == year and not credit.is_for_life
       :per_person_for_life => credit.person == person
       :per_family_for_life => true
     }
