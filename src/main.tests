@@ -1442,3 +1442,35 @@ test "a credit for life is refused if one of its counters has no limit for life"
     expect run_on(capped, "{families}\nfamily Cy\npeople Cy\nyear 2027", "--family Cy") == mistake
   })
 }
+
+const after_deductible =
+  `no money gets here, since this stage names every counter that ends the stage "deductible"`
+
+test "a stage that repeats the counters of the one above is refused" with scenarios {
+  repeated = basic.replace("20% toward out", "20% toward deductible, out")
+  with_tool(() => {
+    expect run_on(repeated + full_cover, two_bills, each("", "--plan Full"))
+      == refusal(1, "plans.txt:9:5: {after_deductible}")
+  })
+}
+
+test "a stage that repeats an earlier one's counters across its two clauses is refused"
+    with scenarios {
+  repeated = """
+    care hospital
+    plan Basic
+      premium $100 a month
+      counter deductible:    $1,000 per person
+      counter copay:         $250 per bill
+      counter out-of-pocket: $2,000 per person
+      for anything else
+        stage deductible:  family pays 100% toward deductible, out-of-pocket
+        stage copay:       family pays 100% toward copay, out-of-pocket
+        stage coinsurance: family pays 20% toward out-of-pocket; plan pays 80% toward deductible
+        stage covered:     plan pays 100%
+    """
+  with_tool(() => {
+    expect run_on(repeated, "family Lee\npeople Ann\nyear 2027\nMar 5 Ann hospital $10,000")
+      == refusal(1, "plans.txt:10:5: {after_deductible}")
+  })
+}
