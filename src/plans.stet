@@ -15,6 +15,7 @@ pub type Plan {
   claim are_in_order(@account.deposits)
   claim every counter, tiers in @counters { defines(counter, tiers) }
   claim every _, stages in @stages_by_care { name_only(stages, @counters) }
+  claim every _, stages in @stages_by_care { can_all_be_reached(stages) }
 
 // Terms for families of at least this many people.
 type Tier<T> { least_people: Int, terms: T }
@@ -463,5 +464,14 @@ pub spec fn have_own_scopes(limits: [Limit]) -> Bool {
 spec fn name_only(stages: [Frozen<Stage>], counters: Map<Text, List<Tier<List<Limit>>>>) -> Bool {
   every stage in stages {
     every counter in stage.counters() { counters.has(counter) }
+  }
+}
+
+// Whether each stage can find every earlier one ended, by a counter that doesn't end it too.
+spec fn can_all_be_reached(stages: [Frozen<Stage>]) -> Bool {
+  every later in 0..stages.size {
+    every earlier in 0..later {
+      any counter in stages[earlier].counters() { not stages[later].counters().has(counter) }
+    }
   }
 }

@@ -1,3 +1,6 @@
+import random
+import ./ledger { Ledger, Occasion }
+
 // Reads a plan's lines, which are given with | between them. The heading is line 1.
 fn plan(body: Str) -> Plan {
   text = "plan Test\n" + body.replace("|", "\n")
@@ -90,6 +93,68 @@ test "stages have to place every cent once" {
     == `5: to make up the whole bill, this has to be "plan pays 80%"`
   expect stage_mistake("employer pays 20%") == `5: expected "family pays" or "plan pays"`
   expect stage_mistake("family pays 20% toward d") == `5: "d" isn't a counter of this plan (try c)`
+}
+
+const four_counters: List<Text> = ["a", "b", "c", "d"]
+
+// Whether the last of these stages gets any of a bill, for some choice of which counters are full.
+fn can_get_money(stages: [Frozen<Stage>]) -> Bool {
+  ended: Stages = stages + [Frozen.of(Stage { name: "rest", family_percent: 0 })]
+  for choice in 0..16 {
+    var counters = Ledger(List.filled_by(4, at => Limit {
+      counter: four_counters[at],
+      amount: if (choice >> at) & 1 == 0 { 0 } else { 100 },
+      scope: :per_bill,
+    }))
+
+    parts = counters.pay(ended, Occasion { bill_number: 0, person: 0, year: 2027 }, 1)
+    if parts[stages.size - 1].amount() > 0 { return true }
+  }
+
+  false
+}
+
+// Names one to three counters, in any order, each in either clause or both.
+fn draw_stage(edit rng: random.Rng, name: Str) -> Stage {
+  var stage = Stage { name, family_percent: 50 }, shuffled = copy four_counters
+  rng.shuffle(edit shuffled)
+  for counter in shuffled.first_items(1 + rng.below(3)) {
+    payers = rng.below(3)
+    if payers != 0 { stage.family_toward.push(counter) }
+    if payers != 1 { stage.plan_toward.push(counter) }
+  }
+
+  stage
+}
+
+fn toward(counters: [Text]) -> Text {
+  if counters.is_empty() { "" } else { " toward {counters.join(", ")}" }
+}
+
+test "a stage is refused just if no limits could let money get to it" (seed: u64) {
+  var rng = random.new(seed), accepted = List<Frozen<Stage>>()
+
+  // The limits of $0 keep every drawn stage empty. Neither they nor the other list make a mistake.
+  var body = "premium $0 a month|{four_counters.map(c => "counter {c}: $0 per bill|").join("")}"
+  body += "for office|stage s: plan pays 100% toward a|stage t: plan pays 100% toward b, c, d"
+  body += "|stage u: plan pays 100%|for hospital"
+  for number in 0..8 {
+    stage = Frozen.of(draw_stage(edit rng, "s{number}"))
+    clauses =
+      "family pays 50%{toward(stage.family_toward)}; plan pays 50%{toward(stage.plan_toward)}"
+    longer = "{body}|stage {stage.name}: {clauses}"
+    found = mistake("{longer}|stage last: plan pays 100%")
+    if can_get_money(accepted + [stage]) {
+      expect found == "no mistake"
+      accepted.push(stage)
+      body = longer
+    } else {
+      cause = accepted.first_where(earlier => not can_get_money([earlier, stage]))
+        else panic("no one stage is the cause")
+      expect found
+        == "{12 + accepted.size}: no money gets here, since this stage names every counter that ends the stage \"{cause.name}\""
+    }
+  }
 }
 
 test "a family gets the largest tier that it's big enough for" {
