@@ -24,6 +24,7 @@ None.
 18. A family with no credit gets a report that credits have no part in: no line, blank line or amount.
 19. Where a counter has matching limits for a person and a family, the family's reading is never more than its people's readings added up.
 20. A credit `for life` never moves a yearly limit.
+21. No stage names every counter that an earlier stage in its list names.
 
 ## Other rules that a user would notice
 - A plan's cost is the family's premiums plus its share of the bills, less what its account paid. Money that's left in the account doesn't lower it. The employer's part of the premium, and taxes, are left out.
@@ -48,6 +49,7 @@ None.
 - A limit is listed as reached just by the part that fills it, so a limit of $0 never is.
 - A counter that both of a stage's clauses name counts the whole of that stage's money.
 - A counter that no stage names, a stage that no money can get to because the one above names no counter, and a plan with no premium or with no stages for some kind of care are all mistakes.
+- If a stage names every counter of several earlier stages, the message names the first of them.
 - An amount has no cents or two digits of them, and any commas are in their usual places. A percentage has at most two decimal places, with a digit on each side of any point. Neither has an extra zero in front, so `$0,100` and `05%` are mistakes.
 - Of two kinds of care that differ only in case, the later is reported, taking the files in the order given. Turkish capitals count too, so `ilaç` clashes with `İlaç` and `aşı` with `AŞI`, but `sıra` and `sira` are different names.
 - Case is as Unicode has it, so `fuß` clashes with `fuss`, since both are `FUSS` in capitals. So does a name with the ligature `ﬁ` and the same name with `fi`.

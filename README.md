@@ -87,7 +87,7 @@ Each line says one thing. Indentation is only for the reader. Plans, families an
 
 **Kinds of care.** The very same name may be declared on several lines. Two names that differ only in upper and lower case, such as `office` and `Office`, are a mistake, in any alphabet and even in different files. No other slip on a `care` line can be caught. If one file declares `drug` and the plans say `drugs`, those are two kinds, and the bills for `drug` go to `for anything else` with no warning.
 
-**Stages.** A bill enters the first stage for its kind of care. A stage takes the bill until *any* counter that it names is full, and the rest goes on to the next stage. Each payer's money advances just the counters in that payer's clause. The last stage names no counter, so it takes whatever is left.
+**Stages.** A bill enters the first stage for its kind of care. A stage takes the bill until *any* counter that it names is full, and the rest goes on to the next stage. Each payer's money advances just the counters in that payer's clause. The last stage names no counter, so it takes whatever is left. A stage is a mistake if it names every counter that some earlier stage in its list names, in any order and in either clause, since no money could get to it. One that only the limits' amounts keep empty is accepted.
 
 **Limits.** A limit is `per bill`, `per person`, `per family`, `per person for life` or `per family for life`. Those that are `per person` or `per family` start again each year. A counter is full for a bill once any of its limits is. So a copay is a counter with a limit `per bill`, and a cap on benefits is a counter that the plan pays toward. examples/plans.txt has both.
 
@@ -211,6 +211,7 @@ The proofs begin with the plans and families as they've been read, and end with 
 - A bill finds each limit where the earlier bills and credits left it. A year's credits count before its first bill.
 - Each year ends with a reading of what every limit has counted, apart from limits per bill. The bills alone never put more toward a limit than it allows.
 - The premium, the deposit and the limits are those for the largest size that fits the family. No limit is there twice. At every size, each counter that a stage names has a limit.
+- No stage names every counter that an earlier one for the same care names. That no other stage is refused as one that can't get money is only tested.
 - Each of the family's years is from 1000 to 9999.
 - A plan's cost is twelve premiums for each year, plus the family's share of every bill, less what the account paid. No credit is a part of that sum, and no year costs less than its premiums.
 

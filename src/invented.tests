@@ -131,22 +131,29 @@ fn invent_limits(edit rng: Rng, counter: Str) -> List<Limit> {
 
 fn invent_stages(edit rng: Rng, prefix: Str) -> List<Stage> {
   last = rng.below(4)
-  List.filled_by(last + 1, at => {
+  var stages = List<Stage>()
+  while stages.size <= last {
     var stage = Stage {
-      name: "{prefix}{at}",
+      name: "{prefix}{stages.size}",
       rate: pick(edit rng, [0, 1250, 2000, 3333, 5000, 9999, 10_000]),
       family: [],
       plan: [],
     }
 
-    if at < last {
+    if stages.size < last {
       payers = rng.below(3)
       if payers != 0 { stage.family = pick_some(edit rng, counters, 2) }
       if payers != 1 { stage.plan = pick_some(edit rng, counters, 2) }
     }
 
-    stage
-  })
+    // One that names all of an earlier stage's counters would be a mistake, so it's drawn again.
+    named = Set.of(stage.family + stage.plan)
+    if not stages.any(earlier => (earlier.family + earlier.plan).all(c => named.has(c))) {
+      stages.push(stage)
+    }
+  }
+
+  stages
 }
 
 fn invent_family(edit rng: Rng, name: Str, plans: [Plan]) -> Family {

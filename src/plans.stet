@@ -122,7 +122,9 @@ type Draft {
 }
   claim are_in_order(@premiums) and are_in_order(@account.deposits)
   claim every counter, tiers in @counters { defines(counter, tiers) }
-  claim every rule in @rules { name_only(rule.stages, @counters) }
+  claim every rule in @rules {
+    name_only(rule.stages, @counters) and can_all_be_reached(rule.stages)
+  }
 
 // A `for` line and its stages. `care` is none for "anything else".
 type Rule { care: List<Text>?, stages: List<Frozen<Stage>> = [], last_line: Line }
@@ -320,12 +322,22 @@ fn Draft.read_stage(edit self, edit line: Line) {
   }
 
   (family, plan) = if first.payer == :family { (first, second) } else { (second, first) }
-  rule.stages.push(Frozen.of(Stage {
+  stage = Stage {
     name,
     family_percent: family.percent,
     family_toward: family.toward,
     plan_toward: plan.toward,
-  }))
+  }
+
+  // Money leaves a stage only when one of its counters is full, which would stop this one too.
+  if rule.stages.first_where(each_stage => stage.names_all_counters_of(each_stage))
+      is some(earlier) {
+    fail rule.last_line.mistake(
+      "no money gets here, since this stage names every counter that ends the stage \"{earlier.name}\""
+    )
+  }
+
+  rule.stages.push(Frozen.of(stage))
 }
 
 type Payer = family | plan
@@ -382,7 +394,7 @@ fn Draft.stages_by_care(self, heading: Line, care: [Text]) -> Map<Text, Stages> 
   }
 
   claim if succeeds {
-    every _, stages in result { name_only(stages, @counters) }
+    every _, stages in result { name_only(stages, @counters) and can_all_be_reached(stages) }
   }
 
   // This checks every rule, even an "anything else" that has no care left for it.

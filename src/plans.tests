@@ -24,8 +24,9 @@ test "a plan has its premium, its limits and the stages for each kind of care" {
     premium $250.50 a month
     counter deductible: $1,500 per person, $3,000 per family
     counter benefit: $9 per person for life, $8 per family for life, $7 per bill
+    counter copay: $6 per bill
     for anything else
-      stage first: family pays 100% toward deductible
+      stage first: family pays 100% toward copay
       stage second: plan pays 87.5% toward benefit; family pays 12.5% toward deductible, benefit
       stage third: family pays 100%
     for office
@@ -38,6 +39,7 @@ test "a plan has its premium, its limits and the stages for each kind of care" {
     Limit { counter: "benefit", amount: 9, scope: :per_person_for_life },
     Limit { counter: "benefit", amount: 8, scope: :per_family_for_life },
     Limit { counter: "benefit", amount: 7, scope: :per_bill },
+    Limit { counter: "copay", amount: 6, scope: :per_bill },
   ]
   expect silver.stages_for("office") == [Frozen.of(Stage { name: "free", family_percent: 0 })]
   expect silver.stages_for("hospital").map(stage => stage.name) == ["first", "second", "third"]

@@ -43,6 +43,13 @@ pub fn Stage.names(self, counter: Str) -> Bool {
   @family_toward.has(counter) or @plan_toward.has(counter)
 }
 
+pub fn Stage.names_all_counters_of(self, other: Stage) -> Bool {
+  claim result == every counter in other.counters() { @counters().has(counter) }
+
+  other.family_toward.all(counter => @names(counter))
+    and other.plan_toward.all(counter => @names(counter))
+}
+
 // Whether each counter that the stage names has one of these limits. If one had none, nothing would
 // end the stage.
 pub spec fn Stage.has_limits_in(self, limits: [Limit]) -> Bool {
