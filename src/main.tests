@@ -1474,3 +1474,41 @@ test "a stage that repeats an earlier one's counters across its two clauses is r
       == refusal(1, "plans.txt:10:5: {after_deductible}")
   })
 }
+
+const two_spellings = """
+  care hospital
+
+  plan A
+    premium $100 a month
+    counter Deductible: $1,000 per person
+    for anything else
+      stage deductible: family pays 100% toward Deductible
+      stage covered:    plan pays 100%
+
+  plan B
+    premium $110 a month
+    premium $200 a month for 5 or more
+    counter deductible: $1,000 per person
+    for anything else
+      stage deductible: family pays 100% toward deductible
+      stage covered:    plan pays 100%
+
+  """
+
+test "a credit is refused if a plan spells its counter with other capitals" with scenarios {
+  families = """
+    family Lee
+      people Ann
+      year 2027
+        credit Ann $400 toward deductible
+        Mar 5  Ann  hospital  $2,000
+    """
+  with_tool(() => {
+    expect run_on(two_spellings, families, each("--brief", "--plan B")) == refusal(
+      1,
+      `families.txt:4:28: "deductible" differs from "Deductible" only in upper and lower case, so spell them the same`,
+    )
+    expect run_on(two_spellings.replace("Deductible", "deductible"), families).stdout
+      .contains("A costs the least, $120.00 less than B.")
+  })
+}
