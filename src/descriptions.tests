@@ -184,6 +184,37 @@ test "an invisible character or a separate accent doesn't hide a change of case"
   expect mistake("care écho", "care E\u{301}c\u{200B}ho") == "second:1:6: {clash("Écho", "écho")}"
 }
 
+test "a credit is refused just if some plan has its counter in another case, wherever that is" {
+  for row in spellings {
+    for credited in row {
+      credit = "care office\n{family_text}credit Ann $1 toward x, {credited}\n"
+      (matching, unrelated) = (plan_with("A", credited), plan_with("X", "x"))
+      for other in spellings.flat_map(other_row => other_row) {
+        if other == credited { continue }
+        both = matching
+          .replace("  for anything", "counter {other}: $1 per bill\nfor anything")
+          .replace("toward ", "toward {other}, ")
+        found = [
+          mistake(credit + matching + unrelated, plan_with("B", other)),
+          mistake(credit + plan_with("B", other), unrelated + matching),
+          mistake(credit, unrelated + both),
+        ]
+
+        expected = if row.has(other) {
+          "first:6:25: {clash(credited, other)}"
+        } else {
+          "no mistake"
+        }
+
+        expect (credited, other, found) == (credited, other, [expected, expected, expected])
+
+        // Counters that no credit names may differ as they like.
+        expect mistake(credit.replace("x, {credited}", "x"), unrelated + both) == "no mistake"
+      }
+    }
+  }
+}
+
 test "other names may differ only in case" {
   description = describe(
     "care office\n{plan_text}{family_text}",
