@@ -25,6 +25,7 @@ None.
 19. Where a counter has matching limits for a person and a family, the family's reading is never more than its people's readings added up.
 20. A credit `for life` never moves a yearly limit.
 21. No stage names every counter that an earlier stage in its list names.
+22. No plan has a counter that differs only in upper and lower case from one that a credit names.
 
 ## Other rules that a user would notice
 - A plan's cost is the family's premiums plus its share of the bills, less what its account paid. Money that's left in the account doesn't lower it. The employer's part of the premium, and taxes, are left out.

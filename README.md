@@ -188,7 +188,9 @@ out-of-pocket  $2,000.00  per person  Ann $2,000.00 (full), Bo $520.00
 
 **In the statement.** A plan ignores a name that isn't one of its counters. So each line under the heading names just that plan's counters, and is left out if there are none. The year-end readings include credits, but "Limit reached" lists only what a bill fills.
 
-**Mistakes.** A credit is refused if it's above the family's first `year`, is for an unknown person, lists a counter twice, or names one that no plan in the files has. A credit `for life` is refused if it names a counter to which no plan gives a limit for life, at any family size. A plan that `--plan` leaves out still counts for that.
+**Mistakes.** A credit is refused if it's above the family's first `year`, is for an unknown person, lists a counter twice, or names one that no plan in the files has. A credit `for life` is refused if it names a counter to which no plan gives a limit for life, at any family size. A plan that `--plan` leaves out still counts for these.
+
+**Spelling.** A credit is also refused if any plan has a counter that differs from one of the credit's names only in upper and lower case, judged as for kinds of care. Counters that no credit names may differ in that way. No other spelling is guessed at. If one plan says `out-of-pocket` and another `out_of_pocket`, a credit toward the first does nothing under the second plan, with no warning, so have the credit name both.
 
 ## What's proved, and what's tested
 
@@ -231,7 +233,7 @@ The proofs begin with the plans and families as they've been read, and end with 
 
 **Only tested:**
 
-- Reading the descriptions, and refusing their mistakes. That includes where a comment begins, kinds of care that differ only in case, how a year is written, which `for` line a kind of care gets, the dates of a bill that repeats, the order of one day's bills, and whether any plan has a credit's counters, with a limit for life if it needs one.
+- Reading the descriptions, and refusing their mistakes. That includes where a comment begins, kinds of care or credited counters that differ only in case, how a year is written, which `for` line a kind of care gets, the dates of a bill that repeats, the order of one day's bills, and whether any plan has a credit's counters, with a limit for life if it needs one.
 - Which credits a statement shows, and which of their counters it names.
 - The order and dates of an account's rows, and how one day's payments are divided between a payback and that day's bills.
 - Choosing plans and families by the options, and running each chosen family under each chosen plan.

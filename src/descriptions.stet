@@ -1,7 +1,7 @@
 // Reads all the files of a run into plans and families, which share the same kinds of care.
 import unicode
 import ./families { CreditLine, Family }
-import ./lines { Line }
+import ./lines { Line, Mistake }
 import ./plans { Plan }
 
 pub data Source { name: Text, text: Text }
@@ -25,6 +25,27 @@ fn Casing.key(self, name: Str) -> Text {
     :usual => unicode.name_key(name)
     :turkish => unicode.name_key(name.replace("İ", "i").replace("I", "ı"))
   }
+}
+
+fn case_clash(line: Line, name: Str, other: Str) -> Mistake {
+  line.mistake(
+    "\"{name}\" differs from \"{other}\" only in upper and lower case, so spell them the same"
+  )
+}
+
+// Maps each name that differs from another only in case to one such other.
+fn other_spellings(names: [Text]) -> Map<Text, Text> {
+  var spellings = Map<(Casing, Text), Text>(), others = Map<Text, Text>()
+  for name in names {
+    for casing in Casing.all {
+      earlier = spellings.get_or_insert((casing, casing.key(name)), name)
+      if earlier == name { continue }
+      others[name] = earlier
+      others[earlier] = name
+    }
+  }
+
+  others
 }
 
 pub fn read(sources: [Source]) -> Description {
@@ -54,11 +75,13 @@ pub fn read(sources: [Source]) -> Description {
 // do nothing.
 fn check_credits(credit_lines: [CreditLine], all_plans: [Plan]) {
   known = Set.of(all_plans.flat_map(plan => plan.counter_names())).keys()
+  clashes = other_spellings(known)
   lifelong = Set.of(all_plans.flat_map(plan => plan.lifelong_counter_names()))
   for credit in credit_lines {
     var line = copy credit.counters
     loop {
       counter = known[line.choice("a counter of any plan", known)]
+      if clashes.get(counter) is some(other) { fail case_clash(line, counter, other) }
       if credit.is_for_life and not lifelong.has(counter) {
         fail line.mistake("\"{counter}\" has no limit for life in any plan")
       }
@@ -106,11 +129,7 @@ fn Care.read_kinds(edit self, edit line: Line) {
 fn Care.declare(edit self, kind: Text, line: Line) {
   for casing in Casing.all {
     earlier = @spellings.get_or_insert((casing, casing.key(kind)), kind)
-    if earlier != kind {
-      fail line.mistake(
-        "\"{kind}\" differs from \"{earlier}\" only in upper and lower case, so spell them the same"
-      )
-    }
+    if earlier != kind { fail case_clash(line, kind, earlier) }
   }
 
   _ = @kinds.push_unique(kind)
