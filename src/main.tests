@@ -1512,3 +1512,57 @@ test "a credit is refused if a plan spells its counter with other capitals" with
       .contains("A costs the least, $120.00 less than B.")
   })
 }
+
+test "a mistyped comma on a people line is refused" with scenarios {
+  (comma, code) = each((".", "002E"), ("，", "FF0C"))
+  by_size = """
+    care hospital
+    plan Full
+      premium $330 a month
+      premium $450 a month for 3 or more
+      for anything else
+        stage covered: plan pays 100%
+    """
+  families = """
+    family Lee
+      people Ann, Bo{comma}Cy
+      year 2027
+        Mar 5  Ann  hospital  $12,000
+    family Cy
+      people Cy
+      year 2027
+    """
+  with_tool(() => {
+    expect run_on(by_size, families, each("", "--family Cy")) == refusal(
+      1,
+      "families.txt:2:15: \"Bo{comma}Cy\" has \"{comma}\" (U+{code}), but a person's name has only letters with their marks, digits, -, _, ' and ’",
+    )
+  })
+}
+
+test "people may have names in any alphabet, and a family's name may have a full stop"
+    with scenarios {
+  families = """
+    family St. John
+      people Mary-Jo, O'Neil, D’Arcy, José, Kid_2, प्रिया, 美咲
+      year 2027
+        Mar 5  O'Neil  hospital  $2,000
+    """
+  with_tool(() => {
+    expect run_on(two_spellings, families, "--brief") == CommandResult {
+      stdout: """
+        St. John: what each plan costs
+        ==============================
+        Plan   Premiums  Share of bills  Cost to family  Plan paid
+        A     $1,200.00       $1,000.00       $2,200.00  $1,000.00
+        B     $2,400.00       $1,000.00       $3,400.00  $1,000.00
+
+        No plan overtook another.
+
+        A costs the least, $1,200.00 less than B.
+
+
+        """,
+    }
+  })
+}
