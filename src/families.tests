@@ -1,3 +1,5 @@
+import unicode
+
 // Reads a family's lines, which are given with | between them. The heading is line 1.
 fn family(body: Str) -> Family {
   text = "family Test\n" + body.replace("|", "\n")
@@ -43,6 +45,42 @@ test "mistakes in people and years" {
   expect mistake("year 99999999999999999999") == "2: this number is too large"
   expect bill_mistake(each("year 2026", "year 2027"))
     == "4: the years have to be in order, and this one isn't after 2027"
+}
+
+// The people on this line, or none if the line is refused.
+fn people_in(listed: Str) -> List<Text>? {
+  some(family("people {listed}|year 2027").people) catch e {
+    expect (listed, e.line) == (listed, 2)
+    none
+  }
+}
+
+test "of all characters, just those of a name can join two names into one person" {
+  set_time_limit(120s)
+  for code in 0..=0x10FFFF {
+    c = Char.of(u32(code)) else continue
+    if c is '\n' | '|' { continue }  // These two end the line, in this file's tests.
+    category = unicode.category(c).label
+    expected: List<Text>? = if c == ',' {
+      ["Bo", "Cy"]
+    } else if c.is_unsafe_to_print() {
+      none
+    } else if unicode.is_default_ignorable(c) {
+      ["BoCy"]
+    } else if category[0] is 'L' | 'M' or category == "Nd" or c is '-' | '_' | '\'' | '’' {
+      [unicode.nfc("Bo{c}Cy")]
+    } else {
+      none
+    }
+
+    expect (code, people_in("Bo{c}Cy")) == (code, expected)
+  }
+}
+
+test "each person's name is checked from end to end, and a mark has to be on a letter" {
+  slip = each(".Bo", "Bo.", ".", "\u{301}", "\u{200B}\u{301}Bo", "Bo-\u{301}", "Bo2\u{301}")
+  expect people_in(each("{slip}, Ann", "Ann, {slip}")) is none
+  expect people_in("2, -, q\u{301}\u{323}") == ["2", "-", "q\u{323}\u{301}"]
 }
 
 test "of all numbers of up to five digits, just 1000 to 9999 with no zero in front are years" {
