@@ -26,6 +26,7 @@ None.
 20. A credit `for life` never moves a yearly limit.
 21. No stage names every counter that an earlier stage in its list names.
 22. No plan has a counter that differs only in upper and lower case from one that a credit names.
+23. A person's name has only letters with their marks, digits, `-`, `_`, `'` and `’`.
 
 ## Other rules that a user would notice
 - A plan's cost is the family's premiums plus its share of the bills, less what its account paid. Money that's left in the account doesn't lower it. The employer's part of the premium, and taxes, are left out.
@@ -56,6 +57,7 @@ None.
 - Case is as Unicode has it, so `fuß` clashes with `fuss`, since both are `FUSS` in capitals. So does a name with the ligature `ﬁ` and the same name with `fi`.
 - Names and keywords are case-sensitive. A month is written as `Mar` or `March`.
 - In a name, invisible characters are dropped, any run of spaces is one space, and it doesn't matter how an accent was typed. That holds in the options too.
+- In a person's name, a mark has to be on a letter, so an accent by itself isn't a person. A digit is 0 to 9 in any script, so `²` and `Ⅲ` are mistakes.
 - Quotes in the name of a plan or a family don't make a note, so `plan "Option #1"` is a mistake. A tab or a no-break space beside a `#` counts as a space.
 - Only one mistake is reported, and it isn't always the earliest, since every file's headings and `care` lines are checked first, along with most misplaced `#`s, and a credit's counters are checked against the plans last. It's reported even if it's in a plan or a family that the options leave out.
 - Plans that tie are all named as costing the least. The amount saved is against the next cheapest plan.

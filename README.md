@@ -85,6 +85,8 @@ Each line says one thing. Indentation is only for the reader. Plans, families an
 
 **Comments.** A `#` begins a comment where nothing but white space comes before it on its line. It also does where it stands alone, with white space just before it, and white space or the end of the line just after it. Inside a bill's quoted note, or a comment, it's ordinary text. Anywhere else it's a mistake, as in `Kid#1` or `plan Option #1`. It's never part of a name, so `plan Option # 1` is a plan called Option.
 
+**People.** A person's name may have only letters of any alphabet with their accents and other marks, digits, `-`, `_`, `'` and `’`. Invisible characters are dropped first. Anything else is a mistake at the `people` line, so that `Bo.Cy` can't pass for one person and get a smaller family's premium. A comma that's left out, or typed as one of the allowed characters, as in `Bo-Cy`, can't be caught. The rule is for people's names alone.
+
 **Kinds of care.** The very same name may be declared on several lines. Two names that differ only in upper and lower case, such as `office` and `Office`, are a mistake, in any alphabet and even in different files. No other slip on a `care` line can be caught. If one file declares `drug` and the plans say `drugs`, those are two kinds, and the bills for `drug` go to `for anything else` with no warning.
 
 **Stages.** A bill enters the first stage for its kind of care. A stage takes the bill until *any* counter that it names is full, and the rest goes on to the next stage. Each payer's money advances just the counters in that payer's clause. The last stage names no counter, so it takes whatever is left. A stage is a mistake if it names every counter that some earlier stage in its list names, in any order and in either clause, since no money could get to it. One that only the limits' amounts keep empty is accepted.
@@ -233,7 +235,7 @@ The proofs begin with the plans and families as they've been read, and end with 
 
 **Only tested:**
 
-- Reading the descriptions, and refusing their mistakes. That includes where a comment begins, kinds of care or credited counters that differ only in case, how a year is written, which `for` line a kind of care gets, the dates of a bill that repeats, the order of one day's bills, and whether any plan has a credit's counters, with a limit for life if it needs one.
+- Reading the descriptions, and refusing their mistakes. That includes where a comment begins, kinds of care or credited counters that differ only in case, what a person's name may have, how a year is written, which `for` line a kind of care gets, the dates of a bill that repeats, the order of one day's bills, and whether any plan has a credit's counters, with a limit for life if it needs one.
 - Which credits a statement shows, and which of their counters it names.
 - The order and dates of an account's rows, and how one day's payments are divided between a payback and that day's bills.
 - Choosing plans and families by the options, and running each chosen family under each chosen plan.

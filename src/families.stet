@@ -1,5 +1,6 @@
 // A family and its made-up years of bills, and how one is read from its lines.
 import time { Date }
+import unicode
 import ./lines { Line }
 import ./money { Money }
 import ./stages { Limit }
@@ -80,7 +81,7 @@ pub fn read(
     var line = copy source
     if line.eat("people") {
       if not people.is_empty() { fail line.mistake("this family's people are already listed") }
-      people = line.names("a person")
+      people = read_people(edit line)
     } else if line.eat("year") {
       years.push(read_year(edit line, after: years.last()?.number))
     } else if eat_month(edit line) is some(month) {
@@ -104,6 +105,36 @@ pub fn read(
   if years.is_empty() { fail heading.mistake("this family needs a \"year\" line") }
   for edit year in years { year.bills.sort_by(bill => bill.date) }
   Family { name, people, years }
+}
+
+// What follows "people": Ann, Bo
+fn read_people(edit line: Line) -> List<Text> {
+  var people = List<Text>()
+  loop {
+    name = line.name("a person")
+    if stray_character(name) is some(c) {
+      fail line.mistake(
+        "\"{name}\" has \"{c}\" (U+{Int(c).hex(4).upper_ascii()}), but a person's name has only letters with their marks, digits, -, _, ' and ’"
+      )
+    }
+
+    if people.has(name) { fail line.listed_twice(name) }
+    people.push(name)
+    if not line.eat_symbol(",") { return people }
+  }
+}
+
+// Returns the first character that a person's name may not have. It could be a mistyped comma,
+// which would make the family smaller.
+fn stray_character(name: Str) -> Char? {
+  var is_in_letter = false
+  for c in name.chars {
+    is_mark = unicode.category(c) is :nonspacing_mark | :spacing_mark | :enclosing_mark
+    is_in_letter = unicode.is_letter(c) or (is_mark and is_in_letter)
+    if not is_in_letter and not unicode.is_digit(c) and c is not '-' | '_' | '\'' | '’' { return c }
+  }
+
+  none
 }
 
 fn read_year(edit line: Line, after: Int?) -> Year {

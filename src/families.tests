@@ -38,6 +38,7 @@ test "mistakes in people and years" {
   expect mistake("year 2027") == `1: this family needs a "people" line`
   expect mistake("people Ann") == `1: this family needs a "year" line`
   expect mistake("people Ann|people Bo") == "3: this family's people are already listed"
+  expect mistake("people Ann, Bo, Ann") == `2: "Ann" is listed twice`
   expect mistake("people Ann Lee") == "2: expected the end of the line"
   expect mistake("people Ann|Mar 5 Ann office $1") == `3: a bill goes below a "year" line`
   expect mistake("year -1") == "2: expected a year, such as 2027"
