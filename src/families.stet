@@ -272,7 +272,7 @@ pub spec fn Year.has_own_bills(self, people: Int) -> Bool {
   every bill in @bills { bill.date.year == @number and bill.person < people }
 }
 
-pub spec fn Year.has_own_credits(self, people: Int) -> Bool {
+spec fn Year.has_own_credits(self, people: Int) -> Bool {
   every credit in @credits { credit.year == @number and credit.person < people }
 }
 

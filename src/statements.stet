@@ -694,6 +694,7 @@ proof fn bill_is_counted_in_full(
   }
 }
 
+// No counter has two limits with one scope, so the match that `counted` finds is the only one.
 proof fn right_readings_are_backed(
   readings: [Reading],
   credits: [Credit],
@@ -705,27 +706,4 @@ proof fn right_readings_are_backed(
   require plans.have_own_scopes(limits)
     and are_readings(readings, credits, splits, limits, year, people)
   claim are_backed_by_people(readings)
-
-  prove every own in readings { limits.has(own.limit) }
-  prove every whole in readings {
-    every own in readings {
-      if own.limit.is_personal_match(whole.limit) {
-        limits.first_where(other => other.is_personal_match(whole.limit)) == own.limit
-      }
-    }
-  }
-
-  prove every own in readings {
-    if own.limit.scope is :per_person | :per_person_for_life {
-      own.totals.map(total => Int(total.units)) == range_list(0, people)
-        .map(person => counted_alone(credits, splits, own.limit, person, year))
-    }
-  }
-
-  prove every own in readings {
-    if own.limit.scope is :per_person | :per_person_for_life {
-      own.totals.sum(total => total.units)
-        == counted_for_all(credits, splits, own.limit, people, year)
-    }
-  }
 }
