@@ -85,7 +85,7 @@ Each line says one thing. Indentation is only for the reader. Plans, families an
 
 **Comments.** A `#` begins a comment where nothing but white space comes before it on its line. It also does where it stands alone, with white space just before it, and white space or the end of the line just after it. Inside a bill's quoted note, or a comment, it's ordinary text. Anywhere else it's a mistake, as in `Kid#1` or `plan Option #1`. It's never part of a name, so `plan Option # 1` is a plan called Option.
 
-**People.** A person's name may have only letters of any alphabet with their accents and other marks, digits, `-`, `_`, `'` and `’`. Invisible characters are dropped first. Anything else is a mistake at the `people` line, so that `Bo.Cy` can't pass for one person and get a smaller family's premium. A comma that's left out, or typed as one of the allowed characters, as in `Bo-Cy`, can't be caught. The rule is for people's names alone.
+**People.** A person's name may have only letters of any alphabet with their accents and other marks, digits, `-`, `_`, `'` and `’`. Invisible characters are dropped first. Anything else is a mistake at the `people` line, so that `Bo.Cy` can't pass for one person and get a smaller family's premium. Two names that are run together, as in `BoCy` or `Bo-Cy`, can't be caught. The rule is for people's names alone.
 
 **Kinds of care.** The very same name may be declared on several lines. Two names that differ only in upper and lower case, such as `office` and `Office`, are a mistake, in any alphabet and even in different files. No other slip on a `care` line can be caught. If one file declares `drug` and the plans say `drugs`, those are two kinds, and the bills for `drug` go to `for anything else` with no warning.
 
