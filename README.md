@@ -1,6 +1,6 @@
 # Who Pays Which Part
 
-`whopays` compares health plans over made-up years. You describe each plan as stages that split a bill, and each family as a list of invented bills. It prints who paid each part of each bill, what each plan cost each family, and when one plan overtook another.
+`whopays` compares health plans over made-up years. You describe each plan as stages that split a bill, and each family as a list of invented bills. Nothing is drawn at random. It prints who paid each part of each bill, what each plan cost each family, and when one plan overtook another.
 
     stet build -o tmp/whopays
     tmp/whopays examples/plans.txt examples/families.txt
@@ -93,11 +93,13 @@ Each line says one thing. Indentation is only for the reader. Plans, families an
 
 **Limits.** A limit is `per bill`, `per person`, `per family`, `per person for life` or `per family for life`. Those that are `per person` or `per family` start again each year. A counter is full for a bill once any of its limits is. So a copay is a counter with a limit `per bill`, and a cap on benefits is a counter that the plan pays toward. examples/plans.txt has both.
 
+**Rounding.** In each part of a bill, the family's share is rounded to the nearest cent, and a half cent goes to that share. The plan pays the rest. A stage ends at the cent of the bill that's nearest to the exact point where a counter fills. With $100 of room at 20%, that's $500.00 of the bill, though rounding would already make the share of $499.98 come to $100.
+
 **Family sizes.** Later lines can give larger families other terms, as in `premium $260 a month for 2 or more`, `account $150 a month for 2 or more` and `counter deductible for 2 or more: $7,000 per family`. The largest size that fits replaces the others.
 
-**Overtaking.** A plan's cost is its premiums plus the family's share of the bills, less what its account paid. It overtakes another plan on the day that its cost so far becomes the lower of the two, after being the higher.
+**Overtaking.** A plan's cost is its premiums plus the family's share of the bills, less what its account paid. It overtakes another plan when its cost so far is the lower of the two at the end of a day, and was the higher the last time that they differed. So drawing level isn't overtaking, and nor is leading from the start.
 
-NOTES.md has the rules for rounding, and other details.
+NOTES.md has the rules that must always hold, and some smaller details.
 
 ## Health accounts
 
