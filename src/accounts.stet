@@ -3,7 +3,7 @@ import time { Date }
 import ./account_terms { AccountTerms }
 import ./families { Bill }
 import ./money { Money }
-import ./statements { Split }
+import ./splits { Split }
 
 pub type Cause = carried_over | deposit | payback | bill(Bill) | lost
 

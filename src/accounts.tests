@@ -1,4 +1,5 @@
 import ./descriptions { Source }
+import ./statements
 
 // Returns each year's entries, under a plan that leaves the family half of every bill. The plan's
 // account lines and the family's lines from 2027 on are given with | between them.

@@ -2,6 +2,7 @@
 import time { Date }
 import ./accounts
 import ./money { Dollars, Money }
+import ./splits { Split }
 import ./statements { Statement, YearStatement }
 
 // The day of each month on which premiums are paid.
@@ -177,7 +178,7 @@ spec fn months_begun(year: Int, date: Date) -> Int {
   if date.year < year { 0 } else if date.year == year { date.month } else { 12 }
 }
 
-spec fn shares_by(splits: [statements.Split], date: Date) -> Int {
+spec fn shares_by(splits: [Split], date: Date) -> Int {
   splits.sum(split => if split.bill.date <= date { split.family_cents() } else { 0 })
 }
 

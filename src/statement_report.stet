@@ -6,8 +6,9 @@ import ./accounts { Cause, Entry }
 import ./families { Bill, Credit, Family }
 import ./ledger { Part }
 import ./money { Money, show }
+import ./splits { Split }
 import ./stages { Limit }
-import ./statements { Reading, Split, Statement, YearStatement }
+import ./statements { Reading, Statement, YearStatement }
 
 const bill_headings: List<Text> = [
   "Date", "Who", "Care", "Bill", "Stage", "Family", "Plan", "Limit reached",

@@ -3,28 +3,11 @@ import time
 import ./account_terms { AccountTerms }
 import ./accounts { Entry }
 import ./families { Bill, Credit, Family, Year }
-import ./ledger { Ledger, Meter, Occasion, Part, Room }
+import ./ledger { Ledger, Meter, Occasion, Room }
 import ./money { Money }
 import ./plans { Plan }
+import ./splits { Split }
 import ./stages { Limit, Stages }
-
-// A bill and its parts, one for each stage.
-pub type Split { pub readonly bill: Bill, pub readonly parts: List<Part> }
-  // The family's and the plan's shares add up to the bill exactly.
-  claim @parts.sum(part => part.shares.family) + @parts.sum(part => part.shares.plan)
-    == @bill.amount
-
-pub fn Split.family_pays(self) -> Money {
-  claim result.units == @family_cents()
-
-  @parts.sum(part => part.shares.family)
-}
-
-pub fn Split.plan_pays(self) -> Money {
-  claim result.units == @bill.amount.units - @family_cents()
-
-  @parts.sum(part => part.shares.plan)
-}
 
 // Where a limit stood at the end of a year: a total for each person, or one for the family.
 pub data Reading { limit: Limit, totals: List<Money> }
@@ -250,7 +233,7 @@ fn Books.pay(edit self, stages: Stages, bill: Bill) -> Split {
   @bill_number += 1
   occasion = Occasion { bill_number: @bill_number, person: bill.person, year: bill.date.year }
   prove @counters.rooms(occasion) == rooms_left(@credited, @paid, @counters.limits(), @people, bill)
-  split = Split { bill, parts: @counters.pay(stages, occasion, bill.amount) }
+  split = Split(bill, @counters.pay(stages, occasion, bill.amount))
   prove fits(split, @credited, @paid, @counters.limits(), @people)
   @paid = proof_only(@paid + [split])
   split
@@ -351,8 +334,6 @@ pub fn Statement.left_in_account(self) -> Money {
 pub spec fn Statement.cost_in_cents(self) -> Int {
   @years.sum(year => 12 * @monthly_premium.units + year.family_cents() - year.account_cents())
 }
-
-pub spec fn Split.family_cents(self) -> Int { @parts.sum(part => part.shares.family.units) }
 
 pub spec fn YearStatement.family_cents(self) -> Int { @splits.sum(split => split.family_cents()) }
 
