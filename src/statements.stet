@@ -3,7 +3,8 @@ import time
 import ./account_terms { AccountTerms }
 import ./accounts { Entry }
 import ./families { Bill, Credit, Family, Year }
-import ./ledger { Ledger, Meter, Occasion, Room }
+import ./histories { History, are_paid_in_turn, from_bills }
+import ./ledger { Ledger, Meter, Occasion }
 import ./money { Money }
 import ./plans { Plan }
 import ./splits { Split }
@@ -50,32 +51,19 @@ pub fn run(plan: Plan, family: Family) -> Statement {
   // Every bill is paid once, in its own year and in order.
   claim if succeeds { lists_bills_of(result.years, family.years) }
 
+  spec start = histories.empty(plan.limits(family.people.size), family.people.size)
+
   // Each is split by the stages for its care, with the room that the credits so far and the bills
   // before it left.
-  claim if succeeds {
-    pay_in_turn(
-      result.years,
-      family.years,
-      plan,
-      plan.limits(family.people.size),
-      family.people.size,
-    )
-  }
+  claim if succeeds { have_right_splits(result.years, family.years, plan, start) }
 
   // Each year ends with the money that the credits and bills so far have put toward each limit.
-  claim if succeeds {
-    end_with_readings(
-      result.years,
-      family.years,
-      plan.limits(family.people.size),
-      family.people.size,
-    )
-  }
+  claim if succeeds { have_right_readings(result.years, family.years, start) }
 
   // The account begins empty, and each year opens with what the one before it kept.
   claim if succeeds {
     result.has_account == (plan.account_terms(family.people.size) is not none)
-      and keep_account(result.years, plan.account_terms(family.people.size))
+      and have_right_accounts(result.years, plan.account_terms(family.people.size))
   }
 
   // Every cent deposited is paid out, lost or left.
@@ -90,15 +78,13 @@ pub fn run(plan: Plan, family: Family) -> Statement {
     fail TooLarge { family: family.name, plan: plan.name }
   }
 
-  limits = plan.limits(family.people.size)
-  var books = Books { counters: Ledger(limits), people: family.people.size }
+  var books = Books(plan.limits(family.people.size), family.people.size)
   var years = List<YearStatement>()
   for done, year in family.years {
-    invariant books.counters.limits() == limits and books.paid == all_splits(years)
-    invariant books.people == family.people.size
-    invariant years.size == done and books.credited == all_credits(family.years[..done])
-    invariant end_with_readings(years, family.years, limits, family.people.size)
-    invariant keep_account(years, account_terms)
+    invariant years.size == done
+      and books.history == history_after(start, family.years[..done], years)
+    invariant have_right_readings(years, family.years, start)
+    invariant have_right_accounts(years, account_terms)
     invariant cents_deposited(account_terms, done) == cents_accounted_for(years)
 
     books.credit_all(year.credits)
@@ -159,13 +145,9 @@ fn can_add_up_deposits(family: Family, account_terms: AccountTerms?) -> Bool {
 }
 
 // A family's counters, part of the way through its bills.
-type Books {
-  counters: Ledger,
-  people: Size,
-  bill_number: Size = 0,
-  credited: ProofOnly<List<Credit>> = proof_only([]),
-  paid: ProofOnly<List<Split>> = proof_only([]),
-}
+type Books { counters: Ledger, people: Size, bill_number: Size = 0, history: ProofOnly<History> }
+  claim @history.limits == @counters.limits() and @history.people == @people
+
   // No bill that's still to come has been counted yet.
   claim every meter in @counters.meters {
     every number: Int {
@@ -178,38 +160,40 @@ type Books {
   claim every meter in @counters.meters {
     every person: Size {
       every year: time.Year {
-        standing(meter, person, year)
-            == counted(@credited, @paid, @counters.limits(), @people, meter.limit, person, year)
-          and from_bills(@paid, meter.limit, person, year) <= standing(meter, person, year)
+        standing(meter, person, year) == @history.counted(meter.limit, person, year)
+          and from_bills(@history.splits, meter.limit, person, year)
+            <= standing(meter, person, year)
       }
     }
   }
 
+fn Books.new(limits: [Limit], people: Size) -> Books {
+  claim result.history == histories.empty(limits, people)
+
+  Books { counters: Ledger(limits), people, history: proof_only(histories.empty(limits, people)) }
+}
+
 fn Books.credit_all(edit self, credits: [Credit]) {
-  proved require every credit in credits { credit.person < @people }
-  claim @credited == old @credited + credits and @paid == old @paid
-  claim @counters.limits() == (old @counters).limits() and @people == old @people
+  proved require every credit in credits { credit.person < @history.people }
+  claim @history == (old @history).with_credits(credits)
 
   for credit in credits { @credit(credit) }
 }
 
 fn Books.credit(edit self, credit: Credit) {
-  proved require credit.person < @people
-  claim @credited == old @credited + [credit] and @paid == old @paid
-  claim @counters.limits() == (old @counters).limits() and @people == old @people
+  proved require credit.person < @history.people
+  claim @history == (old @history).with_credits([credit])
 
   occasion = Occasion { bill_number: @bill_number, person: credit.person, year: credit.year }
   @counters.credit(credit, occasion)
-  @credited = proof_only(@credited + [credit])
+  @history = proof_only(@history.with_credits([credit]))
 }
 
 fn Books.pay_all(edit self, plan: Plan, bills: [Bill]) -> List<Split> {
-  proved require plan.has_limits_in(@counters.limits())
-  proved require every bill in bills { bill.person < @people }
-  claim result.map(split => split.bill) == bills and @paid == old @paid + result
-  claim @counters.limits() == (old @counters).limits() and @people == old @people
-  claim @credited == old @credited
-  claim are_paid_in_turn(result, @credited, old @paid, plan, @counters.limits(), @people)
+  proved require plan.has_limits_in(@history.limits)
+  proved require every bill in bills { bill.person < @history.people }
+  claim result.map(split => split.bill) == bills and @history == (old @history).with_splits(result)
+  claim are_paid_in_turn(result, old @history, plan)
 
   var splits = List<Split>()
   for bill in bills { splits.push(@pay(plan.stages_for(bill.care), bill)) }
@@ -219,42 +203,33 @@ fn Books.pay_all(edit self, plan: Plan, bills: [Bill]) -> List<Split> {
 
 fn Books.pay(edit self, stages: Stages, bill: Bill) -> Split {
   // A stage whose counter had no meter would never end, and would take the whole bill.
-  proved require every stage in stages { stage.has_limits_in(@counters.limits()) }
-  proved require bill.person < @people
-  claim result.bill == bill and @paid == old @paid + [result] and @credited == old @credited
-  claim @counters.limits() == (old @counters).limits() and @people == old @people
-  claim ledger.is_split_by(
-    result.parts,
-    bill.amount,
-    stages,
-    rooms_left(@credited, old @paid, @counters.limits(), @people, bill),
-  )
+  proved require every stage in stages { stage.has_limits_in(@history.limits) }
+  proved require bill.person < @history.people
+  claim result.bill == bill and @history == (old @history).with_splits([result])
+  claim ledger.is_split_by(result.parts, bill.amount, stages, (old @history).rooms_for(bill))
 
   @bill_number += 1
   occasion = Occasion { bill_number: @bill_number, person: bill.person, year: bill.date.year }
-  prove @counters.rooms(occasion) == rooms_left(@credited, @paid, @counters.limits(), @people, bill)
+  prove @counters.rooms(occasion) == @history.rooms_for(bill)
   split = Split(bill, @counters.pay(stages, occasion, bill.amount))
-  prove fits(split, @credited, @paid, @counters.limits(), @people)
-  @paid = proof_only(@paid + [split])
+  prove @history.has_room_for(split)
+  @history = proof_only(@history.with_splits([split]))
   split
 }
 
 fn Books.read_meters(self, year: time.Year) -> List<Reading> {
-  proved require plans.have_own_scopes(@counters.limits())
-  claim are_readings(result, @credited, @paid, @counters.limits(), year, @people)
+  proved require plans.have_own_scopes(@history.limits)
+  claim are_readings(result, @history, year)
   claim are_backed_by_people(result)
 
   var readings = List<Reading>()
   for done, meter in @counters.meters {
     invariant readings.map(reading => reading.limit)
       == @counters.limits()[..done].filter(limit => limit.scope != :per_bill)
-    invariant every reading in readings {
-      reading.is_right(@credited, @paid, @counters.limits(), year, @people)
-    }
+    invariant every reading in readings { reading.is_right(@history, year) }
 
     prove every person: Size {
-      standing(meter, person, year)
-        == counted(@credited, @paid, @counters.limits(), @people, meter.limit, person, year)
+      standing(meter, person, year) == @history.counted(meter.limit, person, year)
     }
 
     totals = match meter.limit.scope {
@@ -268,7 +243,7 @@ fn Books.read_meters(self, year: time.Year) -> List<Reading> {
     readings.push(Reading { limit: meter.limit, totals })
   }
 
-  proof right_readings_are_backed(readings, @credited, @paid, @counters.limits(), year, @people)
+  proof right_readings_are_backed(readings, @history, year)
   readings
 }
 
@@ -360,7 +335,7 @@ spec fn cents_accounted_for(years: [YearStatement]) -> Int {
     + cents_left(years)
 }
 
-spec fn keep_account(years: [YearStatement], account_terms: AccountTerms?) -> Bool {
+spec fn have_right_accounts(years: [YearStatement], account_terms: AccountTerms?) -> Bool {
   every at, year in years {
     if account_terms is some(terms) {
       accounts.follow_terms(year.account, terms, year.number, cents_left(years[..at]), year.splits)
@@ -371,9 +346,14 @@ spec fn keep_account(years: [YearStatement], account_terms: AccountTerms?) -> Bo
   }
 }
 
-spec fn all_credits(years: [Year]) -> [Credit] { years.flat_map(year => year.credits) }
-
-spec fn all_splits(years: [YearStatement]) -> [Split] { years.flat_map(year => year.splits) }
+// The history once these years have had their credits, and these their bills.
+spec fn history_after(start: History, credited: [Year], paid: [YearStatement]) -> History {
+  History {
+    ..start,
+    credits: credited.flat_map(year => year.credits),
+    splits: paid.flat_map(year => year.splits),
+  }
+}
 
 spec fn lists_bills_of(years: [YearStatement], described: [Year]) -> Bool {
   years.size == described.size and every at, year in years {
@@ -383,88 +363,37 @@ spec fn lists_bills_of(years: [YearStatement], described: [Year]) -> Bool {
 }
 
 // A year's bills come after all of its credits, and before any of a later year's.
-spec fn pay_in_turn(
+spec fn have_right_splits(
   years: [YearStatement],
   described: [Year],
   plan: Plan,
-  limits: [Limit],
-  people: Int,
+  start: History,
 ) -> Bool {
   years.size <= described.size and every at, year in years {
-    are_paid_in_turn(
-      year.splits,
-      all_credits(described[..=at]),
-      all_splits(years[..at]),
-      plan,
-      limits,
-      people,
-    )
+    are_paid_in_turn(year.splits, history_after(start, described[..=at], years[..at]), plan)
   }
 }
 
-spec fn are_paid_in_turn(
-  splits: [Split],
-  credits: [Credit],
-  earlier: [Split],
-  plan: Plan,
-  limits: [Limit],
-  people: Int,
-) -> Bool {
-  every at, split in splits {
-    ledger.is_split_by(
-      split.parts,
-      split.bill.amount,
-      plan.stages_of(split.bill.care),
-      rooms_left(credits, earlier + splits[..at], limits, people, split.bill),
-    )
-  }
-}
-
-spec fn end_with_readings(
-  years: [YearStatement],
-  described: [Year],
-  limits: [Limit],
-  people: Int,
-) -> Bool {
+spec fn have_right_readings(years: [YearStatement], described: [Year], start: History) -> Bool {
   years.size <= described.size and every at, year in years {
-    are_readings(
-      year.readings,
-      all_credits(described[..=at]),
-      all_splits(years[..=at]),
-      limits,
-      year.number,
-      people,
-    )
+    are_readings(year.readings, history_after(start, described[..=at], years[..=at]), year.number)
   }
 }
 
 // Whether there's a reading for each limit that outlasts a bill, and each is right.
-spec fn are_readings(
-  readings: [Reading],
-  credits: [Credit],
-  splits: [Split],
-  limits: [Limit],
-  year: Int,
-  people: Int,
-) -> Bool {
-  readings.map(reading => reading.limit) == limits.filter(limit => limit.scope != :per_bill)
-    and every reading in readings { reading.is_right(credits, splits, limits, year, people) }
+spec fn are_readings(readings: [Reading], history: History, year: Int) -> Bool {
+  readings.map(reading => reading.limit) == history.limits.filter(limit => limit.scope != :per_bill)
+    and every reading in readings { reading.is_right(history, year) }
 }
 
-// Whether it's what these credits and bills put toward its limit. No total is beyond the limit, and
-// none lacks a cent that a bill put there.
-spec fn Reading.is_right(
-  self,
-  credits: [Credit],
-  splits: [Split],
-  limits: [Limit],
-  year: Int,
-  people: Int,
-) -> Bool {
-  @totals.size == (if @limit.scope is :per_person | :per_person_for_life { people } else { 1 })
+// Whether it's what the credits and bills so far put toward its limit. No total is beyond the
+// limit, and none lacks a cent that a bill put there.
+spec fn Reading.is_right(self, history: History, year: Int) -> Bool {
+  @totals.size
+      == (if @limit.scope is :per_person | :per_person_for_life { history.people } else { 1 })
     and every person, total in @totals {
-      total.units == counted(credits, splits, limits, people, @limit, person, year)
-        and from_bills(splits, @limit, person, year) <= total.units
+      total.units == history.counted(@limit, person, year)
+        and from_bills(history.splits, @limit, person, year) <= total.units
         and total <= @limit.amount
     }
 }
@@ -482,209 +411,14 @@ spec fn are_backed_by_people(readings: [Reading]) -> Bool {
   }
 }
 
-// The room that the credits and the earlier bills leave this one under each limit.
-spec fn rooms_left(
-  credits: [Credit],
-  earlier: [Split],
-  limits: [Limit],
-  people: Int,
-  bill: Bill,
-) -> [Room] {
-  limits.map(limit => Room {
-    limit,
-    cents: limit.amount.units
-      - counted(credits, earlier, limits, people, limit, bill.person, bill.date.year),
-  })
-}
-
 // The cents that a new bill for this person in this year finds on the meter.
 spec fn standing(meter: Meter, person: Size, year: time.Year) -> Int {
   if meter.limit.scope == :per_bill { return 0 }
   meter.total(Occasion { bill_number: 0, person, year }.account(meter.limit.scope)).units
 }
 
-// The cents that these credits and bills put toward a limit, as it stands for one person in one
-// year. A family's limit that has a match for one person counts just what its people's have
-// counted.
-spec fn counted(
-  credits: [Credit],
-  splits: [Split],
-  limits: [Limit],
-  people: Int,
-  limit: Limit,
-  person: Int,
-  year: Int,
-) -> Int {
-  if limits.first_where(other => other.is_personal_match(limit)) is some(own) {
-    min(counted_for_all(credits, splits, own, people, year), limit.amount.units)
-  } else {
-    counted_alone(credits, splits, limit, person, year)
-  }
-}
-
-spec fn counted_for_all(
-  credits: [Credit],
-  splits: [Split],
-  own: Limit,
-  people: Int,
-  year: Int,
-) -> Int {
-  range_list(0, people).sum(person => counted_alone(credits, splits, own, person, year))
-}
-
-// A limit that no other holds back counts all of its credits and bills, until it's full.
-spec fn counted_alone(
-  credits: [Credit],
-  splits: [Split],
-  limit: Limit,
-  person: Int,
-  year: Int,
-) -> Int {
-  min(
-    from_credits(credits, limit, person, year) + from_bills(splits, limit, person, year),
-    limit.amount.units,
-  )
-}
-
-spec fn from_credits(credits: [Credit], limit: Limit, person: Int, year: Int) -> Int {
-  credits.sum(credit => {
-    is_counted = credit.counters.has(limit.counter) and match limit.scope {
-      :per_bill => false
-      :per_person => credit.person == person and credit.year == year and not credit.is_for_life
-      :per_family => credit.year == year and not credit.is_for_life
-      :per_person_for_life => credit.person == person
-      :per_family_for_life => true
-    }
-
-    if is_counted { credit.amount.units } else { 0 }
-  })
-}
-
-spec fn from_bills(splits: [Split], limit: Limit, person: Int, year: Int) -> Int {
-  splits.sum(split => {
-    is_counted = match limit.scope {
-      :per_bill => false
-      :per_person => split.bill.person == person and split.bill.date.year == year
-      :per_family => split.bill.date.year == year
-      :per_person_for_life => split.bill.person == person
-      :per_family_for_life => true
-    }
-
-    if is_counted { ledger.total_toward(split.parts, limit.counter) } else { 0 }
-  })
-}
-
-// A credit changes the people's total just by what it changes for its own person.
-proof fn credit_is_for_one_person(
-  credits: [Credit],
-  splits: [Split],
-  credit: Credit,
-  own: Limit,
-  people: Int,
-  year: Int,
-) {
-  about counted_for_all(credits + [credit], splits, own, people, year)
-
-  require credit.person < people and own.scope is :per_person | :per_person_for_life
-
-  claim counted_for_all(credits + [credit], splits, own, people, year)
-      - counted_for_all(credits, splits, own, people, year)
-    == counted_alone(credits + [credit], splits, own, credit.person, year)
-      - counted_alone(credits, splits, own, credit.person, year)
-
-  sum_differs_at(
-    range_list(0, people),
-    credit.person,
-    person => counted_alone(credits + [credit], splits, own, person, year),
-    person => counted_alone(credits, splits, own, person, year),
-  )
-}
-
-// A bill changes the people's total just by what it changes for its own person.
-proof fn bill_is_for_one_person(
-  credits: [Credit],
-  splits: [Split],
-  split: Split,
-  own: Limit,
-  people: Int,
-  year: Int,
-) {
-  require split.bill.person < people and own.scope is :per_person | :per_person_for_life
-
-  claim counted_for_all(credits, splits + [split], own, people, year)
-      - counted_for_all(credits, splits, own, people, year)
-    == counted_alone(credits, splits + [split], own, split.bill.person, year)
-      - counted_alone(credits, splits, own, split.bill.person, year)
-
-  sum_differs_at(
-    range_list(0, people),
-    split.bill.person,
-    person => counted_alone(credits, splits + [split], own, person, year),
-    person => counted_alone(credits, splits, own, person, year),
-  )
-}
-
-// Whether the bill puts no more toward any limit than the credits and earlier bills left room for.
-spec fn fits(
-  split: Split,
-  credits: [Credit],
-  earlier: [Split],
-  limits: [Limit],
-  people: Int,
-) -> Bool {
-  every limit in limits {
-    ledger.total_toward(split.parts, limit.counter)
-      <= limit.amount.units
-        - counted(credits, earlier, limits, people, limit, split.bill.person, split.bill.date.year)
-  }
-}
-
-// A bill that stays within every limit adds all of its money to each that covers it.
-proof fn bill_is_counted_in_full(
-  credits: [Credit],
-  splits: [Split],
-  split: Split,
-  limits: [Limit],
-  people: Int,
-  limit: Limit,
-  person: Int,
-  year: Int,
-) {
-  about counted(credits, splits + [split], limits, people, limit, person, year)
-
-  require split.bill.person < people
-    and limits.has(limit)
-    and fits(split, credits, splits, limits, people)
-
-  claim counted(credits, splits + [split], limits, people, limit, person, year)
-    == counted(credits, splits, limits, people, limit, person, year)
-      + from_bills([split], limit, person, year)
-
-  added = from_bills([split], limit, person, year)
-  prove ledger.total_toward(split.parts, limit.counter) >= 0
-  prove 0
-    <= added
-    <= limit.amount.units - counted(credits, splits, limits, people, limit, person, year)
-  if limits.first_where(other => other.is_personal_match(limit)) is some(own) {
-    prove limits.has(own) and limits.first_where(other => other.is_personal_match(own)) is none
-    prove counted_alone(credits, splits + [split], own, split.bill.person, year)
-      == counted_alone(credits, splits, own, split.bill.person, year) + added
-    bill_is_for_one_person(credits, splits, split, own, people, year)
-    prove counted_for_all(credits, splits + [split], own, people, year)
-      == counted_for_all(credits, splits, own, people, year) + added
-  }
-}
-
 // No counter has two limits with one scope, so the match that `counted` finds is the only one.
-proof fn right_readings_are_backed(
-  readings: [Reading],
-  credits: [Credit],
-  splits: [Split],
-  limits: [Limit],
-  year: Int,
-  people: Int,
-) {
-  require plans.have_own_scopes(limits)
-    and are_readings(readings, credits, splits, limits, year, people)
+proof fn right_readings_are_backed(readings: [Reading], history: History, year: Int) {
+  require plans.have_own_scopes(history.limits) and are_readings(readings, history, year)
   claim are_backed_by_people(readings)
 }
