@@ -6,9 +6,10 @@ import ./accounts { Cause, Entry }
 import ./families { Bill, Credit, Family }
 import ./ledger { Part }
 import ./money { Money, show }
+import ./readings { Reading }
 import ./splits { Split }
 import ./stages { Limit }
-import ./statements { Reading, Statement, YearStatement }
+import ./statements { Statement, YearStatement }
 
 const bill_headings: List<Text> = [
   "Date", "Who", "Care", "Bill", "Stage", "Family", "Plan", "Limit reached",

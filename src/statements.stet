@@ -2,16 +2,13 @@
 import time
 import ./account_terms { AccountTerms }
 import ./accounts { Entry }
-import ./families { Bill, Credit, Family, Year }
-import ./histories { History, are_paid_in_turn, from_bills }
-import ./ledger { Ledger, Meter, Occasion }
+import ./books { Books }
+import ./families { Credit, Family, Year }
+import ./histories { History, are_paid_in_turn }
 import ./money { Money }
 import ./plans { Plan }
+import ./readings { Reading, are_backed_by_people, are_readings }
 import ./splits { Split }
-import ./stages { Limit, Stages }
-
-// Where a limit stood at the end of a year: a total for each person, or one for the family.
-pub data Reading { limit: Limit, totals: List<Money> }
 
 // `credits` name just the counters that the plan has. `account` is empty if the plan has none, or
 // if no money was in it.
@@ -142,109 +139,6 @@ fn can_add_up_deposits(family: Family, account_terms: AccountTerms?) -> Bool {
   }
 
   cents_a_year * family.years.size <= Int.max_value()
-}
-
-// A family's counters, part of the way through its bills.
-type Books { counters: Ledger, people: Size, bill_number: Size = 0, history: ProofOnly<History> }
-  claim @history.limits == @counters.limits() and @history.people == @people
-
-  // No bill that's still to come has been counted yet.
-  claim every meter in @counters.meters {
-    every number: Int {
-      if number > @bill_number { meter.total(:bill(number)) == 0 }
-    }
-  }
-
-  // Each counter is where the credits and bills so far have put it, and it lacks none of the bills'
-  // money.
-  claim every meter in @counters.meters {
-    every person: Size {
-      every year: time.Year {
-        standing(meter, person, year) == @history.counted(meter.limit, person, year)
-          and from_bills(@history.splits, meter.limit, person, year)
-            <= standing(meter, person, year)
-      }
-    }
-  }
-
-fn Books.new(limits: [Limit], people: Size) -> Books {
-  claim result.history == histories.empty(limits, people)
-
-  Books { counters: Ledger(limits), people, history: proof_only(histories.empty(limits, people)) }
-}
-
-fn Books.credit_all(edit self, credits: [Credit]) {
-  proved require every credit in credits { credit.person < @history.people }
-  claim @history == (old @history).with_credits(credits)
-
-  for credit in credits { @credit(credit) }
-}
-
-fn Books.credit(edit self, credit: Credit) {
-  proved require credit.person < @history.people
-  claim @history == (old @history).with_credits([credit])
-
-  occasion = Occasion { bill_number: @bill_number, person: credit.person, year: credit.year }
-  @counters.credit(credit, occasion)
-  @history = proof_only(@history.with_credits([credit]))
-}
-
-fn Books.pay_all(edit self, plan: Plan, bills: [Bill]) -> List<Split> {
-  proved require plan.has_limits_in(@history.limits)
-  proved require every bill in bills { bill.person < @history.people }
-  claim result.map(split => split.bill) == bills and @history == (old @history).with_splits(result)
-  claim are_paid_in_turn(result, old @history, plan)
-
-  var splits = List<Split>()
-  for bill in bills { splits.push(@pay(plan.stages_for(bill.care), bill)) }
-
-  splits
-}
-
-fn Books.pay(edit self, stages: Stages, bill: Bill) -> Split {
-  // A stage whose counter had no meter would never end, and would take the whole bill.
-  proved require every stage in stages { stage.has_limits_in(@history.limits) }
-  proved require bill.person < @history.people
-  claim result.bill == bill and @history == (old @history).with_splits([result])
-  claim ledger.is_split_by(result.parts, bill.amount, stages, (old @history).rooms_for(bill))
-
-  @bill_number += 1
-  occasion = Occasion { bill_number: @bill_number, person: bill.person, year: bill.date.year }
-  prove @counters.rooms(occasion) == @history.rooms_for(bill)
-  split = Split(bill, @counters.pay(stages, occasion, bill.amount))
-  prove @history.has_room_for(split)
-  @history = proof_only(@history.with_splits([split]))
-  split
-}
-
-fn Books.read_meters(self, year: time.Year) -> List<Reading> {
-  proved require plans.have_own_scopes(@history.limits)
-  claim are_readings(result, @history, year)
-  claim are_backed_by_people(result)
-
-  var readings = List<Reading>()
-  for done, meter in @counters.meters {
-    invariant readings.map(reading => reading.limit)
-      == @counters.limits()[..done].filter(limit => limit.scope != :per_bill)
-    invariant every reading in readings { reading.is_right(@history, year) }
-
-    prove every person: Size {
-      standing(meter, person, year) == @history.counted(meter.limit, person, year)
-    }
-
-    totals = match meter.limit.scope {
-      :per_bill => continue
-      :per_person => List.filled_by(@people, person => meter.total(:person_in_year(person, year)))
-      :per_family => [meter.total(:family_in_year(year))]
-      :per_person_for_life => List.filled_by(@people, person => meter.total(:person(person)))
-      :per_family_for_life => [meter.total(:family)]
-    }
-
-    readings.push(Reading { limit: meter.limit, totals })
-  }
-
-  proof right_readings_are_backed(readings, @history, year)
-  readings
 }
 
 // `family` and `plan` are their shares of the bills. `account` is what it paid of the family's.
@@ -378,47 +272,4 @@ spec fn have_right_readings(years: [YearStatement], described: [Year], start: Hi
   years.size <= described.size and every at, year in years {
     are_readings(year.readings, history_after(start, described[..=at], years[..=at]), year.number)
   }
-}
-
-// Whether there's a reading for each limit that outlasts a bill, and each is right.
-spec fn are_readings(readings: [Reading], history: History, year: Int) -> Bool {
-  readings.map(reading => reading.limit) == history.limits.filter(limit => limit.scope != :per_bill)
-    and every reading in readings { reading.is_right(history, year) }
-}
-
-// Whether it's what the credits and bills so far put toward its limit. No total is beyond the
-// limit, and none lacks a cent that a bill put there.
-spec fn Reading.is_right(self, history: History, year: Int) -> Bool {
-  @totals.size
-      == (if @limit.scope is :per_person | :per_person_for_life { history.people } else { 1 })
-    and every person, total in @totals {
-      total.units == history.counted(@limit, person, year)
-        and from_bills(history.splits, @limit, person, year) <= total.units
-        and total <= @limit.amount
-    }
-}
-
-// Whether no reading for the family is more than its people's matching readings added up.
-spec fn are_backed_by_people(readings: [Reading]) -> Bool {
-  every whole in readings {
-    every own in readings {
-      if whole.limit.counter == own.limit.counter
-          and (whole.limit.scope, own.limit.scope) is (:per_family, :per_person)
-            | (:per_family_for_life, :per_person_for_life) {
-        whole.totals.sum(total => total.units) <= own.totals.sum(total => total.units)
-      }
-    }
-  }
-}
-
-// The cents that a new bill for this person in this year finds on the meter.
-spec fn standing(meter: Meter, person: Size, year: time.Year) -> Int {
-  if meter.limit.scope == :per_bill { return 0 }
-  meter.total(Occasion { bill_number: 0, person, year }.account(meter.limit.scope)).units
-}
-
-// No counter has two limits with one scope, so the match that `counted` finds is the only one.
-proof fn right_readings_are_backed(readings: [Reading], history: History, year: Int) {
-  require plans.have_own_scopes(history.limits) and are_readings(readings, history, year)
-  claim are_backed_by_people(readings)
 }
