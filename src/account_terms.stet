@@ -63,3 +63,8 @@ pub spec fn CarryOver.cents_kept_of(self, cents: Int) -> Int {
     :up_to(most) => min(cents, most.units)
   }
 }
+
+// What this many years of deposits come to, which is nothing if there's no account.
+pub spec fn cents_deposited(account_terms: AccountTerms?, years: Int) -> Int {
+  if account_terms is some(terms) { terms.deposit.cents_in_first(12) * years } else { 0 }
+}

@@ -1,4 +1,5 @@
 import ./descriptions { Source }
+import ./large_amounts { TooLarge }
 import ./statements
 
 // Returns each year's entries, under a plan that leaves the family half of every bill. The plan's
@@ -84,8 +85,8 @@ test "the balance is lost after December 31's bills, unless it carries over" {
 test "deposits that are too large to add up are refused" {
   largest = "account $92,233,720,368,547,758.07 a year"
   expect entries(largest, "Mar 5 Ann office $0.14")[0].last() == "12/31 lost 92233720368547758 0"
-  expect entries(largest, "year 2028") fails statements.TooLarge { .. }
+  expect entries(largest, "year 2028") fails TooLarge { .. }
   expect entries("account $7,686,143,364,045,646.50 a month", "")[0].last()
     == "12/31 lost 92233720368547758 0"
-  expect entries("account $7,686,143,364,045,646.51 a month", "") fails statements.TooLarge { .. }
+  expect entries("account $7,686,143,364,045,646.51 a month", "") fails TooLarge { .. }
 }

@@ -7,9 +7,10 @@ import io
 import system
 import ./comparison_report { Outcome }
 import ./descriptions { Source }
+import ./large_amounts { TooLarge }
 import ./lines { Mistake }
 import ./statement_report
-import ./statements { TooLarge }
+import ./statements
 
 // Passes each family's bills through each plan, and prints who pays which part, and when one plan
 // overtook another.

@@ -1,10 +1,11 @@
 // What happens to one family's bills under one plan.
 import time
-import ./account_terms { AccountTerms }
+import ./account_terms { AccountTerms, cents_deposited }
 import ./accounts { Entry }
 import ./books { Books }
 import ./families { Credit, Family, Year }
 import ./histories { History, are_paid_in_turn }
+import ./large_amounts
 import ./money { Money }
 import ./plans { Plan }
 import ./readings { Reading, are_backed_by_people, are_readings }
@@ -32,18 +33,13 @@ pub data Statement {
   years: List<YearStatement>,
 }
 
-pub data TooLarge { family: Text, plan: Text }
-
 pub fn run(plan: Plan, family: Family) -> Statement {
   claim if succeeds {
     result.plan == plan.name and result.monthly_premium == plan.monthly_premium(family.people.size)
   }
 
   // Only amounts that are too large to add up are refused.
-  claim fails
-    == (cents_at_stake(family, plan.monthly_premium(family.people.size)) > Int.max_value()
-      or cents_deposited(plan.account_terms(family.people.size), family.years.size)
-        > Int.max_value())
+  claim fails == large_amounts.are_too_large(plan, family)
 
   // Every bill is paid once, in its own year and in order.
   claim if succeeds { lists_bills_of(result.years, family.years) }
@@ -69,12 +65,10 @@ pub fn run(plan: Plan, family: Family) -> Statement {
       == cents_accounted_for(result.years)
   }
 
+  large_amounts.refuse(plan, family)
+
   monthly_premium = plan.monthly_premium(family.people.size)
   account_terms = plan.account_terms(family.people.size)
-  if not can_add_up(family, monthly_premium) or not can_add_up_deposits(family, account_terms) {
-    fail TooLarge { family: family.name, plan: plan.name }
-  }
-
   var books = Books(plan.limits(family.people.size), family.people.size)
   var years = List<YearStatement>()
   for done, year in family.years {
@@ -114,31 +108,6 @@ fn kept_after(years: [YearStatement]) -> Money {
 
   last = years.last() else return 0
   accounts.closing_balance(last.account)
-}
-
-// Whether all the premiums and bills together fit in an amount. If so, every cost does too.
-fn can_add_up(family: Family, monthly_premium: Money) -> Bool {
-  claim result == (cents_at_stake(family, monthly_premium) <= Int.max_value())
-
-  var cents = i128(monthly_premium.units) * 12 * family.years.size
-  for year in family.years {
-    for bill in year.bills { cents += bill.amount.units }
-  }
-
-  cents <= Int.max_value()
-}
-
-// Whether all the deposits together fit in an amount. If so, every balance does too.
-fn can_add_up_deposits(family: Family, account_terms: AccountTerms?) -> Bool {
-  claim result == (cents_deposited(account_terms, family.years.size) <= Int.max_value())
-
-  terms = account_terms else return true
-  cents_a_year = match terms.deposit {
-    :yearly(amount) => i128(amount.units)
-    :monthly(amount) => i128(amount.units) * 12
-  }
-
-  cents_a_year * family.years.size <= Int.max_value()
 }
 
 // `family` and `plan` are their shares of the bills. `account` is what it paid of the family's.
@@ -209,15 +178,6 @@ pub spec fn YearStatement.family_cents(self) -> Int { @splits.sum(split => split
 pub spec fn YearStatement.account_cents(self) -> Int { accounts.paid_cents(@account) }
 
 spec fn YearStatement.billed_cents(self) -> Int { @splits.sum(split => split.bill.amount.units) }
-
-spec fn cents_at_stake(family: Family, monthly_premium: Money) -> Int {
-  12 * monthly_premium.units * family.years.size
-    + family.years.sum(year => year.bills.sum(bill => bill.amount.units))
-}
-
-spec fn cents_deposited(account_terms: AccountTerms?, years: Int) -> Int {
-  if account_terms is some(terms) { terms.deposit.cents_in_first(12) * years } else { 0 }
-}
 
 spec fn cents_left(years: [YearStatement]) -> Int {
   if years.size == 0 { 0 } else { accounts.cents_left(years[years.size - 1].account) }

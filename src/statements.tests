@@ -1,4 +1,5 @@
 import ./descriptions { Source }
+import ./large_amounts { TooLarge }
 
 // The statement of a plan with this one limit, up to which the family pays, for two $60 bills a
 // year for Ann and one for Bo. `credits` are lines at the end of the first year.
