@@ -1,6 +1,7 @@
 // Prints how the plans compare: what each cost a family, and when one overtook another.
 import time { Date }
 import unicode { Align }
+import ./costs { cost_in_cents, cost_of, totals_in, totals_of }
 import ./families { Family }
 import ./money { Money, show }
 import ./overtakes { Overtake }
@@ -42,7 +43,7 @@ fn cost_table(ranked: [Statement]) -> Text {
 
   var rows: List<List<Text>> = [headings]
   for statement in ranked {
-    totals = statement.totals()
+    totals = totals_of(statement)
     var row: List<Text> = [statement.plan, show(totals.premiums), show(totals.family)]
     if has_accounts { row.push(show(totals.account)) }
     row.append([show(totals.cost()), show(totals.plan)])
@@ -59,7 +60,7 @@ fn year_table(family: Family, ranked: [Statement]) -> Text {
   for at, year in family.years {
     var row: List<Text> = ["{year.number}"]
     for statement in ranked {
-      row.push(show(statement.totals_in(statement.years[at]).cost()))
+      row.push(show(totals_in(statement, statement.years[at]).cost()))
     }
 
     rows.push(row)
@@ -127,10 +128,10 @@ pub type Outcome { family: Text, costs: List<Money>, cheapest: List<Text> }
 
 pub fn outcome(family: Family, family_statements: [Statement]) -> Outcome {
   claim result.costs.size == family_statements.size
-    and every at, cost in result.costs { cost.units == family_statements[at].cost_in_cents() }
+    and every at, cost in result.costs { cost.units == cost_in_cents(family_statements[at]) }
   claim result.cheapest == rankings.unbeaten(family_statements)
 
-  costs = family_statements.map(statement => statement.cost())
+  costs = family_statements.map(statement => cost_of(statement))
   Outcome { family: family.name, costs, cheapest: rankings.cheapest(family_statements) }
 }
 

@@ -1,5 +1,6 @@
 // Which of the plans cost a family the least, and by how much. Each function takes the family's
 // statement under each plan.
+import ./costs { cost_in_cents, cost_of }
 import ./money { Money }
 import ./statements { Statement }
 
@@ -7,16 +8,16 @@ import ./statements { Statement }
 pub fn rank(family_statements: [Statement]) -> List<Statement> {
   claim is_permutation(result, family_statements) and are_ranked(result)
 
-  family_statements.sorted_by(statement => statement.cost())
+  family_statements.sorted_by(statement => cost_of(statement))
 }
 
 // Returns the plans that cost the least, which are several if they tie.
 pub fn cheapest(family_statements: [Statement]) -> List<Text> {
   claim result == unbeaten(family_statements)
 
-  costs = family_statements.map(statement => statement.cost())
+  costs = family_statements.map(statement => cost_of(statement))
   least = costs.min() else return []
-  prove every at, statement in family_statements { costs[at].units == statement.cost_in_cents() }
+  prove every at, statement in family_statements { costs[at].units == cost_in_cents(statement) }
 
   var plans = List<Text>()
   for at, statement in family_statements {
@@ -40,7 +41,7 @@ pub fn verdict(ranked: [Statement]) -> Verdict {
     :tie(plans, cost) => plans == unbeaten(ranked)
       and plans.size > 1
       and every statement in ranked {
-        if is_unbeaten(statement, ranked) { statement.cost_in_cents() == cost.units }
+        if is_unbeaten(statement, ranked) { cost_in_cents(statement) == cost.units }
       }
 
     // The saving is against the next cheapest plan, so it's never overstated against any.
@@ -48,16 +49,16 @@ pub fn verdict(ranked: [Statement]) -> Verdict {
       and saving > 0
       and plan == ranked[0].plan
       and runner_up == ranked[1].plan
-      and saving.units == ranked[1].cost_in_cents() - ranked[0].cost_in_cents()
+      and saving.units == cost_in_cents(ranked[1]) - cost_in_cents(ranked[0])
       and every other in ranked[1..] {
-        other.cost_in_cents() >= ranked[0].cost_in_cents() + saving.units
+        cost_in_cents(other) >= cost_in_cents(ranked[0]) + saving.units
       }
   }
 
-  least = ranked[0].cost()
+  least = cost_of(ranked[0])
   winners = cheapest(ranked)
   if winners.size > 1 { return :tie(winners, least) }
-  :win(winners[0], ranked[1].cost() - least, ranked[1].plan)
+  :win(winners[0], cost_of(ranked[1]) - least, ranked[1].plan)
 }
 
 // The rest of this file gives the terms that the claims use.
@@ -65,13 +66,13 @@ pub fn verdict(ranked: [Statement]) -> Verdict {
 pub spec fn are_ranked(ranked: [Statement]) -> Bool {
   every later in 0..ranked.size {
     every earlier in 0..later {
-      ranked[earlier].cost_in_cents() <= ranked[later].cost_in_cents()
+      cost_in_cents(ranked[earlier]) <= cost_in_cents(ranked[later])
     }
   }
 }
 
 spec fn is_unbeaten(statement: Statement, all: [Statement]) -> Bool {
-  every other in all { statement.cost_in_cents() <= other.cost_in_cents() }
+  every other in all { cost_in_cents(statement) <= cost_in_cents(other) }
 }
 
 // The plans that no other costs less than.

@@ -1,6 +1,7 @@
 // What each plan had cost a family so far, day by day.
 import time { Date }
 import ./accounts
+import ./costs { cost_in_cents }
 import ./money { Dollars, Money }
 import ./splits { Split }
 import ./statements { Statement, YearStatement }
@@ -23,7 +24,7 @@ pub fn of(family_statements: [Statement]) -> RunningCosts {
 
   // The last cost so far is the plan's whole cost.
   claim every at, statement in family_statements {
-    cents_after(result.costs[at], result.days.size) == statement.cost_in_cents()
+    cents_after(result.costs[at], result.days.size) == cost_in_cents(statement)
   }
 
   all_payments = family_statements.map(payments_in)
@@ -37,7 +38,7 @@ data Payment { date: Date, amount: Dollars }
 // Returns the premiums, the family's shares and the account's payments, by date.
 fn payments_in(statement: Statement) -> List<Payment> {
   claim every date: Date { paid_by(result, date) == cost_by(statement, date) }
-  claim total(result) == statement.cost_in_cents() and are_by_date(result)
+  claim total(result) == cost_in_cents(statement) and are_by_date(result)
 
   var payments = List<Payment>()
   for done, year in statement.years {

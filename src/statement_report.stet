@@ -3,6 +3,7 @@
 import time { Date }
 import unicode { Align }
 import ./accounts { Cause, Entry }
+import ./costs { totals_in }
 import ./families { Bill, Credit, Family }
 import ./ledger { Part }
 import ./money { Money, show }
@@ -61,7 +62,7 @@ fn bill_table(family: Family, statement: Statement, year: YearStatement) -> Text
     rows.append(bill_rows(family.people[split.bill.person], split))
   }
 
-  totals = statement.totals_in(year)
+  totals = totals_in(statement, year)
   rows.push(["Total", "", "", show(totals.billed()), "", show(totals.family), show(totals.plan)])
   unicode.format_table(rows, bill_alignments)
 }

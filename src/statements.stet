@@ -1,4 +1,4 @@
-// What happens to one family's bills under one plan.
+// Runs a family under a plan, year by year, and gives the statement of what happened.
 import time
 import ./account_terms { AccountTerms, cents_deposited }
 import ./accounts { Entry }
@@ -110,55 +110,6 @@ fn kept_after(years: [YearStatement]) -> Money {
   accounts.closing_balance(last.account)
 }
 
-// `family` and `plan` are their shares of the bills. `account` is what it paid of the family's.
-pub data Totals { premiums: Money, family: Money, plan: Money, account: Money = 0 }
-
-// All that the family pays.
-pub fn Totals.cost(self) -> Money { @premiums + @family - @account }
-
-pub fn Totals.billed(self) -> Money { @family + @plan }
-
-pub fn Statement.totals_in(self, year: YearStatement) -> Totals {
-  claim result.premiums.units == 12 * @monthly_premium.units
-  claim result.family.units == year.family_cents()
-  claim result.family.units + result.plan.units == year.billed_cents()
-  claim result.account.units == year.account_cents()
-
-  // So the year's total of bills, and its cost, are right as they're printed.
-  claim result.billed().units == year.billed_cents()
-  claim result.cost().units
-    == 12 * @monthly_premium.units + year.family_cents() - year.account_cents()
-
-  Totals {
-    premiums: @monthly_premium * 12,
-    family: year.splits.sum(each_split => each_split.family_pays()),
-    plan: year.splits.sum(each_split => each_split.plan_pays()),
-    account: accounts.paid(year.account),
-  }
-}
-
-pub fn Statement.totals(self) -> Totals {
-  claim result.premiums.units == 12 * @monthly_premium.units * @years.size
-  claim result.family.units == @years.sum(year => year.family_cents())
-  claim result.family.units + result.plan.units == @years.sum(year => year.billed_cents())
-  claim result.account.units == @years.sum(year => year.account_cents())
-
-  yearly = @years.map(year => @totals_in(year))
-  Totals {
-    premiums: yearly.sum(totals => totals.premiums),
-    family: yearly.sum(totals => totals.family),
-    plan: yearly.sum(totals => totals.plan),
-    account: yearly.sum(totals => totals.account),
-  }
-}
-
-// What the plan costs the family over all of its years.
-pub fn Statement.cost(self) -> Money {
-  claim result.units == @cost_in_cents()
-
-  @totals().cost()
-}
-
 pub fn Statement.left_in_account(self) -> Money {
   claim result.units == cents_left(@years)
 
@@ -167,17 +118,9 @@ pub fn Statement.left_in_account(self) -> Money {
 
 // The rest of this file gives the terms that the claims use.
 
-// A plan's cost is twelve premiums for each year, plus the family's share of every bill, less what
-// the account paid.
-pub spec fn Statement.cost_in_cents(self) -> Int {
-  @years.sum(year => 12 * @monthly_premium.units + year.family_cents() - year.account_cents())
-}
-
 pub spec fn YearStatement.family_cents(self) -> Int { @splits.sum(split => split.family_cents()) }
 
 pub spec fn YearStatement.account_cents(self) -> Int { accounts.paid_cents(@account) }
-
-spec fn YearStatement.billed_cents(self) -> Int { @splits.sum(split => split.bill.amount.units) }
 
 spec fn cents_left(years: [YearStatement]) -> Int {
   if years.size == 0 { 0 } else { accounts.cents_left(years[years.size - 1].account) }

@@ -1,3 +1,4 @@
+import ./costs { Totals, totals_in, totals_of }
 import ./descriptions { Source }
 import ./large_amounts { TooLarge }
 
@@ -63,7 +64,7 @@ test "each year ends with a reading of every limit that outlasts a bill" {
 
 test "a year costs twelve premiums and the family's share of its bills" {
   lee = statement("$100 per person")
-  totals = lee.totals_in(lee.years[0])
+  totals = totals_in(lee, lee.years[0])
   expect totals == Totals { premiums: 120, family: 160, plan: 20 }
   expect totals.cost() == 280 and totals.billed() == 180
 }
@@ -83,7 +84,7 @@ test "a statement uses the terms for the family's size" {
     "$100 per person\ncounter deductible for 2 or more: $70 per family",
     premium: "$10 a month\npremium $25 a month for 2 or more\npremium $40 a month for 3 or more",
   )
-  expect lee.totals() == Totals { premiums: 600, family: 140, plan: 220 }
+  expect totals_of(lee) == Totals { premiums: 600, family: 140, plan: 220 }
 }
 
 test "a credit comes before its year's bills, and lasts as long as the limit does" {
@@ -116,5 +117,5 @@ test "credits are never too large to add up" {
     credits: "credit Ann {largest} toward deductible\n".repeat(3),
   )
   expect "{lee.years[1].readings[0].totals}" == "[92233720368547758.07]"
-  expect lee.totals() == Totals { premiums: 240, family: 0, plan: 360 }
+  expect totals_of(lee) == Totals { premiums: 240, family: 0, plan: 360 }
 }
