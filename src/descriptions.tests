@@ -86,6 +86,30 @@ test "a credit may be for life just if some plan has a limit for life on its cou
     }
 }
 
+test "a credit's unknown counter is reported where it's written, and before any later one" {
+  written = """
+    care office
+    family Lee
+      people Ann
+      year 2027
+        credit Ann $1 toward a, b
+        Mar 5 Ann office $1
+        credit Ann $1 toward c
+      year 2028
+        credit Ann $1 toward d,e,  f
+    family Diaz
+      people Cy
+      year 2027
+        credit Cy $1 toward g
+    """
+  places = ["5:26", "5:29", "7:26", "9:26", "9:28", "9:32", "13:25"]
+  counters = ["a", "b", "c", "d", "e", "f", "g"]
+  at = each(0..counters.size)
+  earlier_plans = counters[..at].map(counter => plan_with(counter, counter)).join("")
+  expect mistake(written, earlier_plans)
+    .starts_with("first:{places[at]}: \"{counters[at]}\" isn't a counter of any plan")
+}
+
 test "a credit isn't blamed for a slip in the line that declares its counter" {
   expect mistake(
     "care office\n{family_text}credit Ann $1 toward cap",
@@ -213,6 +237,17 @@ test "a credit is refused just if some plan has its counter in another case, whe
       }
     }
   }
+}
+
+// I is the capital of both i and ı, which are different names.
+test "a name that clashes with two others is refused with one of them" {
+  expect mistake(each("care i, ı, I", "care ı, i, I")) == "first:1:12: {clash("I", "i")}"
+
+  credit = "care office\n{family_text}credit Ann $1 toward I\n"
+  (i, dotless, capital) = (plan_with("A", "i"), plan_with("B", "ı"), plan_with("C", "I"))
+  expect mistake(credit, each(i + dotless + capital, capital + i + dotless))
+    == "first:6:22: {clash("I", "ı")}"
+  expect mistake(credit, dotless + capital + i) == "first:6:22: {clash("I", "i")}"
 }
 
 test "other names may differ only in case" {
