@@ -14,7 +14,7 @@ type Subject = plan | family
 type Block { subject: Subject, name: Text, heading: Line, body: List<Line> = [] }
 
 // The kinds of care that have been declared. `spellings` has each of them under its caseless keys.
-type Care { kinds: List<Text> = [], spellings: Map<(Casing, Text), Text> = Map() }
+type Care { kinds: Set<Text> = Set(), spellings: Map<(Casing, Text), Text> = Map() }
 
 // In Turkish, the capital of i is İ, and I is the capital of ı. No one key can match I with both i
 // and ı, and still keep those two apart, so a name has a key for each casing.
@@ -53,6 +53,7 @@ pub fn read(sources: [Source]) -> Description {
   var care = Care {}, blocks = List<Block>()
   for source in sources { outline(source, edit care, edit blocks) }
 
+  kinds = care.kinds.keys()
   var description = Description { plans: [], families: [] }, seen = Set<(Subject, Text)>()
   var credit_lines = List<CreditLine>()
   for Block { subject, name, heading, body } in blocks {
@@ -61,9 +62,9 @@ pub fn read(sources: [Source]) -> Description {
     }
 
     match subject {
-      :plan => description.plans.push(plans.read(name, heading, body, care.kinds))
+      :plan => description.plans.push(plans.read(name, heading, body, kinds))
       :family =>
-        description.families.push(families.read(name, heading, body, care.kinds, edit credit_lines))
+        description.families.push(families.read(name, heading, body, kinds, edit credit_lines))
     }
   }
 
@@ -79,15 +80,13 @@ fn check_credits(credit_lines: [CreditLine], all_plans: [Plan]) {
   lifelong = Set.of(all_plans.flat_map(plan => plan.lifelong_counter_names()))
   for credit in credit_lines {
     var line = copy credit.counters
-    loop {
-      counter = known[line.choice("a counter of any plan", known)]
-      if clashes.get(counter) is some(other) { fail case_clash(line, counter, other) }
+    _ = line.names("a counter", (counter, place) => {
+      _ = place.position_of(counter, "a counter of any plan", known)
+      if clashes.get(counter) is some(other) { fail case_clash(place, counter, other) }
       if credit.is_for_life and not lifelong.has(counter) {
-        fail line.mistake("\"{counter}\" has no limit for life in any plan")
+        fail place.mistake("\"{counter}\" has no limit for life in any plan")
       }
-
-      if not line.eat_symbol(",") { break }
-    }
+    })
   }
 }
 
@@ -99,7 +98,7 @@ fn outline(source: Source, edit care: Care, edit blocks: List<Block>) {
   for written in lines.split(source.name, source.text) {
     var line = copy written
     if line.eat("care") {
-      care.read_kinds(edit line)
+      _ = line.names("a kind of care", (kind, place) => care.declare(kind, place))
       line.expect_end()
       is_in_block = false
     } else if eat_subject(edit line) is some(subject) {
@@ -114,25 +113,14 @@ fn outline(source: Source, edit care: Care, edit blocks: List<Block>) {
   }
 }
 
-// What follows "care": office, drugs
-fn Care.read_kinds(edit self, edit line: Line) {
-  var listed = Set<Text>()
-  loop {
-    kind = line.name("a kind of care")
-    if not listed.add(kind) { fail line.listed_twice(kind) }
-    @declare(kind, line)
-    if not line.eat_symbol(",") { return }
-  }
-}
-
 // If Office were another kind than office, its bills would quietly go to "anything else".
-fn Care.declare(edit self, kind: Text, line: Line) {
+fn Care.declare(edit self, kind: Str, line: Line) {
   for casing in Casing.all {
     earlier = @spellings.get_or_insert((casing, casing.key(kind)), kind)
     if earlier != kind { fail case_clash(line, kind, earlier) }
   }
 
-  _ = @kinds.push_unique(kind)
+  @kinds.add(kind)
 }
 
 fn eat_subject(edit line: Line) -> Subject? {

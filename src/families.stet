@@ -81,7 +81,7 @@ pub fn read(
     var line = copy source
     if line.eat("people") {
       if not people.is_empty() { fail line.mistake("this family's people are already listed") }
-      people = read_people(edit line)
+      people = line.names("a person", refuse_stray_character)
     } else if line.eat("year") {
       years.push(read_year(edit line, after: years.last()?.number))
     } else if eat_month(edit line) is some(month) {
@@ -107,20 +107,11 @@ pub fn read(
   Family { name, people, years }
 }
 
-// What follows "people": Ann, Bo
-fn read_people(edit line: Line) -> List<Text> {
-  var people = List<Text>()
-  loop {
-    name = line.name("a person")
-    if stray_character(name) is some(c) {
-      fail line.mistake(
-        "\"{name}\" has \"{c}\" (U+{Int(c).hex(4).upper_ascii()}), but a person's name has only letters with their marks, digits, -, _, ' and ’"
-      )
-    }
-
-    if people.has(name) { fail line.listed_twice(name) }
-    people.push(name)
-    if not line.eat_symbol(",") { return people }
+fn refuse_stray_character(name: Str, place: Line) {
+  if stray_character(name) is some(c) {
+    fail place.mistake(
+      "\"{name}\" has \"{c}\" (U+{Int(c).hex(4).upper_ascii()}), but a person's name has only letters with their marks, digits, -, _, ' and ’"
+    )
   }
 }
 
@@ -162,7 +153,7 @@ fn read_credit(
   amount = line.money()
   line.expect_words("toward")
   at_counters = line
-  counters = line.names("a counter")
+  counters = line.names("a counter", (_, _) => {})
   is_for_life = line.eat("for life")
   credit_lines.push(CreditLine { counters: at_counters, is_for_life })
   Credit { year, person, amount, counters, is_for_life }

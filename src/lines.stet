@@ -137,34 +137,48 @@ pub fn Line.name(edit self, what: Str) -> Text {
   @as_name(typed, what)
 }
 
-// Reads a name that has to be one of `known`, and returns its position there.
-pub fn Line.choice(edit self, what: Str, known: [Text]) -> Size {
-  claim if succeeds { result < known.size }
+// Returns the position in `known` of the name that was just read, which has to be there.
+pub fn Line.position_of(self, name: Str, what: Str, known: [Text]) -> Size {
+  claim if succeeds { result < known.size and known[result] == name }
 
-  name = @name(what)
   known.find(name) else {
     choices = if known.is_empty() { "none is declared" } else { "try {known.join(", ")}" }
     fail @mistake("\"{name}\" isn't {what} ({choices})")
   }
 }
 
-// Reads names with commas between them. If `known` is given, each has to be one of those.
-pub fn Line.names(edit self, what: Str, known: [Text]? = none) -> List<Text> {
+// Reads a name that has to be one of `known`, and returns its position there.
+pub fn Line.choice(edit self, what: Str, known: [Text]) -> Size {
+  claim if succeeds { result < known.size }
+
+  name = @name(what)
+  @position_of(name, what, known)
+}
+
+// Reads names with commas between them, none of them twice. Before the next one is read, `visit`
+// gets each, with the line as it points at that name.
+pub fn Line.names<E>(edit self, what: Str, visit: fn(Str, Line) fails E) -> List<Text> {
   claim if succeeds { result.size > 0 }
-  claim if succeeds and known is some(choices) {
-    every name in result { choices.has(name) }
-  }
 
   var names = List<Text>()
   loop {
-    name = if known is some(choices) { choices[@choice(what, choices)] } else { @name(what) }
-    if names.has(name) { fail @listed_twice(name) }
+    name = @name(what)
+    if names.has(name) { fail @mistake("\"{name}\" is listed twice") }
+    visit(name, self)
     names.push(name)
     if not @eat_symbol(",") { return names }
   }
 }
 
-pub fn Line.listed_twice(self, name: Str) -> Mistake { @mistake("\"{name}\" is listed twice") }
+// Reads names with commas between them, each of which has to be one of `known`.
+pub fn Line.choices(edit self, what: Str, known: [Text]) -> List<Text> {
+  claim if succeeds { result.size > 0 }
+  claim if succeeds {
+    every name in result { known.has(name) }
+  }
+
+  @names(what, (name, place) => { _ = place.position_of(name, what, known) })
+}
 
 // Reads the rest of the line as a name, which may have spaces in it.
 pub fn Line.title(edit self, what: Str) -> Text {

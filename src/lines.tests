@@ -110,8 +110,8 @@ test "a phrase is eaten whole or not at all" {
 
 test "names may be in any script, and can't repeat" {
   var reading = line("José,out-of-pocket , 美"), repeating = line("a, b, a")
-  expect reading.names("a person") == ["José", "out-of-pocket", "美"]
-  expect repeating.names("a person") fails Mistake {
+  expect reading.names("a person", (_, _) => {}) == ["José", "out-of-pocket", "美"]
+  expect repeating.names("a person", (_, _) => {}) fails Mistake {
     column: 7,
     message: "\"a\" is listed twice",
     ..,

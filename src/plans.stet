@@ -190,7 +190,7 @@ fn Draft.read_account(edit self, edit line: Line, care: [Text]) {
       fail line.mistake("this plan already says what its account is only for")
     }
 
-    @account.only_for = line.names("a kind of care", care)
+    @account.only_for = line.choices("a kind of care", care)
   } else if line.eat("carries over") {
     if @account.carry_over != :nothing {
       fail line.mistake("this plan already says that its account carries over")
@@ -290,7 +290,7 @@ fn Draft.read_rule(edit self, edit line: Line, all_care: [Text]) {
     return
   }
 
-  care = line.names("a kind of care", all_care)
+  care = line.choices("a kind of care", all_care)
   for kind in care {
     if @rules.any(rule => rule.lists(kind)) {
       fail line.mistake("this plan already has stages for {kind}")
@@ -366,7 +366,7 @@ fn read_clause(edit line: Line, counters: [Text]) -> Clause {
   }
 
   percent = line.percent()
-  toward = if line.eat("toward") { line.names("a counter of this plan", counters) } else { [] }
+  toward = if line.eat("toward") { line.choices("a counter of this plan", counters) } else { [] }
   Clause { payer, percent, toward }
 }
 
