@@ -1,8 +1,8 @@
 // Reads all the files of a run into plans and families, which share the same kinds of care.
-import unicode
 import ./families { CreditLine, Family }
-import ./lines { Line, Mistake }
+import ./lines { Line }
 import ./plans { Plan }
+import ./spellings { Spellings, case_clash }
 
 pub data Source { name: Text, text: Text }
 
@@ -13,33 +13,14 @@ type Subject = plan | family
 // A heading, and the lines down to the next heading, `care` line or end of a file.
 type Block { subject: Subject, name: Text, heading: Line, body: List<Line> = [] }
 
-// The kinds of care that have been declared. `spellings` has each of them under its caseless keys.
-type Care { kinds: Set<Text> = Set(), spellings: Map<(Casing, Text), Text> = Map() }
-
-// In Turkish, the capital of i is İ, and I is the capital of ı. No one key can match I with both i
-// and ı, and still keep those two apart, so a name has a key for each casing.
-type Casing = usual | turkish
-
-fn Casing.key(self, name: Str) -> Text {
-  match self {
-    :usual => unicode.name_key(name)
-    :turkish => unicode.name_key(name.replace("İ", "i").replace("I", "ı"))
-  }
-}
-
-fn case_clash(line: Line, name: Str, other: Str) -> Mistake {
-  line.mistake(
-    "\"{name}\" differs from \"{other}\" only in upper and lower case, so spell them the same"
-  )
-}
+// The kinds of care that have been declared.
+type Care { kinds: Set<Text> = Set(), spellings: Spellings = Spellings() }
 
 // Maps each name that differs from another only in case to one such other.
 fn other_spellings(names: [Text]) -> Map<Text, Text> {
-  var spellings = Map<(Casing, Text), Text>(), others = Map<Text, Text>()
+  var spellings = Spellings(), others = Map<Text, Text>()
   for name in names {
-    for casing in Casing.all {
-      earlier = spellings.get_or_insert((casing, casing.key(name)), name)
-      if earlier == name { continue }
+    for earlier in spellings.add(name) {
       others[name] = earlier
       others[earlier] = name
     }
@@ -115,11 +96,7 @@ fn outline(source: Source, edit care: Care, edit blocks: List<Block>) {
 
 // If Office were another kind than office, its bills would quietly go to "anything else".
 fn Care.declare(edit self, kind: Str, line: Line) {
-  for casing in Casing.all {
-    earlier = @spellings.get_or_insert((casing, casing.key(kind)), kind)
-    if earlier != kind { fail case_clash(line, kind, earlier) }
-  }
-
+  if @spellings.add(kind).first() is some(earlier) { fail case_clash(line, kind, earlier) }
   @kinds.add(kind)
 }
 

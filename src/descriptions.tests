@@ -146,7 +146,7 @@ test "invented plans and families read back as they were written" (seed: u64) {
 }
 
 // Each row spells one name in upper and lower case. Different rows differ in more than that.
-const spellings: List<List<Text>> = [
+const spelling_rows: List<List<Text>> = [
   ["drugs", "Drugs", "DRUGS", "druGs"],
   ["drug", "Drug"],
   ["écho", "Écho", "ÉCHO"],
@@ -168,9 +168,9 @@ fn clash(later: Str, earlier: Str) -> Text {
 }
 
 test "two kinds of care are refused just if they differ only in case, wherever they're declared" {
-  for row in spellings {
+  for row in spelling_rows {
     for earlier in row {
-      for later in spellings.flat_map(other_row => other_row) {
+      for later in spelling_rows.flat_map(other_row => other_row) {
         found = [
           mistake("care {earlier}, x\n{plan_text}care y, {later}, z"),
           mistake("\n\ncare {earlier}\ncare {earlier}", "care {later}\ncare {earlier}"),
@@ -209,11 +209,11 @@ test "an invisible character or a separate accent doesn't hide a change of case"
 }
 
 test "a credit is refused just if some plan has its counter in another case, wherever that is" {
-  for row in spellings {
+  for row in spelling_rows {
     for credited in row {
       credit = "care office\n{family_text}credit Ann $1 toward x, {credited}\n"
       (matching, unrelated) = (plan_with("A", credited), plan_with("X", "x"))
-      for other in spellings.flat_map(other_row => other_row) {
+      for other in spelling_rows.flat_map(other_row => other_row) {
         if other == credited { continue }
         both = matching
           .replace("  for anything", "counter {other}: $1 per bill\nfor anything")
