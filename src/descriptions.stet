@@ -1,5 +1,6 @@
 // Reads all the files of a run into plans and families, which share the same kinds of care.
-import ./families { CreditLine, Family }
+import ./families { Family }
+import ./known_counters { KnownCounters }
 import ./lines { Line }
 import ./plans { Plan }
 import ./spellings { Spellings, case_clash }
@@ -16,59 +17,29 @@ type Block { subject: Subject, name: Text, heading: Line, body: List<Line> = [] 
 // The kinds of care that have been declared.
 type Care { kinds: Set<Text> = Set(), spellings: Spellings = Spellings() }
 
-// Maps each name that differs from another only in case to one such other.
-fn other_spellings(names: [Text]) -> Map<Text, Text> {
-  var spellings = Spellings(), others = Map<Text, Text>()
-  for name in names {
-    for earlier in spellings.add(name) {
-      others[name] = earlier
-      others[earlier] = name
-    }
-  }
-
-  others
-}
-
 pub fn read(sources: [Source]) -> Description {
   // The blocks are read last, so that care can be declared anywhere, in any of the files.
   var care = Care {}, blocks = List<Block>()
   for source in sources { outline(source, edit care, edit blocks) }
 
   kinds = care.kinds.keys()
-  var description = Description { plans: [], families: [] }, seen = Set<(Subject, Text)>()
-  var credit_lines = List<CreditLine>()
+  var all_plans = List<Plan>(), drafts = List<families.Draft>(), seen = Set<(Subject, Text)>()
   for Block { subject, name, heading, body } in blocks {
     if not seen.add((subject, name)) {
       fail heading.mistake("there's already a {subject.name} called \"{name}\"")
     }
 
     match subject {
-      :plan => description.plans.push(plans.read(name, heading, body, kinds))
-      :family =>
-        description.families.push(families.read(name, heading, body, kinds, edit credit_lines))
+      :plan => all_plans.push(plans.read(name, heading, body, kinds))
+      :family => drafts.push(families.read(name, heading, body, kinds))
     }
   }
 
-  check_credits(credit_lines, description.plans)
-  description
-}
+  counters = KnownCounters(all_plans)
+  var all_families = List<Family>()
+  for draft in take drafts { all_families.push(draft.finish(counters)) }
 
-// Each plan ignores a counter or a limit that it doesn't have, so a slip in a credit would quietly
-// do nothing.
-fn check_credits(credit_lines: [CreditLine], all_plans: [Plan]) {
-  known = Set.of(all_plans.flat_map(plan => plan.counter_names())).keys()
-  clashes = other_spellings(known)
-  lifelong = Set.of(all_plans.flat_map(plan => plan.lifelong_counter_names()))
-  for credit in credit_lines {
-    var line = copy credit.counters
-    _ = line.names("a counter", (counter, place) => {
-      _ = place.position_of(counter, "a counter of any plan", known)
-      if clashes.get(counter) is some(other) { fail case_clash(place, counter, other) }
-      if credit.is_for_life and not lifelong.has(counter) {
-        fail place.mistake("\"{counter}\" has no limit for life in any plan")
-      }
-    })
-  }
+  Description { plans: all_plans, families: all_families }
 }
 
 // Adds the file's kinds of care and its blocks to those found so far.

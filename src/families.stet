@@ -1,6 +1,7 @@
 // A family and its made-up years of bills, and how one is read from its lines.
 import time { Date }
 import unicode
+import ./known_counters { KnownCounters }
 import ./lines { Line }
 import ./money { Money }
 import ./stages { Limit }
@@ -24,9 +25,6 @@ pub fn Credit.counts_toward(self, limit: Limit) -> Bool {
     :per_person_for_life | :per_family_for_life => true
   }
 }
-
-// A credit's line, from where its counters begin.
-pub data CreditLine { counters: Line, is_for_life: Bool }
 
 // The credits, and the bills of one day, are in the order that they were written.
 pub data Year { number: time.Year, credits: List<Credit>, bills: List<Bill> }
@@ -61,19 +59,30 @@ pub fn Family.bills_on(self, date: Date) -> [Bill] {
   ]
 }
 
+// A family whose credits can't be checked until all the plans have been read. `counter_places`
+// points at each counter of each credit in turn, for a mistake that's found then.
+pub type Draft { family: Family, counter_places: List<Line> }
+
+// Returns the family, once each of its credits has been checked.
+pub fn Draft.finish(take self, known: KnownCounters) -> Family {
+  var checked = 0
+  for year in @family.years {
+    for credit in year.credits {
+      for counter in credit.counters {
+        known.check(counter, credit.is_for_life, @counter_places[checked])
+        checked += 1
+      }
+    }
+  }
+
+  @family
+}
+
 // Reads the lines below `heading`. `care` lists all the kinds of care.
-// The plans may not have been read yet, so each credit's line is added to `credit_lines`, for the
-// caller to check.
-pub fn read(
-  name: Str,
-  heading: Line,
-  body: [Line],
-  care: [Text],
-  edit credit_lines: List<CreditLine>,
-) -> Family {
+pub fn read(name: Str, heading: Line, body: [Line], care: [Text]) -> Draft {
   from body
 
-  var people = List<Text>(), years = List<Year>()
+  var people = List<Text>(), years = List<Year>(), counter_places = List<Line>()
   for source in body {
     invariant are_in_order(years) and every year in years { year.has_own_bills(people.size) }
     invariant every year in years { year.has_own_credits(people.size) }
@@ -91,7 +100,9 @@ pub fn read(
       for date in dates { year.bills.push(Bill { ..bill, date }) }
     } else if line.eat("credit") {
       edit year = years.last() else fail line.mistake("a credit goes below a \"year\" line")
-      year.credits.push(read_credit(edit line, year.number, people, edit credit_lines))
+      (credit, starts) = read_credit(edit line, year.number, people)
+      year.credits.push(credit)
+      for start in starts { counter_places.push(line.back_at(start)) }
     } else {
       fail line.mistake(
         "a line of a family begins with people, year, credit, or a date such as Mar 5"
@@ -104,7 +115,7 @@ pub fn read(
   if people.is_empty() { fail heading.mistake("this family needs a \"people\" line") }
   if years.is_empty() { fail heading.mistake("this family needs a \"year\" line") }
   for edit year in years { year.bills.sort_by(bill => bill.date) }
-  Family { name, people, years }
+  Draft { family: Family { name, people, years }, counter_places }
 }
 
 fn refuse_stray_character(name: Str, place: Line) {
@@ -140,23 +151,17 @@ fn read_year(edit line: Line, after: Int?) -> Year {
   Year { number, credits: [], bills: [] }
 }
 
-// What follows "credit": Ann $400 toward deductible, cap for life
-fn read_credit(
-  edit line: Line,
-  year: time.Year,
-  people: [Text],
-  edit credit_lines: List<CreditLine>,
-) -> Credit {
-  claim if succeeds { result.year == year and result.person < people.size }
+// What follows "credit": Ann $400 toward deductible, cap for life. Returns the credit, and where
+// each of its counters begins.
+fn read_credit(edit line: Line, year: time.Year, people: [Text]) -> (Credit, List<Size>) {
+  claim if succeeds { result.0.year == year and result.0.person < people.size }
 
   person = line.choice("a person in this family", people)
   amount = line.money()
   line.expect_words("toward")
-  at_counters = line
-  counters = line.names("a counter", (_, _) => {})
-  is_for_life = line.eat("for life")
-  credit_lines.push(CreditLine { counters: at_counters, is_for_life })
-  Credit { year, person, amount, counters, is_for_life }
+  var starts = List<Size>()
+  counters = line.names("a counter", (_, place) => starts.push(place.start))
+  (Credit { year, person, amount, counters, is_for_life: line.eat("for life") }, starts)
 }
 
 // Consumes the name of a month, in full or as its first three letters.

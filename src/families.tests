@@ -5,8 +5,7 @@ fn family(body: Str) -> Family {
   text = "family Test\n" + body.replace("|", "\n")
   all_lines = lines.split("test", text)
   care: List<Text> = ["office", "hospital"]
-  var credit_lines = List<CreditLine>()
-  read("Test", all_lines[0], all_lines[1..], care, edit credit_lines)
+  read("Test", all_lines[0], all_lines[1..], care).family
 }
 
 fn mistake(body: Str) -> Text {

@@ -8,7 +8,7 @@ pub data Mistake { file: Text, line: Int, column: Int, message: Text }
 pub fn Mistake.text(self) -> Text { "{@file}:{@line}:{@column}: {@message}" }
 
 // `start` is where the latest thing that was looked for begins, which is where a mistake points.
-pub type Line { file: Str, number: Int, scanner: scan.Scanner, start: Size = 0 }
+pub type Line { file: Str, number: Int, scanner: scan.Scanner, pub readonly start: Size = 0 }
 
 const punctuation = ascii_set(",:;#\"$%")
 const hash_or_quote = ascii_set("#\"")
@@ -42,6 +42,9 @@ pub fn Line.mistake(self, message: Str) -> Mistake {
     message,
   }
 }
+
+// Returns the line with its mistakes pointing at an earlier `start`.
+pub fn Line.back_at(self, start: Size) -> Line { Line { ..self, start } }
 
 fn Line.skip_spaces(edit self) {
   _ = @scanner.eat_chars_while(c => c.is_space())
