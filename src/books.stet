@@ -53,8 +53,7 @@ fn Books.credit(edit self, credit: Credit) {
   proved require credit.person < @history.people
   claim @history == (old @history).with_credits([credit])
 
-  occasion = Occasion { bill_number: @bill_number, person: credit.person, year: credit.year }
-  @counters.credit(credit, occasion)
+  @counters.credit(credit, Occasion.without_bill(credit.person, credit.year))
   @history = proof_only(@history.with_credits([credit]))
 }
 
@@ -118,8 +117,9 @@ pub fn Books.read_meters(self, year: time.Year) -> List<Reading> {
 
 // The rest of this file gives the terms that the claims use.
 
-// The cents that a new bill for this person in this year finds on the meter.
+// The cents that a new bill for this person in this year finds on the meter. A limit per bill
+// begins empty for each bill, and no other kind needs the bill's number.
 spec fn standing(meter: Meter, person: Size, year: time.Year) -> Int {
   if meter.limit.scope == :per_bill { return 0 }
-  meter.total(Occasion { bill_number: 0, person, year }.account(meter.limit.scope)).units
+  meter.total(Occasion.without_bill(person, year).bucket(meter.limit.scope)).units
 }

@@ -3,20 +3,26 @@ import ./families { Credit }
 import ./money { Money, Shares }
 import ./stages { Limit, Scope, Stage, Stages }
 
-// All that the counters need to know about a bill, apart from its amount. Each bill has its own
-// number, and a person is known by their position in the family.
+// Whose money is being counted, and when. A person is known by their position in the family. Each
+// bill has its own number, from 1 up, and only a limit per bill looks at it.
 pub data Occasion { bill_number: Int, person: Size, year: Int }
 
-// What a limit keeps a total for. A new year or a new bill opens a new account, so nothing is ever
+// The occasion of a credit, or of a look at the counters between bills. Its number is no bill's.
+// That's safe because neither has anything to do with a limit per bill.
+pub fn Occasion.without_bill(person: Size, year: Int) -> Occasion {
+  Occasion { bill_number: 0, person, year }
+}
+
+// What a limit keeps a total for. A new year or a new bill opens a new bucket, so nothing is ever
 // reset.
-pub type Account =
+pub type Bucket =
   | bill(Int)
   | person_in_year(person: Size, year: Int)
   | family_in_year(Int)
   | person(Size)
   | family
 
-pub fn Occasion.account(self, scope: Scope) -> Account {
+pub fn Occasion.bucket(self, scope: Scope) -> Bucket {
   match scope {
     :per_bill => :bill(@bill_number)
     :per_person => :person_in_year(@person, @year)
@@ -26,26 +32,25 @@ pub fn Occasion.account(self, scope: Scope) -> Account {
   }
 }
 
-// Two bills meet in an account just when the limit's words say that they should.
-pub proof fn accounts_follow_scopes(a: Occasion, b: Occasion) {
-  claim (a.account(:per_bill) == b.account(:per_bill)) == (a.bill_number == b.bill_number)
-  claim (a.account(:per_person) == b.account(:per_person))
+// Two occasions meet in a bucket just when the limit's words say that they should.
+pub proof fn buckets_follow_scopes(a: Occasion, b: Occasion) {
+  claim (a.bucket(:per_bill) == b.bucket(:per_bill)) == (a.bill_number == b.bill_number)
+  claim (a.bucket(:per_person) == b.bucket(:per_person))
     == (a.person == b.person and a.year == b.year)
-  claim (a.account(:per_family) == b.account(:per_family)) == (a.year == b.year)
-  claim (a.account(:per_person_for_life) == b.account(:per_person_for_life))
-    == (a.person == b.person)
-  claim a.account(:per_family_for_life) == b.account(:per_family_for_life)
+  claim (a.bucket(:per_family) == b.bucket(:per_family)) == (a.year == b.year)
+  claim (a.bucket(:per_person_for_life) == b.bucket(:per_person_for_life)) == (a.person == b.person)
+  claim a.bucket(:per_family_for_life) == b.bucket(:per_family_for_life)
 }
 
 // What has been counted against one limit.
-pub type Meter { pub readonly limit: Limit, totals: Map<Account, Money> }
+pub type Meter { pub readonly limit: Limit, totals: Map<Bucket, Money> }
   // No counter ever goes beyond its limit.
   claim every _, total in @totals { total <= @limit.amount }
 
-pub fn Meter.total(self, account: Account) -> Money { @totals.get(account) else 0 }
+pub fn Meter.total(self, bucket: Bucket) -> Money { @totals.get(bucket) else 0 }
 
 fn Meter.room(self, occasion: Occasion) -> Money {
-  @limit.amount - @total(occasion.account(@limit.scope))
+  @limit.amount - @total(occasion.bucket(@limit.scope))
 }
 
 // Returns how much of `amount` this meter lets the stage take.
@@ -58,8 +63,8 @@ fn Meter.advance(edit self, occasion: Occasion, amount: Money) {
   proved require amount <= @room(occasion)
   claim has_advanced(old self, self, occasion, amount.units)
 
-  account = occasion.account(@limit.scope)
-  @totals[account] = @total(account) + amount
+  bucket = occasion.bucket(@limit.scope)
+  @totals[bucket] = @total(bucket) + amount
 }
 
 // What one stage took of a bill, and the limits that it reached by doing so.
@@ -72,7 +77,7 @@ pub type Ledger { pub readonly meters: List<Meter> }
 pub fn Ledger.new(limits: [Limit]) -> Ledger {
   claim result.limits() == limits
   claim every meter in result.meters {
-    every account: Account { meter.total(account) == 0 }
+    every bucket: Bucket { meter.total(bucket) == 0 }
   }
 
   Ledger { meters: limits.map(limit => Meter { limit, totals: Map() }) }
@@ -182,6 +187,11 @@ pub fn Ledger.credit(edit self, credit: Credit, occasion: Occasion) {
     }
   }
 
+  // No credit moves a limit per bill, so the occasion's bill number makes no difference.
+  claim every at, before in old @meters {
+    if before.limit.scope == :per_bill { has_advanced(before, @meters[at], occasion, 0) }
+  }
+
   // These are all worked out first, since they depend on the room from before the credit.
   advances: List<Money> = @meters.map(meter => {
     if not credit.counts_toward(meter.limit) { return 0 }
@@ -282,12 +292,12 @@ spec fn Ledger.credit_due(self, meter: Meter, credit: Credit, occasion: Occasion
   }
 }
 
-// Whether the occasion's account went up by `cents`, and nothing else changed.
+// Whether the occasion's bucket went up by `cents`, and nothing else changed.
 spec fn has_advanced(before: Meter, after: Meter, occasion: Occasion, cents: Int) -> Bool {
-  after.limit == before.limit and every account: Account {
-    after.total(account).units
-      == before.total(account).units
-        + if account == occasion.account(before.limit.scope) { cents } else { 0 }
+  after.limit == before.limit and every bucket: Bucket {
+    after.total(bucket).units
+      == before.total(bucket).units
+        + if bucket == occasion.bucket(before.limit.scope) { cents } else { 0 }
   }
 }
 
