@@ -172,15 +172,16 @@ fn invent_family(edit rng: Rng, name: Str, plans: [Plan]) -> Family {
   })
 
   declared = counters.filter(counter => plans.any(plan => plan.has_counter(counter)))
-  lifelong = counters.filter(counter => plans.any(plan => plan.has_limit_for_life(counter)))
+  with_limit_for_life =
+    counters.filter(counter => plans.any(plan => plan.has_limit_for_life(counter)))
   has_credits = not declared.is_empty() and rng.below(2) == 0
   credits = List.filled_by(if has_credits { 1 + rng.below(5) } else { 0 }, _ => {
-    is_for_life = not lifelong.is_empty() and rng.below(3) == 0
+    is_for_life = not with_limit_for_life.is_empty() and rng.below(3) == 0
     Credit {
       year: pick(edit rng, years),
       person: pick(edit rng, people),
       cents: pick(edit rng, [0, 1, 3, 7, 13, 20, 50]),
-      counters: pick_some(edit rng, if is_for_life { lifelong } else { declared }, 3),
+      counters: pick_some(edit rng, if is_for_life { with_limit_for_life } else { declared }, 3),
       is_for_life,
     }
   })

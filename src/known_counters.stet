@@ -13,7 +13,7 @@ pub fn KnownCounters.new(all_plans: [Plan]) -> KnownCounters {
   names = Set.of(all_plans.flat_map(plan => plan.counter_names())).keys()
   KnownCounters {
     other_spellings: other_spellings(names),
-    with_limit_for_life: Set.of(all_plans.flat_map(plan => plan.lifelong_counter_names())),
+    with_limit_for_life: Set.of(all_plans.flat_map(plan => plan.counters_with_limit_for_life())),
     names,
   }
 }

@@ -11,7 +11,7 @@ type Draft {
   premiums: List<Tier<Money>> = [],
   account: AccountOffer = AccountOffer {},
   first_account_line: Line? = none,
-  counters: Map<Text, List<Tier<List<Limit>>>> = Map(),
+  counters: Counters = Map(),
   counter_lines: Map<Text, Line> = Map(),
   rules: List<Rule> = [],
 }

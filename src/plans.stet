@@ -9,7 +9,7 @@ pub type Plan {
   pub readonly name: Text,
   premiums: List<Tier<Money>>,
   account: AccountOffer,
-  counters: Map<Text, List<Tier<List<Limit>>>>,
+  counters: Counters,
   stages_by_care: Map<Text, Stages>,
 }
   claim @premiums.size > 0 and are_in_order(@premiums)
@@ -20,6 +20,12 @@ pub type Plan {
 
 // Terms for families of at least this many people.
 type Tier<T> { least_people: Int, terms: T }
+
+// All of one counter's limits, for families of some size.
+type LimitTier = Tier<List<Limit>>
+
+// Each counter's name, with its limits by family size.
+type Counters = Map<Text, List<LimitTier>>
 
 // What a plan's `account` lines say. If there are no deposits, the plan has no account.
 type AccountOffer {
@@ -96,7 +102,7 @@ pub fn Plan.limits(self, people: Size) -> List<Limit> {
 pub fn Plan.counter_names(self) -> List<Text> { @counters.keys() }
 
 // The counters that have a limit for life at some family size.
-pub fn Plan.lifelong_counter_names(self) -> List<Text> {
+pub fn Plan.counters_with_limit_for_life(self) -> List<Text> {
   @counters.filter_map((counter, tiers) => {
     if tiers.any(tier => tier.terms.any(limit => limit.is_for_life())) {
       some(counter)
@@ -137,7 +143,7 @@ spec fn is_largest_that_fits<T>(tier: Tier<T>, tiers: [Tier<T>], people: Int) ->
 
 // Whether the tiers give this counter some limits at every family size, each with its own scope,
 // and no other counter any.
-spec fn defines(counter: Text, tiers: [Tier<List<Limit>>]) -> Bool {
+spec fn defines(counter: Text, tiers: [LimitTier]) -> Bool {
   tiers.size > 0 and are_in_order(tiers) and every tier in tiers {
     tier.terms.size > 0
       and have_own_scopes(tier.terms)
@@ -155,7 +161,7 @@ pub spec fn have_own_scopes(limits: [Limit]) -> Bool {
   }
 }
 
-spec fn name_only(stages: [Frozen<Stage>], counters: Map<Text, List<Tier<List<Limit>>>>) -> Bool {
+spec fn name_only(stages: [Frozen<Stage>], counters: Counters) -> Bool {
   every stage in stages {
     every counter in stage.counters() { counters.has(counter) }
   }
