@@ -42,13 +42,18 @@ const more = """
   """
 
 // Runs a test's commands on a machine that starts with these files.
-fn with_tool(scene: fn()) {
-  scenarios.run(
-    main,
-    autostart: false,
-    files: [("plans", plans), ("family", family), ("more", more)],
-    scene,
-  )
+pub fn with_files(files: [(Str, [u8])], scene: fn()) {
+  scenarios.run(main, autostart: false, files: files, scene)
+}
+
+// Runs one command, on a machine that has just plans.txt and families.txt.
+pub fn run_on(plans_text: Str, families_text: Str, options: Str = "") -> CommandResult {
+  var outcome = CommandResult {}
+  with_files([("plans.txt", plans_text), ("families.txt", families_text)], () => {
+    outcome = run_command("plans.txt families.txt {options}")
+  })
+
+  outcome
 }
 
 fn refusal(exit_code: u8, message: Str) -> CommandResult {
@@ -56,7 +61,7 @@ fn refusal(exit_code: u8, message: Str) -> CommandResult {
 }
 
 test "it prints who pays each part" with scenarios {
-  with_tool(() => {
+  with_files([("plans", plans), ("family", family)], () => {
     expect run_command("plans family") == CommandResult {
       stdout: """
         Lee under Basic, 2027
@@ -102,23 +107,29 @@ test "it prints who pays each part" with scenarios {
 }
 
 test "a run that can't be made prints no numbers" with scenarios {
-  with_tool(() => {
-    scenarios.write_file("typo", family.replace("Bo office", "Bo ofice"))
-    scenarios.write_file("huge", plans.replace("$100 a", "$90,000,000,000,000,000 a"))
-    scenarios.write_file("care", "care office, hospital")
-    expect run_command("plans typo")
-      == refusal(1, `typo:7:14: "ofice" isn't a kind of care (try office, hospital)`)
-    expect run_command("huge family")
-      == refusal(1, "the amounts for Lee under Basic are too large to add up")
-    expect run_command("plans") == refusal(1, "the files describe no family")
-    expect run_command("care family") == refusal(1, "the files describe no plan")
-    expect run_command("plans lost") == refusal(2, `"lost": no such file or folder`)
-    expect run_command("").exit_code == 2
-  })
+  with_files(
+    [
+      ("plans", plans),
+      ("family", family),
+      ("typo", family.replace("Bo office", "Bo ofice")),
+      ("huge", plans.replace("$100 a", "$90,000,000,000,000,000 a")),
+      ("care", "care office, hospital"),
+    ],
+    () => {
+      expect run_command("plans typo")
+        == refusal(1, `typo:7:14: "ofice" isn't a kind of care (try office, hospital)`)
+      expect run_command("huge family")
+        == refusal(1, "the amounts for Lee under Basic are too large to add up")
+      expect run_command("plans") == refusal(1, "the files describe no family")
+      expect run_command("care family") == refusal(1, "the files describe no plan")
+      expect run_command("plans lost") == refusal(2, `"lost": no such file or folder`)
+      expect run_command("").exit_code == 2
+    },
+  )
 }
 
 test "the largest total is reported, and a cent more is refused" with scenarios {
-  with_tool(() => {
+  with_files([("plans", plans)], () => {
     // With $1,200 of premiums under Basic, this comes to the largest amount.
     largest = "family Di\npeople Di\nyear 2027\nDec 31 Di hospital $92,233,720,368,546,558.07\n"
     scenarios.write_file(
@@ -135,7 +146,7 @@ test "the largest total is reported, and a cent more is refused" with scenarios 
 }
 
 test "several families end with an overview" with scenarios {
-  with_tool(() => {
+  with_files([("plans", plans), ("family", family), ("more", more)], () => {
     expect run_command("plans family more").stdout.ends_with("""
       What each plan costs each family
       ================================
@@ -148,8 +159,7 @@ test "several families end with an overview" with scenarios {
 }
 
 test "the overview names every plan in a tie" with scenarios {
-  with_tool(() => {
-    scenarios.write_file("more", more.replace("$150", "$100"))
+  with_files([("plans", plans), ("family", family), ("more", more.replace("$150", "$100"))], () => {
     expect run_command("plans family more").stdout.ends_with("""
       Lee     $4,920.01  $2,400.00  Full
       Cy      $1,200.00  $1,200.00  Basic and Full
@@ -159,7 +169,7 @@ test "the overview names every plan in a tie" with scenarios {
 }
 
 test "options choose the families, the plans and the detail" with scenarios {
-  with_tool(() => {
+  with_files([("plans", plans), ("family", family), ("more", more)], () => {
     expect run_command("plans family more --family Lee --plan Basic") == run_command("plans family")
     expect run_command("plans family more -p Full -p Basic") == run_command("plans family more")
     expect run_command("plans family more --brief -f Cy") == CommandResult {
@@ -189,9 +199,7 @@ const example_families: [u8] = embed "../examples/families.txt"
 
 // These costs were also worked out by hand.
 test "each of the example families is best off with a different plan" with scenarios {
-  with_tool(() => {
-    scenarios.write_file("plans.txt", example_plans)
-    scenarios.write_file("families.txt", example_families)
+  with_files([("plans.txt", example_plans), ("families.txt", example_families)], () => {
     expect run_command("families.txt plans.txt").stdout.ends_with("""
       Family       Bronze      Silver        Gold  Costs the least
       Maya      $1,287.50   $1,990.00   $3,390.00  Bronze
@@ -203,12 +211,8 @@ test "each of the example families is best off with a different plan" with scena
 }
 
 test "an account of $1,000 a year with Bronze moves the Parks there from Silver" with scenarios {
-  with_tool(() => {
-    scenarios.write_file(
-      "plans.txt",
-      example_plans.replace("plan Bronze", "plan Bronze\naccount $1,000 a year"),
-    )
-    scenarios.write_file("families.txt", example_families)
+  with_account = example_plans.replace("plan Bronze", "plan Bronze\naccount $1,000 a year")
+  with_files([("plans.txt", with_account), ("families.txt", example_families)], () => {
     expect run_command("families.txt plans.txt").stdout.ends_with("""
       Family       Bronze      Silver        Gold  Costs the least
       Maya      $1,080.00   $1,990.00   $3,390.00  Bronze
@@ -221,8 +225,7 @@ test "an account of $1,000 a year with Bronze moves the Parks there from Silver"
 
 test "all that's printed agrees with a plain model" (seed: u64) with scenarios {
   world = invented.world(seed)
-  with_tool(() => {
-    scenarios.write_file("world", world.description())
+  with_files([("world", world.description())], () => {
     for (options, is_brief) in [("", false), ("--brief", true)] {
       run = run_command("world {options}")
       expect (run.exit_code, run.stderr) == (0, "")
@@ -257,9 +260,7 @@ const every_form = """
   """
 
 test "a slip in any word is refused with its file and line, and gives no numbers" with scenarios {
-  with_tool(() => {
-    scenarios.write_file("care", "care office, hospital")
-    scenarios.write_file("slip", every_form)
+  with_files([("care", "care office, hospital"), ("slip", every_form)], () => {
     expect run_command("care slip").exit_code == 0
     lines = every_form.lines()
     for index, line in lines {
@@ -285,8 +286,7 @@ test "a slip in any word is refused with its file and line, and gives no numbers
 }
 
 test "a mistake is reported even in a plan that the options leave out" with scenarios {
-  with_tool(() => {
-    scenarios.write_file("more", more.replace("100%", "101%"))
+  with_files([("plans", plans), ("family", family), ("more", more.replace("100%", "101%"))], () => {
     expect run_command("plans family more --plan Basic") == refusal(
       1,
       "more:4:30: expected a percentage from 0% to 100%, with at most two decimal places, such as 20% or 0.5%",
@@ -296,24 +296,19 @@ test "a mistake is reported even in a plan that the options leave out" with scen
 
 test "a bill goes to the stages for its care, however that name was typed" with scenarios {
   (planned, billed) = each(("caf\u{E9}", "cafe\u{301}"), ("office", "office\u{200B}"))
-  with_tool(() => {
-    scenarios.write_file("plans", plans.replace("office", planned))
-    scenarios.write_file("family", "care {billed}\n{family.replace("office", billed)}")
-    expect run_command("plans family").stdout.contains("copay (this bill)")
-  })
+  families = "care {billed}\n{family.replace("office", billed)}"
+  expect run_on(plans.replace("office", planned), families).stdout.contains("copay (this bill)")
 }
 
 test "a no-break space doesn't make a different name" with scenarios {
-  with_tool(() => {
-    scenarios.write_file("pasted", more.replace("plan Full", "plan Basic\u{A0}"))
+  with_files([("plans", plans), ("pasted", more.replace("plan Full", "plan Basic\u{A0}"))], () => {
     expect run_command("plans pasted")
       == refusal(1, `pasted:1:6: there's already a plan called "Basic"`)
   })
 }
 
 test "an invisible character isn't a person, who would raise the premium" with scenarios {
-  with_tool(() => {
-    scenarios.write_file("family", family.replace("Ann, Bo", "Ann, Bo, \u{200B}"))
+  with_files([("plans", plans), ("family", family.replace("Ann, Bo", "Ann, Bo, \u{200B}"))], () => {
     expect run_command("plans family") == refusal(1, "family:2:19: expected the name of a person")
   })
 }
@@ -376,15 +371,16 @@ test "the report depends on how names look, and not on how they were typed" (see
     with_look_alikes(edit rng, every_name),
     with_look_alikes(edit rng, "--plan '[Santé Plus]' --family '[Les Pérez]'"),
   )
-  with_tool(() => {
-    scenarios.write_file("plain", every_name.replace("[", "").replace("]", ""))
-    scenarios.write_file("pasted", description)
-    expected = run_command("plain")
+  with_files(
+    [("plain", every_name.replace("[", "").replace("]", "")), ("pasted", description)],
+    () => {
+      expected = run_command("plain")
 
-    // An accent or a capital still makes a different name.
-    expect expected.stdout.contains("José $7.00 (full), Jose $0.00, josé $7.00 (full)")
-    expect run_command("pasted {options}") == expected
-  })
+      // An accent or a capital still makes a different name.
+      expect expected.stdout.contains("José $7.00 (full), Jose $0.00, josé $7.00 (full)")
+      expect run_command("pasted {options}") == expected
+    },
+  )
 }
 
 const copay_plan = """
@@ -409,35 +405,25 @@ const one_visit = """
 
   """
 
-fn run_on(plans_text: Str, families_text: Str, options: Str = "") -> CommandResult {
-  scenarios.write_file("plans.txt", plans_text)
-  scenarios.write_file("families.txt", families_text)
-  run_command("plans.txt families.txt {options}")
-}
-
 test "a kind of care that's declared again with other capitals is refused" with scenarios {
-  with_tool(() => {
-    advice = "only in upper and lower case, so spell them the same"
-    expect run_on(copay_plan, "care Office\n{one_visit.replace("office", "Office")}")
-      == refusal(1, "families.txt:1:6: \"Office\" differs from \"office\" {advice}")
-    expect run_on(copay_plan, "{one_visit}care échographie, ÉCHOGRAPHIE\n", "--brief")
-      == refusal(1, "families.txt:5:19: \"ÉCHOGRAPHIE\" differs from \"échographie\" {advice}")
-  })
+  advice = "only in upper and lower case, so spell them the same"
+  expect run_on(copay_plan, "care Office\n{one_visit.replace("office", "Office")}")
+    == refusal(1, "families.txt:1:6: \"Office\" differs from \"office\" {advice}")
+  expect run_on(copay_plan, "{one_visit}care échographie, ÉCHOGRAPHIE\n", "--brief")
+    == refusal(1, "families.txt:5:19: \"ÉCHOGRAPHIE\" differs from \"échographie\" {advice}")
 }
 
 const stray_hash = "a comment after other words needs a space on each side of its #"
 
 test "a # that wasn't meant as a comment is refused" with scenarios {
-  with_tool(() => {
-    expect run_on(copay_plan, one_visit.replace("people Ann", "people Ann, Kid#1, Kid#2"))
-      == refusal(1, "families.txt:2:18: {stray_hash}")
-    expect run_on(copay_plan, one_visit.replace("people Ann", "people Ann, Kid #1, Kid #2"))
-      == refusal(1, "families.txt:2:19: {stray_hash}")
-    expect run_on(copay_plan, one_visit.replace("$100", "$100 #2 every month"))
-      == refusal(1, "families.txt:4:27: {stray_hash}")
-    expect run_on(copay_plan.replace("Basic", "Option #1"), one_visit)
-      == refusal(1, "plans.txt:2:13: {stray_hash}")
-  })
+  expect run_on(copay_plan, one_visit.replace("people Ann", "people Ann, Kid#1, Kid#2"))
+    == refusal(1, "families.txt:2:18: {stray_hash}")
+  expect run_on(copay_plan, one_visit.replace("people Ann", "people Ann, Kid #1, Kid #2"))
+    == refusal(1, "families.txt:2:19: {stray_hash}")
+  expect run_on(copay_plan, one_visit.replace("$100", "$100 #2 every month"))
+    == refusal(1, "families.txt:4:27: {stray_hash}")
+  expect run_on(copay_plan.replace("Basic", "Option #1"), one_visit)
+    == refusal(1, "plans.txt:2:13: {stray_hash}")
 }
 
 test "comments are dropped, and a # in a note is printed" with scenarios {
@@ -453,34 +439,31 @@ test "comments are dropped, and a # in a note is printed" with scenarios {
         Jun 9 bo dental $80 "tooth#2 # left"
 
     """
-  with_tool(() => {
-    expect run_on(copay_plan, commented) == CommandResult {
-      stdout: """
-        Lee under Basic, 2027
-        ---------------------
-        Date   Who  Care                       Bill  Stage       Family    Plan  Limit reached
-        Mar 5  Ann  office: room #4         $100.00  copay       $30.00   $0.00  copay (this bill)
-                                                     covered      $0.00  $70.00
-        Jun 9  bo   dental: tooth#2 # left   $80.00  uncovered   $80.00   $0.00
-        Total                               $180.00             $110.00  $70.00
+  expect run_on(copay_plan, commented) == CommandResult {
+    stdout: """
+      Lee under Basic, 2027
+      ---------------------
+      Date   Who  Care                       Bill  Stage       Family    Plan  Limit reached
+      Mar 5  Ann  office: room #4         $100.00  copay       $30.00   $0.00  copay (this bill)
+                                                   covered      $0.00  $70.00
+      Jun 9  bo   dental: tooth#2 # left   $80.00  uncovered   $80.00   $0.00
+      Total                               $180.00             $110.00  $70.00
 
-        Lee: what each plan costs
-        =========================
-        Plan    Premiums  Share of bills  Cost to family  Plan paid
-        Basic  $2,400.00         $110.00       $2,510.00     $70.00
+      Lee: what each plan costs
+      =========================
+      Plan    Premiums  Share of bills  Cost to family  Plan paid
+      Basic  $2,400.00         $110.00       $2,510.00     $70.00
 
 
-        """,
-    }
-  })
+      """,
+  }
 }
 
 test "a # anywhere in a line is a comment, a part of a note or a mistake" with scenarios {
   // Quotes in a heading are part of its name, and don't make a note.
   description = "care office, hospital\n{every_form.replace("^Lee", `The "Big" Lees`)}"
   (before, after) = (each("", " "), each("", " "))
-  with_tool(() => {
-    scenarios.write_file("plain", description)
+  with_files([("plain", description)], () => {
     plain = run_command("plain")
     expect plain.exit_code == 0
     for index, line in description.lines() {
@@ -507,12 +490,10 @@ test "a # anywhere in a line is a comment, a part of a note or a mistake" with s
 }
 
 test "a year that has lost a digit is refused" with scenarios {
-  with_tool(() => {
-    for year in ["27", "202", "0202"] {
-      expect run_on(copay_plan, one_visit.replace("2027", year))
-        == refusal(1, "families.txt:3:8: a year has exactly four digits, from 1000 to 9999")
-    }
-  })
+  for year in ["27", "202", "0202"] {
+    expect run_on(copay_plan, one_visit.replace("2027", year))
+      == refusal(1, "families.txt:3:8: a year has exactly four digits, from 1000 to 9999")
+  }
 }
 
 // The account's lines begin at line 5.
@@ -549,16 +530,14 @@ const three_bills = """
   """
 
 test "a mistake in an account is refused at its own line" with scenarios {
-  with_tool(() => {
-    expect run_on(saver(["account carries over"]) + full, three_bills)
-      == refusal(1, `plans.txt:5:3: this account needs a deposit, such as "account $1,000 a year"`)
-    expect run_on(saver(["account $500 a year", "account $50 a month"]) + full, three_bills)
-      == refusal(1, "plans.txt:6:22: this plan already has an account deposit")
-    expect run_on(saver(["account $500 a year", "account only for hospitl"]) + full, three_bills)
-      == refusal(1, `plans.txt:6:20: "hospitl" isn't a kind of care (try office, hospital)`)
-    expect run_on(saver(["account $90,000,000,000,000,000 a month"]), three_bills)
-      == refusal(1, "the amounts for Lee under Saver are too large to add up")
-  })
+  expect run_on(saver(["account carries over"]) + full, three_bills)
+    == refusal(1, `plans.txt:5:3: this account needs a deposit, such as "account $1,000 a year"`)
+  expect run_on(saver(["account $500 a year", "account $50 a month"]) + full, three_bills)
+    == refusal(1, "plans.txt:6:22: this plan already has an account deposit")
+  expect run_on(saver(["account $500 a year", "account only for hospitl"]) + full, three_bills)
+    == refusal(1, `plans.txt:6:20: "hospitl" isn't a kind of care (try office, hospital)`)
+  expect run_on(saver(["account $90,000,000,000,000,000 a month"]), three_bills)
+    == refusal(1, "the amounts for Lee under Saver are too large to add up")
 }
 
 test "a plan's cost is less what its account paid, and not what's left in it" with scenarios {
@@ -585,121 +564,115 @@ test "a plan's cost is less what its account paid, and not what's left in it" wi
         Dec 20 Cy hospital $1,500
       year 2028
     """
-  with_tool(() => {
-    expect run_on(description, families, "--brief") == CommandResult {
-      stdout: """
-        One: what each plan costs
-        =========================
-        Plan    Premiums  Share of bills  Account paid  Cost to family  Plan paid  Left in account
-        Saver  $1,200.00         $300.00         $0.00       $1,500.00      $0.00            $0.00
-        Full   $2,400.00           $0.00         $0.00       $2,400.00    $300.00            $0.00
+  expect run_on(description, families, "--brief") == CommandResult {
+    stdout: """
+      One: what each plan costs
+      =========================
+      Plan    Premiums  Share of bills  Account paid  Cost to family  Plan paid  Left in account
+      Saver  $1,200.00         $300.00         $0.00       $1,500.00      $0.00            $0.00
+      Full   $2,400.00           $0.00         $0.00       $2,400.00    $300.00            $0.00
 
-        No plan overtook another.
+      No plan overtook another.
 
-        Saver costs the least, $900.00 less than Full.
+      Saver costs the least, $900.00 less than Full.
 
-        Two: what each plan costs
-        =========================
-        Plan    Premiums  Share of bills  Account paid  Cost to family  Plan paid  Left in account
-        Saver  $2,400.00         $400.00       $400.00       $2,400.00      $0.00          $800.00
-        Full   $4,800.00           $0.00         $0.00       $4,800.00    $400.00            $0.00
+      Two: what each plan costs
+      =========================
+      Plan    Premiums  Share of bills  Account paid  Cost to family  Plan paid  Left in account
+      Saver  $2,400.00         $400.00       $400.00       $2,400.00      $0.00          $800.00
+      Full   $4,800.00           $0.00         $0.00       $4,800.00    $400.00            $0.00
 
-        Cost in      Saver       Full
-        2027     $1,200.00  $2,400.00
-        2028     $1,200.00  $2,400.00
+      Cost in      Saver       Full
+      2027     $1,200.00  $2,400.00
+      2028     $1,200.00  $2,400.00
 
-        No plan overtook another.
+      No plan overtook another.
 
-        Saver costs the least, $2,400.00 less than Full.
+      Saver costs the least, $2,400.00 less than Full.
 
-        Four: what each plan costs
-        ==========================
-        Plan    Premiums  Share of bills  Account paid  Cost to family  Plan paid  Left in account
-        Saver  $2,400.00       $1,500.00     $1,200.00       $2,700.00      $0.00        $1,200.00
-        Full   $4,800.00           $0.00         $0.00       $4,800.00  $1,500.00            $0.00
+      Four: what each plan costs
+      ==========================
+      Plan    Premiums  Share of bills  Account paid  Cost to family  Plan paid  Left in account
+      Saver  $2,400.00       $1,500.00     $1,200.00       $2,700.00      $0.00        $1,200.00
+      Full   $4,800.00           $0.00         $0.00       $4,800.00  $1,500.00            $0.00
 
-        Cost in      Saver       Full
-        2027     $1,500.00  $2,400.00
-        2028     $1,200.00  $2,400.00
+      Cost in      Saver       Full
+      2027     $1,500.00  $2,400.00
+      2028     $1,200.00  $2,400.00
 
-        No plan overtook another.
+      No plan overtook another.
 
-        Saver costs the least, $2,100.00 less than Full.
+      Saver costs the least, $2,100.00 less than Full.
 
-        What each plan costs each family
-        ================================
-        Family      Saver       Full  Costs the least
-        One     $1,500.00  $2,400.00  Saver
-        Two     $2,400.00  $4,800.00  Saver
-        Four    $2,700.00  $4,800.00  Saver
+      What each plan costs each family
+      ================================
+      Family      Saver       Full  Costs the least
+      One     $1,500.00  $2,400.00  Saver
+      Two     $2,400.00  $4,800.00  Saver
+      Four    $2,700.00  $4,800.00  Saver
 
-        """,
-    }
-  })
+      """,
+  }
 }
 
 test "an account in a plan that the options leave out adds no columns" with scenarios {
   description = saver(["account $1,000 a year"]) + full
-  with_tool(() => {
-    expect run_on(description, three_bills, "--brief --plan Full") == CommandResult {
-      stdout: """
-        Lee: what each plan costs
-        =========================
-        Plan   Premiums  Share of bills  Cost to family  Plan paid
-        Full  $2,400.00           $0.00       $2,400.00  $2,500.00
+  expect run_on(description, three_bills, "--brief --plan Full") == CommandResult {
+    stdout: """
+      Lee: what each plan costs
+      =========================
+      Plan   Premiums  Share of bills  Cost to family  Plan paid
+      Full  $2,400.00           $0.00       $2,400.00  $2,500.00
 
 
-        """,
-    }
-  })
+      """,
+  }
 }
 
 test "a year's statement ends with what went through the account" with scenarios {
   description = saver(["account $1,000 a year"]) + full
-  with_tool(() => {
-    expect run_on(description, three_bills) == CommandResult {
-      stdout: """
-        Lee under Saver, 2027
-        ---------------------
-        Date   Who  Care           Bill  Stage          Family     Plan  Limit reached
-        Mar 5  Ann  office      $400.00  deductible    $400.00    $0.00
-        Jun 9  Ann  hospital  $2,000.00  deductible  $1,600.00    $0.00  deductible (family)
-                                         shared         $40.00  $360.00
-        Jul 2  Ann  office      $100.00  shared         $10.00   $90.00
-        Total                 $2,500.00              $2,050.00  $450.00
+  expect run_on(description, three_bills) == CommandResult {
+    stdout: """
+      Lee under Saver, 2027
+      ---------------------
+      Date   Who  Care           Bill  Stage          Family     Plan  Limit reached
+      Mar 5  Ann  office      $400.00  deductible    $400.00    $0.00
+      Jun 9  Ann  hospital  $2,000.00  deductible  $1,600.00    $0.00  deductible (family)
+                                       shared         $40.00  $360.00
+      Jul 2  Ann  office      $100.00  shared         $10.00   $90.00
+      Total                 $2,500.00              $2,050.00  $450.00
 
-        Counter         Limit              At the end of 2027
-        deductible  $2,000.00  per family  $2,000.00 (full)
+      Counter         Limit              At the end of 2027
+      deductible  $2,000.00  per family  $2,000.00 (full)
 
-        Date   Account                               In      Out    Balance
-        Jan 1  deposit                        $1,000.00           $1,000.00
-        Mar 5  Ann's $400.00 office bill                 $400.00    $600.00
-        Jun 9  Ann's $2,000.00 hospital bill             $600.00      $0.00
+      Date   Account                               In      Out    Balance
+      Jan 1  deposit                        $1,000.00           $1,000.00
+      Mar 5  Ann's $400.00 office bill                 $400.00    $600.00
+      Jun 9  Ann's $2,000.00 hospital bill             $600.00      $0.00
 
-        Lee under Full, 2027
-        --------------------
-        Date   Who  Care           Bill  Stage    Family       Plan  Limit reached
-        Mar 5  Ann  office      $400.00  covered   $0.00    $400.00
-        Jun 9  Ann  hospital  $2,000.00  covered   $0.00  $2,000.00
-        Jul 2  Ann  office      $100.00  covered   $0.00    $100.00
-        Total                 $2,500.00            $0.00  $2,500.00
+      Lee under Full, 2027
+      --------------------
+      Date   Who  Care           Bill  Stage    Family       Plan  Limit reached
+      Mar 5  Ann  office      $400.00  covered   $0.00    $400.00
+      Jun 9  Ann  hospital  $2,000.00  covered   $0.00  $2,000.00
+      Jul 2  Ann  office      $100.00  covered   $0.00    $100.00
+      Total                 $2,500.00            $0.00  $2,500.00
 
-        Lee: what each plan costs
-        =========================
-        Plan    Premiums  Share of bills  Account paid  Cost to family  Plan paid  Left in account
-        Saver  $1,200.00       $2,050.00     $1,000.00       $2,250.00    $450.00            $0.00
-        Full   $2,400.00           $0.00         $0.00       $2,400.00  $2,500.00            $0.00
+      Lee: what each plan costs
+      =========================
+      Plan    Premiums  Share of bills  Account paid  Cost to family  Plan paid  Left in account
+      Saver  $1,200.00       $2,050.00     $1,000.00       $2,250.00    $450.00            $0.00
+      Full   $2,400.00           $0.00         $0.00       $2,400.00  $2,500.00            $0.00
 
-        Date         Became cheaper       Cost so far    Against  After
-        Jun 9, 2027  Full overtook Saver    $1,200.00  $1,640.00  Ann's $2,000.00 hospital bill
-        Nov 1, 2027  Saver overtook Full    $2,150.00  $2,200.00  premiums
+      Date         Became cheaper       Cost so far    Against  After
+      Jun 9, 2027  Full overtook Saver    $1,200.00  $1,640.00  Ann's $2,000.00 hospital bill
+      Nov 1, 2027  Saver overtook Full    $2,150.00  $2,200.00  premiums
 
-        Saver costs the least, $150.00 less than Full.
+      Saver costs the least, $150.00 less than Full.
 
 
-        """,
-    }
-  })
+      """,
+  }
 }
 
 test "the account's table shows what's lost, and what's carried over a gap in the years"
@@ -716,63 +689,61 @@ test "the account's table shows what's lost, and what's carried over a gap in th
         Jan 1 Ann hospital $1,000 "fall"
       year 2030
     """
-  with_tool(() => {
-    expect run_on(description, families) == CommandResult {
-      stdout: """
-        Lee under Saver, 2027
-        ---------------------
-        Date    Who  Care         Bill  Stage        Family   Plan  Limit reached
-        Mar 5   Ann  office    $400.00  deductible  $400.00  $0.00
-        Dec 31  Ann  hospital   $50.25  deductible   $50.25  $0.00
-        Total                  $450.25              $450.25  $0.00
+  expect run_on(description, families) == CommandResult {
+    stdout: """
+      Lee under Saver, 2027
+      ---------------------
+      Date    Who  Care         Bill  Stage        Family   Plan  Limit reached
+      Mar 5   Ann  office    $400.00  deductible  $400.00  $0.00
+      Dec 31  Ann  hospital   $50.25  deductible   $50.25  $0.00
+      Total                  $450.25              $450.25  $0.00
 
-        Counter         Limit              At the end of 2027
-        deductible  $2,000.00  per family  $450.25
+      Counter         Limit              At the end of 2027
+      deductible  $2,000.00  per family  $450.25
 
-        Date    Account                          In      Out  Balance
-        Jan 1   deposit                     $500.00           $500.00
-        Dec 31  Ann's $50.25 hospital bill            $50.25  $449.75
-        Dec 31  lost                                 $149.75  $300.00
+      Date    Account                          In      Out  Balance
+      Jan 1   deposit                     $500.00           $500.00
+      Dec 31  Ann's $50.25 hospital bill            $50.25  $449.75
+      Dec 31  lost                                 $149.75  $300.00
 
-        Lee under Saver, 2029
-        ---------------------
-        Date   Who  Care                 Bill  Stage          Family   Plan  Limit reached
-        Jan 1  Ann  hospital: fall  $1,000.00  deductible  $1,000.00  $0.00
-        Total                       $1,000.00              $1,000.00  $0.00
+      Lee under Saver, 2029
+      ---------------------
+      Date   Who  Care                 Bill  Stage          Family   Plan  Limit reached
+      Jan 1  Ann  hospital: fall  $1,000.00  deductible  $1,000.00  $0.00
+      Total                       $1,000.00              $1,000.00  $0.00
 
-        Counter         Limit              At the end of 2029
-        deductible  $2,000.00  per family  $1,000.00
+      Counter         Limit              At the end of 2029
+      deductible  $2,000.00  per family  $1,000.00
 
-        Date   Account                             In      Out  Balance
-        Jan 1  carried over                   $300.00           $300.00
-        Jan 1  deposit                        $500.00           $800.00
-        Jan 1  Ann's $1,000.00 hospital bill           $800.00    $0.00
+      Date   Account                             In      Out  Balance
+      Jan 1  carried over                   $300.00           $300.00
+      Jan 1  deposit                        $500.00           $800.00
+      Jan 1  Ann's $1,000.00 hospital bill           $800.00    $0.00
 
-        Lee under Saver, 2030
-        ---------------------
-        No bills.
+      Lee under Saver, 2030
+      ---------------------
+      No bills.
 
-        Counter         Limit              At the end of 2030
-        deductible  $2,000.00  per family  $0.00
+      Counter         Limit              At the end of 2030
+      deductible  $2,000.00  per family  $0.00
 
-        Date    Account       In      Out  Balance
-        Jan 1   deposit  $500.00           $500.00
-        Dec 31  lost              $200.00  $300.00
+      Date    Account       In      Out  Balance
+      Jan 1   deposit  $500.00           $500.00
+      Dec 31  lost              $200.00  $300.00
 
-        Lee: what each plan costs
-        =========================
-        Plan    Premiums  Share of bills  Account paid  Cost to family  Plan paid  Left in account
-        Saver  $3,600.00       $1,450.25       $850.25       $4,200.00      $0.00          $300.00
+      Lee: what each plan costs
+      =========================
+      Plan    Premiums  Share of bills  Account paid  Cost to family  Plan paid  Left in account
+      Saver  $3,600.00       $1,450.25       $850.25       $4,200.00      $0.00          $300.00
 
-        Cost in      Saver
-        2027     $1,600.00
-        2029     $1,400.00
-        2030     $1,200.00
+      Cost in      Saver
+      2027     $1,600.00
+      2029     $1,400.00
+      2030     $1,200.00
 
 
-        """,
-    }
-  })
+      """,
+  }
 }
 
 test "monthly deposits pay the family back, which can put a plan ahead" with scenarios {
@@ -784,64 +755,62 @@ test "monthly deposits pay the family back, which can put a plan ahead" with sce
         Feb 10 Ann hospital $1,000
         Nov 1 Ann office $900
     """
-  with_tool(() => {
-    expect run_on(description, families) == CommandResult {
-      stdout: """
-        Lee under Saver, 2027
-        ---------------------
-        Date    Who  Care           Bill  Stage          Family   Plan  Limit reached
-        Feb 10  Ann  hospital  $1,000.00  deductible  $1,000.00  $0.00
-        Nov 1   Ann  office      $900.00  deductible    $900.00  $0.00
-        Total                  $1,900.00              $1,900.00  $0.00
+  expect run_on(description, families) == CommandResult {
+    stdout: """
+      Lee under Saver, 2027
+      ---------------------
+      Date    Who  Care           Bill  Stage          Family   Plan  Limit reached
+      Feb 10  Ann  hospital  $1,000.00  deductible  $1,000.00  $0.00
+      Nov 1   Ann  office      $900.00  deductible    $900.00  $0.00
+      Total                  $1,900.00              $1,900.00  $0.00
 
-        Counter         Limit              At the end of 2027
-        deductible  $2,000.00  per family  $1,900.00
+      Counter         Limit              At the end of 2027
+      deductible  $2,000.00  per family  $1,900.00
 
-        Date    Account                             In      Out  Balance
-        Jan 1   deposit                        $150.00           $150.00
-        Feb 1   deposit                        $150.00           $300.00
-        Feb 10  Ann's $1,000.00 hospital bill           $300.00    $0.00
-        Mar 1   deposit                        $150.00           $150.00
-        Mar 1   payback                                 $150.00    $0.00
-        Apr 1   deposit                        $150.00           $150.00
-        Apr 1   payback                                 $150.00    $0.00
-        May 1   deposit                        $150.00           $150.00
-        May 1   payback                                 $150.00    $0.00
-        Jun 1   deposit                        $150.00           $150.00
-        Jun 1   payback                                 $150.00    $0.00
-        Jul 1   deposit                        $150.00           $150.00
-        Jul 1   payback                                 $100.00   $50.00
-        Aug 1   deposit                        $150.00           $200.00
-        Sep 1   deposit                        $150.00           $350.00
-        Oct 1   deposit                        $150.00           $500.00
-        Nov 1   deposit                        $150.00           $650.00
-        Nov 1   Ann's $900.00 office bill               $650.00    $0.00
-        Dec 1   deposit                        $150.00           $150.00
-        Dec 1   payback                                 $150.00    $0.00
+      Date    Account                             In      Out  Balance
+      Jan 1   deposit                        $150.00           $150.00
+      Feb 1   deposit                        $150.00           $300.00
+      Feb 10  Ann's $1,000.00 hospital bill           $300.00    $0.00
+      Mar 1   deposit                        $150.00           $150.00
+      Mar 1   payback                                 $150.00    $0.00
+      Apr 1   deposit                        $150.00           $150.00
+      Apr 1   payback                                 $150.00    $0.00
+      May 1   deposit                        $150.00           $150.00
+      May 1   payback                                 $150.00    $0.00
+      Jun 1   deposit                        $150.00           $150.00
+      Jun 1   payback                                 $150.00    $0.00
+      Jul 1   deposit                        $150.00           $150.00
+      Jul 1   payback                                 $100.00   $50.00
+      Aug 1   deposit                        $150.00           $200.00
+      Sep 1   deposit                        $150.00           $350.00
+      Oct 1   deposit                        $150.00           $500.00
+      Nov 1   deposit                        $150.00           $650.00
+      Nov 1   Ann's $900.00 office bill               $650.00    $0.00
+      Dec 1   deposit                        $150.00           $150.00
+      Dec 1   payback                                 $150.00    $0.00
 
-        Lee under Full, 2027
-        --------------------
-        Date    Who  Care           Bill  Stage    Family       Plan  Limit reached
-        Feb 10  Ann  hospital  $1,000.00  covered   $0.00  $1,000.00
-        Nov 1   Ann  office      $900.00  covered   $0.00    $900.00
-        Total                  $1,900.00            $0.00  $1,900.00
+      Lee under Full, 2027
+      --------------------
+      Date    Who  Care           Bill  Stage    Family       Plan  Limit reached
+      Feb 10  Ann  hospital  $1,000.00  covered   $0.00  $1,000.00
+      Nov 1   Ann  office      $900.00  covered   $0.00    $900.00
+      Total                  $1,900.00            $0.00  $1,900.00
 
-        Lee: what each plan costs
-        =========================
-        Plan    Premiums  Share of bills  Account paid  Cost to family  Plan paid  Left in account
-        Saver  $1,200.00       $1,900.00     $1,800.00       $1,300.00      $0.00            $0.00
-        Full   $2,400.00           $0.00         $0.00       $2,400.00  $1,900.00            $0.00
+      Lee: what each plan costs
+      =========================
+      Plan    Premiums  Share of bills  Account paid  Cost to family  Plan paid  Left in account
+      Saver  $1,200.00       $1,900.00     $1,800.00       $1,300.00      $0.00            $0.00
+      Full   $2,400.00           $0.00         $0.00       $2,400.00  $1,900.00            $0.00
 
-        Date          Became cheaper       Cost so far    Against  After
-        Feb 10, 2027  Full overtook Saver      $400.00    $900.00  Ann's $1,000.00 hospital bill
-        May 1, 2027   Saver overtook Full      $750.00  $1,000.00  premiums and payback
+      Date          Became cheaper       Cost so far    Against  After
+      Feb 10, 2027  Full overtook Saver      $400.00    $900.00  Ann's $1,000.00 hospital bill
+      May 1, 2027   Saver overtook Full      $750.00  $1,000.00  premiums and payback
 
-        Saver costs the least, $1,100.00 less than Full.
+      Saver costs the least, $1,100.00 less than Full.
 
 
-        """,
-    }
-  })
+      """,
+  }
 }
 
 const basic = """
@@ -892,21 +861,19 @@ test "a mistake in a credit is refused at its own line" with scenarios {
         credit Ann $100 toward deductible
         credit Bo $400 toward deductible
     """
-  with_tool(() => {
-    misspelled = refusal(
-      1,
-      `families.txt:4:43: "deductable" isn't a counter of any plan (try deductible, out-of-pocket, copay)`,
-    )
-    expect run_on(basic + copay, lee) == misspelled
-    expect run_on(basic + copay, "{lee}\nfamily Cy\npeople Cy\nyear 2027", "--family Cy")
-      == misspelled
-    expect run_on(basic + copay, lee.replace("deductable", "out-of-pocket"))
-      == refusal(1, `families.txt:4:43: "out-of-pocket" is listed twice`)
-    expect run_on(basic + copay, early)
-      == refusal(1, `families.txt:3:3: a credit goes below a "year" line`)
-    expect run_on(basic + copay, stranger)
-      == refusal(1, `families.txt:5:12: "Bo" isn't a person in this family (try Ann)`)
-  })
+  misspelled = refusal(
+    1,
+    `families.txt:4:43: "deductable" isn't a counter of any plan (try deductible, out-of-pocket, copay)`,
+  )
+  expect run_on(basic + copay, lee) == misspelled
+  expect run_on(basic + copay, "{lee}\nfamily Cy\npeople Cy\nyear 2027", "--family Cy")
+    == misspelled
+  expect run_on(basic + copay, lee.replace("deductable", "out-of-pocket"))
+    == refusal(1, `families.txt:4:43: "out-of-pocket" is listed twice`)
+  expect run_on(basic + copay, early)
+    == refusal(1, `families.txt:3:3: a credit goes below a "year" line`)
+  expect run_on(basic + copay, stranger)
+    == refusal(1, `families.txt:5:12: "Bo" isn't a person in this family (try Ann)`)
 }
 
 test "a credit is shown under the heading, and leaves the bills less room" with scenarios {
@@ -918,35 +885,33 @@ test "a credit is shown under the heading, and leaves the bills less room" with 
         Mar 5  Ann  hospital  $10,000
         Jun 9  Bo   office    $600
     """
-  with_tool(() => {
-    expect run_on(basic, families) == CommandResult {
-      stdout: """
-        Lee under Basic, 2027
-        ---------------------
-        Credit for Ann: $400.00 toward deductible, out-of-pocket
+  expect run_on(basic, families) == CommandResult {
+    stdout: """
+      Lee under Basic, 2027
+      ---------------------
+      Credit for Ann: $400.00 toward deductible, out-of-pocket
 
-        Date   Who  Care            Bill  Stage           Family       Plan  Limit reached
-        Mar 5  Ann  hospital  $10,000.00  deductible     $600.00      $0.00  deductible (Ann)
-                                          coinsurance  $1,000.00  $4,000.00  out-of-pocket (Ann)
-                                          covered          $0.00  $4,400.00
-        Jun 9  Bo   office       $600.00  deductible     $500.00      $0.00  deductible (family)
-                                          coinsurance     $20.00     $80.00
-        Total                 $10,600.00               $2,120.00  $8,480.00
+      Date   Who  Care            Bill  Stage           Family       Plan  Limit reached
+      Mar 5  Ann  hospital  $10,000.00  deductible     $600.00      $0.00  deductible (Ann)
+                                        coinsurance  $1,000.00  $4,000.00  out-of-pocket (Ann)
+                                        covered          $0.00  $4,400.00
+      Jun 9  Bo   office       $600.00  deductible     $500.00      $0.00  deductible (family)
+                                        coinsurance     $20.00     $80.00
+      Total                 $10,600.00               $2,120.00  $8,480.00
 
-        Counter            Limit              At the end of 2027
-        deductible     $1,000.00  per person  Ann $1,000.00 (full), Bo $500.00
-        deductible     $1,500.00  per family  $1,500.00 (full)
-        out-of-pocket  $2,000.00  per person  Ann $2,000.00 (full), Bo $520.00
+      Counter            Limit              At the end of 2027
+      deductible     $1,000.00  per person  Ann $1,000.00 (full), Bo $500.00
+      deductible     $1,500.00  per family  $1,500.00 (full)
+      out-of-pocket  $2,000.00  per person  Ann $2,000.00 (full), Bo $520.00
 
-        Lee: what each plan costs
-        =========================
-        Plan    Premiums  Share of bills  Cost to family  Plan paid
-        Basic  $1,200.00       $2,120.00       $3,320.00  $8,480.00
+      Lee: what each plan costs
+      =========================
+      Plan    Premiums  Share of bills  Cost to family  Plan paid
+      Basic  $1,200.00       $2,120.00       $3,320.00  $8,480.00
 
 
-        """,
-    }
-  })
+      """,
+  }
 }
 
 test "credits add up, and each plan shows just its own counters" with scenarios {
@@ -962,81 +927,79 @@ test "credits add up, and each plan shows just its own counters" with scenarios 
       year 2028
         Jan 1  Ann  office  $200
     """
-  with_tool(() => {
-    expect run_on(basic + copay, families) == CommandResult {
-      stdout: """
-        Lee under Basic, 2027
-        ---------------------
-        Credit for Ann: $700.00 toward out-of-pocket, deductible
-        Credit for Ann: $300.00 toward deductible
-        Credit for Bo: $120.50 toward deductible
+  expect run_on(basic + copay, families) == CommandResult {
+    stdout: """
+      Lee under Basic, 2027
+      ---------------------
+      Credit for Ann: $700.00 toward out-of-pocket, deductible
+      Credit for Ann: $300.00 toward deductible
+      Credit for Bo: $120.50 toward deductible
 
-        Date   Who  Care         Bill  Stage         Family     Plan  Limit reached
-        Jan 1  Ann  office    $200.00  coinsurance   $40.00  $160.00
-        Feb 2  Bo   office    $900.00  deductible   $379.50    $0.00  deductible (family)
-                                       coinsurance  $104.10  $416.40
-        Total               $1,100.00               $523.60  $576.40
+      Date   Who  Care         Bill  Stage         Family     Plan  Limit reached
+      Jan 1  Ann  office    $200.00  coinsurance   $40.00  $160.00
+      Feb 2  Bo   office    $900.00  deductible   $379.50    $0.00  deductible (family)
+                                     coinsurance  $104.10  $416.40
+      Total               $1,100.00               $523.60  $576.40
 
-        Counter            Limit              At the end of 2027
-        deductible     $1,000.00  per person  Ann $1,000.00 (full), Bo $500.00
-        deductible     $1,500.00  per family  $1,500.00 (full)
-        out-of-pocket  $2,000.00  per person  Ann $740.00, Bo $483.60
+      Counter            Limit              At the end of 2027
+      deductible     $1,000.00  per person  Ann $1,000.00 (full), Bo $500.00
+      deductible     $1,500.00  per family  $1,500.00 (full)
+      out-of-pocket  $2,000.00  per person  Ann $740.00, Bo $483.60
 
-        Lee under Basic, 2028
-        ---------------------
-        Date   Who  Care       Bill  Stage        Family   Plan  Limit reached
-        Jan 1  Ann  office  $200.00  deductible  $200.00  $0.00
-        Total               $200.00              $200.00  $0.00
+      Lee under Basic, 2028
+      ---------------------
+      Date   Who  Care       Bill  Stage        Family   Plan  Limit reached
+      Jan 1  Ann  office  $200.00  deductible  $200.00  $0.00
+      Total               $200.00              $200.00  $0.00
 
-        Counter            Limit              At the end of 2028
-        deductible     $1,000.00  per person  Ann $200.00, Bo $0.00
-        deductible     $1,500.00  per family  $200.00
-        out-of-pocket  $2,000.00  per person  Ann $200.00, Bo $0.00
+      Counter            Limit              At the end of 2028
+      deductible     $1,000.00  per person  Ann $200.00, Bo $0.00
+      deductible     $1,500.00  per family  $200.00
+      out-of-pocket  $2,000.00  per person  Ann $200.00, Bo $0.00
 
-        Lee under Copay, 2027
-        ---------------------
-        Credit for Ann: $700.00 toward out-of-pocket
+      Lee under Copay, 2027
+      ---------------------
+      Credit for Ann: $700.00 toward out-of-pocket
 
-        Date   Who  Care         Bill  Stage     Family       Plan  Limit reached
-        Jan 1  Ann  office    $200.00  copay     $50.00      $0.00  copay (this bill)
-                                       covered    $0.00    $150.00
-        Feb 2  Bo   office    $900.00  copay     $50.00      $0.00  copay (this bill)
-                                       covered    $0.00    $850.00
-        Total               $1,100.00           $100.00  $1,000.00
+      Date   Who  Care         Bill  Stage     Family       Plan  Limit reached
+      Jan 1  Ann  office    $200.00  copay     $50.00      $0.00  copay (this bill)
+                                     covered    $0.00    $150.00
+      Feb 2  Bo   office    $900.00  copay     $50.00      $0.00  copay (this bill)
+                                     covered    $0.00    $850.00
+      Total               $1,100.00           $100.00  $1,000.00
 
-        Counter            Limit              At the end of 2027
-        out-of-pocket  $3,000.00  per family  $800.00
+      Counter            Limit              At the end of 2027
+      out-of-pocket  $3,000.00  per family  $800.00
 
-        Lee under Copay, 2028
-        ---------------------
-        Date   Who  Care       Bill  Stage    Family     Plan  Limit reached
-        Jan 1  Ann  office  $200.00  copay    $50.00    $0.00  copay (this bill)
-                                     covered   $0.00  $150.00
-        Total               $200.00           $50.00  $150.00
+      Lee under Copay, 2028
+      ---------------------
+      Date   Who  Care       Bill  Stage    Family     Plan  Limit reached
+      Jan 1  Ann  office  $200.00  copay    $50.00    $0.00  copay (this bill)
+                                   covered   $0.00  $150.00
+      Total               $200.00           $50.00  $150.00
 
-        Counter            Limit              At the end of 2028
-        out-of-pocket  $3,000.00  per family  $50.00
+      Counter            Limit              At the end of 2028
+      out-of-pocket  $3,000.00  per family  $50.00
 
-        Lee: what each plan costs
-        =========================
-        Plan    Premiums  Share of bills  Cost to family  Plan paid
-        Basic  $2,400.00         $723.60       $3,123.60    $576.40
-        Copay  $3,600.00         $150.00       $3,750.00  $1,150.00
+      Lee: what each plan costs
+      =========================
+      Plan    Premiums  Share of bills  Cost to family  Plan paid
+      Basic  $2,400.00         $723.60       $3,123.60    $576.40
+      Copay  $3,600.00         $150.00       $3,750.00  $1,150.00
 
-        Cost in      Basic      Copay
-        2027     $1,723.60  $1,900.00
-        2028     $1,400.00  $1,850.00
+      Cost in      Basic      Copay
+      2027     $1,723.60  $1,900.00
+      2028     $1,400.00  $1,850.00
 
-        Date         Became cheaper        Cost so far    Against  After
-        Feb 2, 2027  Copay overtook Basic      $400.00    $723.60  Bo's $900.00 office bill
-        Sep 1, 2027  Basic overtook Copay    $1,423.60  $1,450.00  premiums
+      Date         Became cheaper        Cost so far    Against  After
+      Feb 2, 2027  Copay overtook Basic      $400.00    $723.60  Bo's $900.00 office bill
+      Sep 1, 2027  Basic overtook Copay    $1,423.60  $1,450.00  premiums
 
-        Basic costs the least, $626.40 less than Copay.
+      Basic costs the least, $626.40 less than Copay.
 
 
-        """,
-    }
-  })
+      """,
+  }
 }
 
 test "a credit goes on counting under a limit for life, and leaves a limit per bill alone"
@@ -1062,61 +1025,59 @@ test "a credit goes on counting under a limit for life, and leaves a limit per b
       year 2029
         Apr 1  Cy  braces  $1,000  every 6 months
     """
-  with_tool(() => {
-    expect run_on(dental, families) == CommandResult {
-      stdout: """
-        Diaz under Dental, 2027
-        -----------------------
-        Credit for Cy: $300.00 toward benefit
+  expect run_on(dental, families) == CommandResult {
+    stdout: """
+      Diaz under Dental, 2027
+      -----------------------
+      Credit for Cy: $300.00 toward benefit
 
-        Date   Who  Care         Bill  Stage           Family     Plan  Limit reached
-        Apr 1  Cy   braces  $1,000.00  shared         $400.00  $400.00  benefit (this bill)
-                                       not-covered    $200.00    $0.00
-        Oct 1  Cy   braces  $1,000.00  shared         $300.00  $300.00  benefit (Cy)
-                                       not-covered    $400.00    $0.00
-        Total               $2,000.00               $1,300.00  $700.00
+      Date   Who  Care         Bill  Stage           Family     Plan  Limit reached
+      Apr 1  Cy   braces  $1,000.00  shared         $400.00  $400.00  benefit (this bill)
+                                     not-covered    $200.00    $0.00
+      Oct 1  Cy   braces  $1,000.00  shared         $300.00  $300.00  benefit (Cy)
+                                     not-covered    $400.00    $0.00
+      Total               $2,000.00               $1,300.00  $700.00
 
-        Counter      Limit                       At the end of 2027
-        benefit  $1,000.00  per person           Cy $1,000.00 (full), Di $0.00
-        benefit  $1,500.00  per person for life  Cy $1,000.00, Di $0.00
+      Counter      Limit                       At the end of 2027
+      benefit  $1,000.00  per person           Cy $1,000.00 (full), Di $0.00
+      benefit  $1,500.00  per person for life  Cy $1,000.00, Di $0.00
 
-        Diaz under Dental, 2028
-        -----------------------
-        Credit for Di: $250.00 toward benefit
+      Diaz under Dental, 2028
+      -----------------------
+      Credit for Di: $250.00 toward benefit
 
-        No bills.
+      No bills.
 
-        Counter      Limit                       At the end of 2028
-        benefit  $1,000.00  per person           Cy $0.00, Di $250.00
-        benefit  $1,500.00  per person for life  Cy $1,000.00, Di $250.00
+      Counter      Limit                       At the end of 2028
+      benefit  $1,000.00  per person           Cy $0.00, Di $250.00
+      benefit  $1,500.00  per person for life  Cy $1,000.00, Di $250.00
 
-        Diaz under Dental, 2029
-        -----------------------
-        Date   Who  Care         Bill  Stage           Family     Plan  Limit reached
-        Apr 1  Cy   braces  $1,000.00  shared         $400.00  $400.00  benefit (this bill)
-                                       not-covered    $200.00    $0.00
-        Oct 1  Cy   braces  $1,000.00  shared         $100.00  $100.00  benefit (Cy, for life)
-                                       not-covered    $800.00    $0.00
-        Total               $2,000.00               $1,500.00  $500.00
+      Diaz under Dental, 2029
+      -----------------------
+      Date   Who  Care         Bill  Stage           Family     Plan  Limit reached
+      Apr 1  Cy   braces  $1,000.00  shared         $400.00  $400.00  benefit (this bill)
+                                     not-covered    $200.00    $0.00
+      Oct 1  Cy   braces  $1,000.00  shared         $100.00  $100.00  benefit (Cy, for life)
+                                     not-covered    $800.00    $0.00
+      Total               $2,000.00               $1,500.00  $500.00
 
-        Counter      Limit                       At the end of 2029
-        benefit  $1,000.00  per person           Cy $500.00, Di $0.00
-        benefit  $1,500.00  per person for life  Cy $1,500.00 (full), Di $250.00
+      Counter      Limit                       At the end of 2029
+      benefit  $1,000.00  per person           Cy $500.00, Di $0.00
+      benefit  $1,500.00  per person for life  Cy $1,500.00 (full), Di $250.00
 
-        Diaz: what each plan costs
-        ==========================
-        Plan     Premiums  Share of bills  Cost to family  Plan paid
-        Dental  $1,080.00       $2,800.00       $3,880.00  $1,200.00
+      Diaz: what each plan costs
+      ==========================
+      Plan     Premiums  Share of bills  Cost to family  Plan paid
+      Dental  $1,080.00       $2,800.00       $3,880.00  $1,200.00
 
-        Cost in     Dental
-        2027     $1,660.00
-        2028       $360.00
-        2029     $1,860.00
+      Cost in     Dental
+      2027     $1,660.00
+      2028       $360.00
+      2029     $1,860.00
 
 
-        """,
-    }
-  })
+      """,
+  }
 }
 
 test "the account doesn't pay a credit, and --brief doesn't show one" with scenarios {
@@ -1134,39 +1095,37 @@ test "the account doesn't pay a credit, and --brief doesn't show one" with scena
         credit Ann $900 toward deductible
         Mar 5  Ann  hospital  $2,000
     """
-  with_tool(() => {
-    expect run_on(description, families, "--brief") == CommandResult {
-      stdout: """
-        Plain: what each plan costs
-        ===========================
-        Plan    Premiums  Share of bills  Account paid  Cost to family  Plan paid  Left in account
-        Copay  $1,800.00          $50.00         $0.00       $1,850.00  $1,950.00            $0.00
-        Basic  $1,200.00       $1,200.00       $500.00       $1,900.00    $800.00            $0.00
+  expect run_on(description, families, "--brief") == CommandResult {
+    stdout: """
+      Plain: what each plan costs
+      ===========================
+      Plan    Premiums  Share of bills  Account paid  Cost to family  Plan paid  Left in account
+      Copay  $1,800.00          $50.00         $0.00       $1,850.00  $1,950.00            $0.00
+      Basic  $1,200.00       $1,200.00       $500.00       $1,900.00    $800.00            $0.00
 
-        Date         Became cheaper        Cost so far    Against  After
-        Mar 5, 2027  Copay overtook Basic      $500.00  $1,000.00  Ann's $2,000.00 hospital bill
+      Date         Became cheaper        Cost so far    Against  After
+      Mar 5, 2027  Copay overtook Basic      $500.00  $1,000.00  Ann's $2,000.00 hospital bill
 
-        Copay costs the least, $50.00 less than Basic.
+      Copay costs the least, $50.00 less than Basic.
 
-        Credited: what each plan costs
-        ==============================
-        Plan    Premiums  Share of bills  Account paid  Cost to family  Plan paid  Left in account
-        Basic  $1,200.00         $480.00       $480.00       $1,200.00  $1,520.00           $20.00
-        Copay  $1,800.00          $50.00         $0.00       $1,850.00  $1,950.00            $0.00
+      Credited: what each plan costs
+      ==============================
+      Plan    Premiums  Share of bills  Account paid  Cost to family  Plan paid  Left in account
+      Basic  $1,200.00         $480.00       $480.00       $1,200.00  $1,520.00           $20.00
+      Copay  $1,800.00          $50.00         $0.00       $1,850.00  $1,950.00            $0.00
 
-        No plan overtook another.
+      No plan overtook another.
 
-        Basic costs the least, $650.00 less than Copay.
+      Basic costs the least, $650.00 less than Copay.
 
-        What each plan costs each family
-        ================================
-        Family        Basic      Copay  Costs the least
-        Plain     $1,900.00  $1,850.00  Copay
-        Credited  $1,200.00  $1,850.00  Basic
+      What each plan costs each family
+      ================================
+      Family        Basic      Copay  Costs the least
+      Plain     $1,900.00  $1,850.00  Copay
+      Credited  $1,200.00  $1,850.00  Basic
 
-        """,
-    }
-  })
+      """,
+  }
 }
 
 test "a credit may be toward a counter of a plan that the options leave out" with scenarios {
@@ -1177,28 +1136,26 @@ test "a credit may be toward a counter of a plan that the options leave out" wit
         credit Ann $400 toward deductible
         Mar 5  Ann  office  $200
     """
-  with_tool(() => {
-    expect run_on(basic + copay, families, "--plan Copay") == CommandResult {
-      stdout: """
-        Lee under Copay, 2027
-        ---------------------
-        Date   Who  Care       Bill  Stage    Family     Plan  Limit reached
-        Mar 5  Ann  office  $200.00  copay    $50.00    $0.00  copay (this bill)
-                                     covered   $0.00  $150.00
-        Total               $200.00           $50.00  $150.00
+  expect run_on(basic + copay, families, "--plan Copay") == CommandResult {
+    stdout: """
+      Lee under Copay, 2027
+      ---------------------
+      Date   Who  Care       Bill  Stage    Family     Plan  Limit reached
+      Mar 5  Ann  office  $200.00  copay    $50.00    $0.00  copay (this bill)
+                                   covered   $0.00  $150.00
+      Total               $200.00           $50.00  $150.00
 
-        Counter            Limit              At the end of 2027
-        out-of-pocket  $3,000.00  per family  $50.00
+      Counter            Limit              At the end of 2027
+      out-of-pocket  $3,000.00  per family  $50.00
 
-        Lee: what each plan costs
-        =========================
-        Plan    Premiums  Share of bills  Cost to family  Plan paid
-        Copay  $1,800.00          $50.00       $1,850.00    $150.00
+      Lee: what each plan costs
+      =========================
+      Plan    Premiums  Share of bills  Cost to family  Plan paid
+      Copay  $1,800.00          $50.00       $1,850.00    $150.00
 
 
-        """,
-    }
-  })
+      """,
+  }
 }
 
 // With `basic`, these two make README.md's first example.
@@ -1220,12 +1177,10 @@ const two_bills = """
   """
 
 test "a credit beyond Ann's deductible doesn't lower Bo's" with scenarios {
-  with_tool(() => {
-    report = run_on(basic + full_cover, "{two_bills}credit Ann $1,200 toward deductible").stdout
-    expect report.contains("Credit for Ann: $1,200.00 toward deductible\n")
-    expect report.contains("Basic  $1,200.00       $2,520.00       $3,720.00")
-    expect report.contains("Full costs the least, $120.00 less than Basic.")
-  })
+  report = run_on(basic + full_cover, "{two_bills}credit Ann $1,200 toward deductible").stdout
+  expect report.contains("Credit for Ann: $1,200.00 toward deductible\n")
+  expect report.contains("Basic  $1,200.00       $2,520.00       $3,720.00")
+  expect report.contains("Full costs the least, $120.00 less than Basic.")
 }
 
 test "the family gets only as much of each credit as the person had room for" with scenarios {
@@ -1250,35 +1205,33 @@ test "the family gets only as much of each credit as the person had room for" wi
         Mar 5   Bo  hospital  $12,000
         Sep 14  Cy  hospital  $2,400
     """
-  with_tool(() => {
-    expect run_on(gold, families) == CommandResult {
-      stdout: """
-        Lee under Gold, 2027
-        --------------------
-        Credit for Ann: $1,500.00 toward deductible, out-of-pocket
-        Credit for Ann: $3,000.00 toward out-of-pocket
+  expect run_on(gold, families) == CommandResult {
+    stdout: """
+      Lee under Gold, 2027
+      --------------------
+      Credit for Ann: $1,500.00 toward deductible, out-of-pocket
+      Credit for Ann: $3,000.00 toward out-of-pocket
 
-        Date    Who  Care            Bill  Stage           Family        Plan  Limit reached
-        Mar 5   Bo   hospital  $12,000.00  deductible     $500.00       $0.00  deductible (Bo), deductible (family)
-                                           coinsurance  $1,150.00  $10,350.00
-        Sep 14  Cy   hospital   $2,400.00  coinsurance    $240.00   $2,160.00
-        Total                  $14,400.00               $1,890.00  $12,510.00
+      Date    Who  Care            Bill  Stage           Family        Plan  Limit reached
+      Mar 5   Bo   hospital  $12,000.00  deductible     $500.00       $0.00  deductible (Bo), deductible (family)
+                                         coinsurance  $1,150.00  $10,350.00
+      Sep 14  Cy   hospital   $2,400.00  coinsurance    $240.00   $2,160.00
+      Total                  $14,400.00               $1,890.00  $12,510.00
 
-        Counter            Limit              At the end of 2027
-        deductible       $500.00  per person  Ann $500.00 (full), Bo $500.00 (full), Cy $0.00
-        deductible     $1,000.00  per family  $1,000.00 (full)
-        out-of-pocket  $2,000.00  per person  Ann $2,000.00 (full), Bo $1,650.00, Cy $240.00
-        out-of-pocket  $4,000.00  per family  $3,890.00
+      Counter            Limit              At the end of 2027
+      deductible       $500.00  per person  Ann $500.00 (full), Bo $500.00 (full), Cy $0.00
+      deductible     $1,000.00  per family  $1,000.00 (full)
+      out-of-pocket  $2,000.00  per person  Ann $2,000.00 (full), Bo $1,650.00, Cy $240.00
+      out-of-pocket  $4,000.00  per family  $3,890.00
 
-        Lee: what each plan costs
-        =========================
-        Plan   Premiums  Share of bills  Cost to family   Plan paid
-        Gold  $9,120.00       $1,890.00      $11,010.00  $12,510.00
+      Lee: what each plan costs
+      =========================
+      Plan   Premiums  Share of bills  Cost to family   Plan paid
+      Gold  $9,120.00       $1,890.00      $11,010.00  $12,510.00
 
 
-        """,
-    }
-  })
+      """,
+  }
 }
 
 test "yearly limits and limits for life don't hold back each other's credits" with scenarios {
@@ -1304,55 +1257,53 @@ test "yearly limits and limits for life don't hold back each other's credits" wi
         credit Ann $950 toward cap
         Mar 5  Bo  braces  $2,000
     """
-  with_tool(() => {
-    expect run_on(dental, families) == CommandResult {
-      stdout: """
-        Lee under Dental, 2027
-        ----------------------
-        Credit for Ann: $1,200.00 toward cap, deductible
+  expect run_on(dental, families) == CommandResult {
+    stdout: """
+      Lee under Dental, 2027
+      ----------------------
+      Credit for Ann: $1,200.00 toward cap, deductible
 
-        Date   Who  Care       Bill  Stage         Family     Plan  Limit reached
-        Mar 5  Bo   braces  $900.00  covered        $0.00  $800.00  cap (family)
-                                     not-covered  $100.00    $0.00
-        Total               $900.00               $100.00  $800.00
+      Date   Who  Care       Bill  Stage         Family     Plan  Limit reached
+      Mar 5  Bo   braces  $900.00  covered        $0.00  $800.00  cap (family)
+                                   not-covered  $100.00    $0.00
+      Total               $900.00               $100.00  $800.00
 
-        Counter         Limit                       At the end of 2027
-        deductible    $900.00  per family           $900.00 (full)
-        cap         $1,000.00  per person           Ann $1,000.00 (full), Bo $800.00
-        cap         $1,800.00  per family           $1,800.00 (full)
-        cap         $2,000.00  per person for life  Ann $1,200.00, Bo $800.00
-        cap         $3,500.00  per family for life  $2,000.00
+      Counter         Limit                       At the end of 2027
+      deductible    $900.00  per family           $900.00 (full)
+      cap         $1,000.00  per person           Ann $1,000.00 (full), Bo $800.00
+      cap         $1,800.00  per family           $1,800.00 (full)
+      cap         $2,000.00  per person for life  Ann $1,200.00, Bo $800.00
+      cap         $3,500.00  per family for life  $2,000.00
 
-        Lee under Dental, 2028
-        ----------------------
-        Credit for Ann: $950.00 toward cap
+      Lee under Dental, 2028
+      ----------------------
+      Credit for Ann: $950.00 toward cap
 
-        Date   Who  Care         Bill  Stage           Family     Plan  Limit reached
-        Mar 5  Bo   braces  $2,000.00  deductible     $900.00    $0.00  deductible (family)
-                                       covered          $0.00  $700.00  cap (family, for life)
-                                       not-covered    $400.00    $0.00
-        Total               $2,000.00               $1,300.00  $700.00
+      Date   Who  Care         Bill  Stage           Family     Plan  Limit reached
+      Mar 5  Bo   braces  $2,000.00  deductible     $900.00    $0.00  deductible (family)
+                                     covered          $0.00  $700.00  cap (family, for life)
+                                     not-covered    $400.00    $0.00
+      Total               $2,000.00               $1,300.00  $700.00
 
-        Counter         Limit                       At the end of 2028
-        deductible    $900.00  per family           $900.00 (full)
-        cap         $1,000.00  per person           Ann $950.00, Bo $700.00
-        cap         $1,800.00  per family           $1,650.00
-        cap         $2,000.00  per person for life  Ann $2,000.00 (full), Bo $1,500.00
-        cap         $3,500.00  per family for life  $3,500.00 (full)
+      Counter         Limit                       At the end of 2028
+      deductible    $900.00  per family           $900.00 (full)
+      cap         $1,000.00  per person           Ann $950.00, Bo $700.00
+      cap         $1,800.00  per family           $1,650.00
+      cap         $2,000.00  per person for life  Ann $2,000.00 (full), Bo $1,500.00
+      cap         $3,500.00  per family for life  $3,500.00 (full)
 
-        Lee: what each plan costs
-        =========================
-        Plan    Premiums  Share of bills  Cost to family  Plan paid
-        Dental   $240.00       $1,400.00       $1,640.00  $1,500.00
+      Lee: what each plan costs
+      =========================
+      Plan    Premiums  Share of bills  Cost to family  Plan paid
+      Dental   $240.00       $1,400.00       $1,640.00  $1,500.00
 
-        Cost in     Dental
-        2027       $220.00
-        2028     $1,420.00
+      Cost in     Dental
+      2027       $220.00
+      2028     $1,420.00
 
 
-        """,
-    }
-  })
+      """,
+  }
 }
 
 const capped = """
@@ -1381,52 +1332,50 @@ test "a credit for life leaves this year's limit alone" with scenarios {
         credit Ann $100 toward cap
         Mar 5  Ann  braces  $1,000
     """
-  with_tool(() => {
-    expect run_on(capped, families) == CommandResult {
-      stdout: """
-        Lee under Dental, 2027
-        ----------------------
-        Credit for Ann: $3,000.00 toward cap for life
+  expect run_on(capped, families) == CommandResult {
+    stdout: """
+      Lee under Dental, 2027
+      ----------------------
+      Credit for Ann: $3,000.00 toward cap for life
 
-        Date   Who  Care       Bill  Stage       Family     Plan  Limit reached
-        Mar 5  Ann  braces  $800.00  deductible  $50.00    $0.00  deductible (Ann)
-                                     covered      $0.00  $750.00
-        Total               $800.00              $50.00  $750.00
+      Date   Who  Care       Bill  Stage       Family     Plan  Limit reached
+      Mar 5  Ann  braces  $800.00  deductible  $50.00    $0.00  deductible (Ann)
+                                   covered      $0.00  $750.00
+      Total               $800.00              $50.00  $750.00
 
-        Counter         Limit                       At the end of 2027
-        deductible     $50.00  per person           Ann $50.00 (full)
-        cap         $1,000.00  per person           Ann $750.00
-        cap         $5,000.00  per person for life  Ann $3,750.00
+      Counter         Limit                       At the end of 2027
+      deductible     $50.00  per person           Ann $50.00 (full)
+      cap         $1,000.00  per person           Ann $750.00
+      cap         $5,000.00  per person for life  Ann $3,750.00
 
-        Lee under Dental, 2028
-        ----------------------
-        Credit for Ann: $500.00 toward cap for life
-        Credit for Ann: $100.00 toward cap
+      Lee under Dental, 2028
+      ----------------------
+      Credit for Ann: $500.00 toward cap for life
+      Credit for Ann: $100.00 toward cap
 
-        Date   Who  Care         Bill  Stage         Family     Plan  Limit reached
-        Mar 5  Ann  braces  $1,000.00  deductible    $50.00    $0.00  deductible (Ann)
-                                       covered        $0.00  $650.00  cap (Ann, for life)
-                                       not-covered  $300.00    $0.00
-        Total               $1,000.00               $350.00  $650.00
+      Date   Who  Care         Bill  Stage         Family     Plan  Limit reached
+      Mar 5  Ann  braces  $1,000.00  deductible    $50.00    $0.00  deductible (Ann)
+                                     covered        $0.00  $650.00  cap (Ann, for life)
+                                     not-covered  $300.00    $0.00
+      Total               $1,000.00               $350.00  $650.00
 
-        Counter         Limit                       At the end of 2028
-        deductible     $50.00  per person           Ann $50.00 (full)
-        cap         $1,000.00  per person           Ann $750.00
-        cap         $5,000.00  per person for life  Ann $5,000.00 (full)
+      Counter         Limit                       At the end of 2028
+      deductible     $50.00  per person           Ann $50.00 (full)
+      cap         $1,000.00  per person           Ann $750.00
+      cap         $5,000.00  per person for life  Ann $5,000.00 (full)
 
-        Lee: what each plan costs
-        =========================
-        Plan    Premiums  Share of bills  Cost to family  Plan paid
-        Dental   $240.00         $400.00         $640.00  $1,400.00
+      Lee: what each plan costs
+      =========================
+      Plan    Premiums  Share of bills  Cost to family  Plan paid
+      Dental   $240.00         $400.00         $640.00  $1,400.00
 
-        Cost in   Dental
-        2027     $170.00
-        2028     $470.00
+      Cost in   Dental
+      2027     $170.00
+      2028     $470.00
 
 
-        """,
-    }
-  })
+      """,
+  }
 }
 
 test "a credit for life is refused if one of its counters has no limit for life" with scenarios {
@@ -1436,11 +1385,9 @@ test "a credit for life is refused if one of its counters has no limit for life"
       year 2027
         credit Ann $3,000 toward cap, deductible for life
     """
-  with_tool(() => {
-    mistake = refusal(1, `families.txt:4:35: "deductible" has no limit for life in any plan`)
-    expect run_on(capped, families) == mistake
-    expect run_on(capped, "{families}\nfamily Cy\npeople Cy\nyear 2027", "--family Cy") == mistake
-  })
+  mistake = refusal(1, `families.txt:4:35: "deductible" has no limit for life in any plan`)
+  expect run_on(capped, families) == mistake
+  expect run_on(capped, "{families}\nfamily Cy\npeople Cy\nyear 2027", "--family Cy") == mistake
 }
 
 const after_deductible =
@@ -1448,10 +1395,8 @@ const after_deductible =
 
 test "a stage that repeats the counters of the one above is refused" with scenarios {
   repeated = basic.replace("20% toward out", "20% toward deductible, out")
-  with_tool(() => {
-    expect run_on(repeated + full_cover, two_bills, each("", "--plan Full"))
-      == refusal(1, "plans.txt:9:5: {after_deductible}")
-  })
+  expect run_on(repeated + full_cover, two_bills, each("", "--plan Full"))
+    == refusal(1, "plans.txt:9:5: {after_deductible}")
 }
 
 test "a stage that repeats an earlier one's counters across its two clauses is refused"
@@ -1469,10 +1414,8 @@ test "a stage that repeats an earlier one's counters across its two clauses is r
         stage coinsurance: family pays 20% toward out-of-pocket; plan pays 80% toward deductible
         stage covered:     plan pays 100%
     """
-  with_tool(() => {
-    expect run_on(repeated, "family Lee\npeople Ann\nyear 2027\nMar 5 Ann hospital $10,000")
-      == refusal(1, "plans.txt:10:5: {after_deductible}")
-  })
+  expect run_on(repeated, "family Lee\npeople Ann\nyear 2027\nMar 5 Ann hospital $10,000")
+    == refusal(1, "plans.txt:10:5: {after_deductible}")
 }
 
 const two_spellings = """
@@ -1503,14 +1446,12 @@ test "a credit is refused if a plan spells its counter with other capitals" with
         credit Ann $400 toward deductible
         Mar 5  Ann  hospital  $2,000
     """
-  with_tool(() => {
-    expect run_on(two_spellings, families, each("--brief", "--plan B")) == refusal(
-      1,
-      `families.txt:4:28: "deductible" differs from "Deductible" only in upper and lower case, so spell them the same`,
-    )
-    expect run_on(two_spellings.replace("Deductible", "deductible"), families).stdout
-      .contains("A costs the least, $120.00 less than B.")
-  })
+  expect run_on(two_spellings, families, each("--brief", "--plan B")) == refusal(
+    1,
+    `families.txt:4:28: "deductible" differs from "Deductible" only in upper and lower case, so spell them the same`,
+  )
+  expect run_on(two_spellings.replace("Deductible", "deductible"), families).stdout
+    .contains("A costs the least, $120.00 less than B.")
 }
 
 test "a mistyped comma on a people line is refused" with scenarios {
@@ -1532,12 +1473,10 @@ test "a mistyped comma on a people line is refused" with scenarios {
       people Cy
       year 2027
     """
-  with_tool(() => {
-    expect run_on(by_size, families, each("", "--family Cy")) == refusal(
-      1,
-      "families.txt:2:15: \"Bo{comma}Cy\" has \"{comma}\" (U+{code}), but a person's name has only letters with their marks, digits, -, _, ' and ’",
-    )
-  })
+  expect run_on(by_size, families, each("", "--family Cy")) == refusal(
+    1,
+    "families.txt:2:15: \"Bo{comma}Cy\" has \"{comma}\" (U+{code}), but a person's name has only letters with their marks, digits, -, _, ' and ’",
+  )
 }
 
 test "people may have names in any alphabet, and a family's name may have a full stop"
@@ -1548,21 +1487,19 @@ test "people may have names in any alphabet, and a family's name may have a full
       year 2027
         Mar 5  O'Neil  hospital  $2,000
     """
-  with_tool(() => {
-    expect run_on(two_spellings, families, "--brief") == CommandResult {
-      stdout: """
-        St. John: what each plan costs
-        ==============================
-        Plan   Premiums  Share of bills  Cost to family  Plan paid
-        A     $1,200.00       $1,000.00       $2,200.00  $1,000.00
-        B     $2,400.00       $1,000.00       $3,400.00  $1,000.00
+  expect run_on(two_spellings, families, "--brief") == CommandResult {
+    stdout: """
+      St. John: what each plan costs
+      ==============================
+      Plan   Premiums  Share of bills  Cost to family  Plan paid
+      A     $1,200.00       $1,000.00       $2,200.00  $1,000.00
+      B     $2,400.00       $1,000.00       $3,400.00  $1,000.00
 
-        No plan overtook another.
+      No plan overtook another.
 
-        A costs the least, $1,200.00 less than B.
+      A costs the least, $1,200.00 less than B.
 
 
-        """,
-    }
-  })
+      """,
+  }
 }
