@@ -1,45 +1,12 @@
 // These tests run the real main on a simulated machine.
 import random { Rng }
 import server/scenarios { CommandResult, run_command }
+import ./end_to_end/samples {
+  basic_plan, every_form, four_bills, full_plan, mixed_plan, no_bills, one_visit, two_bills,
+  visit_plan,
+}
 import ./invented
 import ./model
-
-const plans = """
-  care office, hospital
-  plan Basic
-    premium $100 a month
-    counter copay: $30 per bill
-    counter deductible: $1,000 per person, $1,500 per family
-    counter maximum: $2,000 per person
-    for office
-      stage copay: family pays 100% toward copay, maximum
-      stage covered: plan pays 100%
-    for anything else
-      stage deductible: family pays 100% toward deductible, maximum
-      stage coinsurance: family pays 20% toward maximum; plan pays 80%
-      stage covered: plan pays 100%
-  """
-
-const family = """
-  family Lee
-    people Ann, Bo
-    year 2027
-      Feb 2 Ann office $100
-      Mar 5 Ann hospital $10,000 "leg"
-      Jun 9 Bo hospital $600.03
-      Jul 1 Bo office $0
-    year 2028
-  """
-
-const more = """
-  plan Full
-    premium $150 a month
-    for anything else
-      stage covered: plan pays 100%
-  family Cy
-    people Cy
-    year 2027
-  """
 
 // Runs a test's commands on a machine that starts with these files.
 pub fn with_files(files: [(Str, [u8])], scene: fn()) {
@@ -61,10 +28,10 @@ fn refusal(exit_code: u8, message: Str) -> CommandResult {
 }
 
 test "it prints who pays each part" with scenarios {
-  with_files([("plans", plans), ("family", family)], () => {
+  with_files([("plans", mixed_plan), ("family", four_bills)], () => {
     expect run_command("plans family") == CommandResult {
       stdout: """
-        Lee under Basic, 2027
+        Lee under Mixed, 2027
         ---------------------
         Date   Who  Care                 Bill  Stage           Family       Plan  Limit reached
         Feb 2  Ann  office            $100.00  copay           $30.00      $0.00  copay (this bill)
@@ -82,7 +49,7 @@ test "it prints who pays each part" with scenarios {
         deductible  $1,500.00  per family  $1,500.00 (full)
         maximum     $2,000.00  per person  Ann $2,000.00 (full), Bo $520.01
 
-        Lee under Basic, 2028
+        Lee under Mixed, 2028
         ---------------------
         No bills.
 
@@ -94,9 +61,9 @@ test "it prints who pays each part" with scenarios {
         Lee: what each plan costs
         =========================
         Plan    Premiums  Share of bills  Cost to family  Plan paid
-        Basic  $2,400.00       $2,520.01       $4,920.01  $8,180.02
+        Mixed  $2,400.00       $2,520.01       $4,920.01  $8,180.02
 
-        Cost in      Basic
+        Cost in      Mixed
         2027     $3,720.01
         2028     $1,200.00
 
@@ -109,17 +76,17 @@ test "it prints who pays each part" with scenarios {
 test "a run that can't be made prints no numbers" with scenarios {
   with_files(
     [
-      ("plans", plans),
-      ("family", family),
-      ("typo", family.replace("Bo office", "Bo ofice")),
-      ("huge", plans.replace("$100 a", "$90,000,000,000,000,000 a")),
+      ("plans", mixed_plan),
+      ("family", four_bills),
+      ("typo", four_bills.replace("Bo office", "Bo ofice")),
+      ("huge", mixed_plan.replace("$100 a", "$90,000,000,000,000,000 a")),
       ("care", "care office, hospital"),
     ],
     () => {
       expect run_command("plans typo")
         == refusal(1, `typo:7:14: "ofice" isn't a kind of care (try office, hospital)`)
       expect run_command("huge family")
-        == refusal(1, "the amounts for Lee under Basic are too large to add up")
+        == refusal(1, "the amounts for Lee under Mixed are too large to add up")
       expect run_command("plans") == refusal(1, "the files describe no family")
       expect run_command("care family") == refusal(1, "the files describe no plan")
       expect run_command("plans lost") == refusal(2, `"lost": no such file or folder`)
@@ -129,8 +96,8 @@ test "a run that can't be made prints no numbers" with scenarios {
 }
 
 test "the largest total is reported, and a cent more is refused" with scenarios {
-  with_files([("plans", plans)], () => {
-    // With $1,200 of premiums under Basic, this comes to the largest amount.
+  with_files([("plans", mixed_plan)], () => {
+    // With $1,200 of premiums under Mixed, this comes to the largest amount.
     largest = "family Di\npeople Di\nyear 2027\nDec 31 Di hospital $92,233,720,368,546,558.07\n"
     scenarios.write_file(
       "none",
@@ -139,59 +106,69 @@ test "the largest total is reported, and a cent more is refused" with scenarios 
     scenarios.write_file("largest", largest)
     scenarios.write_file("larger", "{largest}Jan 1 Di office $0.01")
     expect run_command("plans none largest").stdout
-      .ends_with("Basic costs the least, $92,233,720,368,544,558.07 less than None.\n\n")
+      .ends_with("Mixed costs the least, $92,233,720,368,544,558.07 less than None.\n\n")
     expect run_command("plans none larger")
-      == refusal(1, "the amounts for Di under Basic are too large to add up")
+      == refusal(1, "the amounts for Di under Mixed are too large to add up")
   })
 }
 
 test "several families end with an overview" with scenarios {
-  with_files([("plans", plans), ("family", family), ("more", more)], () => {
-    expect run_command("plans family more").stdout.ends_with("""
-      What each plan costs each family
-      ================================
-      Family      Basic       Full  Costs the least
-      Lee     $4,920.01  $3,600.00  Full
-      Cy      $1,200.00  $1,800.00  Basic
+  with_files(
+    [("plans", mixed_plan), ("family", four_bills), ("more", full_plan("$150") + no_bills)],
+    () => {
+      expect run_command("plans family more").stdout.ends_with("""
+        What each plan costs each family
+        ================================
+        Family      Mixed       Full  Costs the least
+        Lee     $4,920.01  $3,600.00  Full
+        Cy      $1,200.00  $1,800.00  Mixed
 
-      """)
-  })
+        """)
+    },
+  )
 }
 
 test "the overview names every plan in a tie" with scenarios {
-  with_files([("plans", plans), ("family", family), ("more", more.replace("$150", "$100"))], () => {
-    expect run_command("plans family more").stdout.ends_with("""
-      Lee     $4,920.01  $2,400.00  Full
-      Cy      $1,200.00  $1,200.00  Basic and Full
+  with_files(
+    [("plans", mixed_plan), ("family", four_bills), ("more", full_plan("$100") + no_bills)],
+    () => {
+      expect run_command("plans family more").stdout.ends_with("""
+        Lee     $4,920.01  $2,400.00  Full
+        Cy      $1,200.00  $1,200.00  Mixed and Full
 
-      """)
-  })
+        """)
+    },
+  )
 }
 
 test "options choose the families, the plans and the detail" with scenarios {
-  with_files([("plans", plans), ("family", family), ("more", more)], () => {
-    expect run_command("plans family more --family Lee --plan Basic") == run_command("plans family")
-    expect run_command("plans family more -p Full -p Basic") == run_command("plans family more")
-    expect run_command("plans family more --brief -f Cy") == CommandResult {
-      stdout: """
-        Cy: what each plan costs
-        ========================
-        Plan    Premiums  Share of bills  Cost to family  Plan paid
-        Basic  $1,200.00           $0.00       $1,200.00      $0.00
-        Full   $1,800.00           $0.00       $1,800.00      $0.00
+  with_files(
+    [("plans", mixed_plan), ("family", four_bills), ("more", full_plan("$150") + no_bills)],
+    () => {
+      expect run_command("plans family more --family Lee --plan Mixed")
+        == run_command("plans family")
+      expect run_command("plans family more -p Full -p Mixed") == run_command("plans family more")
+      expect run_command("plans family more --brief -f Cy") == CommandResult {
+        stdout: """
+          Cy: what each plan costs
+          ========================
+          Plan    Premiums  Share of bills  Cost to family  Plan paid
+          Mixed  $1,200.00           $0.00       $1,200.00      $0.00
+          Full   $1,800.00           $0.00       $1,800.00      $0.00
 
-        No plan overtook another.
+          No plan overtook another.
 
-        Basic costs the least, $600.00 less than Full.
+          Mixed costs the least, $600.00 less than Full.
 
 
-        """,
-    }
+          """,
+      }
 
-    expect run_command("plans family more -p Ful")
-      == refusal(1, `no plan is called "Ful" (try Basic, Full)`)
-    expect run_command("plans family -f Cy") == refusal(1, `no family is called "Cy" (try Lee)`)
-  })
+      expect run_command("plans family more -p Ful")
+        == refusal(1, `no plan is called "Ful" (try Mixed, Full)`)
+      expect run_command("plans family -f Cy") == refusal(1, `no family is called "Cy" (try Lee)`)
+    },
+  )
 }
 
 const example_plans: [u8] = embed "../examples/plans.txt"
@@ -234,31 +211,6 @@ test "all that's printed agrees with a plain model" (seed: u64) with scenarios {
   })
 }
 
-// This has every form of line. A ^ marks each word that the writer is free to choose.
-const every_form = """
-  plan ^Silver
-  premium $100 a month
-  premium $150.50 a month for 2 or more
-  account $1,000 a year
-  account $90 a month for 2 or more
-  account only for hospital
-  account carries over up to $500
-  counter cap : $9 per bill , $90 per person , $200 per family for life
-  counter cap for 2 or more : $900 per family
-  for office , hospital
-  stage ^first : family pays 12.5% toward cap ; plan pays 87.5% toward cap
-  stage ^last : plan pays 100%
-  for anything else
-  stage ^all : family pays 100%
-  family ^Lee
-  people Ann
-  year 2027
-  Mar 5 Ann office $1,180 "note" every 2 weeks until June 30
-  credit Ann $40.50 toward cap
-  credit Ann $7 toward cap for life
-  April 6 Ann hospital $1 every month
-  """
-
 test "a slip in any word is refused with its file and line, and gives no numbers" with scenarios {
   with_files([("care", "care office, hospital"), ("slip", every_form)], () => {
     expect run_command("care slip").exit_code == 0
@@ -286,31 +238,31 @@ test "a slip in any word is refused with its file and line, and gives no numbers
 }
 
 test "a mistake is reported even in a plan that the options leave out" with scenarios {
-  with_files([("plans", plans), ("family", family), ("more", more.replace("100%", "101%"))], () => {
-    expect run_command("plans family more --plan Basic") == refusal(
-      1,
-      "more:4:30: expected a percentage from 0% to 100%, with at most two decimal places, such as 20% or 0.5%",
-    )
-  })
+  wrong = full_plan("$150").replace("100%", "101%")
+  expect run_on(wrong + mixed_plan, four_bills, "--plan Mixed") == refusal(
+    1,
+    "plans.txt:4:30: expected a percentage from 0% to 100%, with at most two decimal places, such as 20% or 0.5%",
+  )
 }
 
 test "a bill goes to the stages for its care, however that name was typed" with scenarios {
   (planned, billed) = each(("caf\u{E9}", "cafe\u{301}"), ("office", "office\u{200B}"))
-  families = "care {billed}\n{family.replace("office", billed)}"
-  expect run_on(plans.replace("office", planned), families).stdout.contains("copay (this bill)")
+  families = "care {billed}\n{four_bills.replace("office", billed)}"
+  expect run_on(mixed_plan.replace("office", planned), families).stdout
+    .contains("copay (this bill)")
 }
 
 test "a no-break space doesn't make a different name" with scenarios {
-  with_files([("plans", plans), ("pasted", more.replace("plan Full", "plan Basic\u{A0}"))], () => {
+  pasted = full_plan("$150").replace("plan Full", "plan Mixed\u{A0}")
+  with_files([("plans", mixed_plan), ("pasted", pasted)], () => {
     expect run_command("plans pasted")
-      == refusal(1, `pasted:1:6: there's already a plan called "Basic"`)
+      == refusal(1, `pasted:1:6: there's already a plan called "Mixed"`)
   })
 }
 
 test "an invisible character isn't a person, who would raise the premium" with scenarios {
-  with_files([("plans", plans), ("family", family.replace("Ann, Bo", "Ann, Bo, \u{200B}"))], () => {
-    expect run_command("plans family") == refusal(1, "family:2:19: expected the name of a person")
-  })
+  expect run_on(mixed_plan, four_bills.replace("Ann, Bo", "Ann, Bo, \u{200B}"))
+    == refusal(1, "families.txt:2:19: expected the name of a person")
 }
 
 // This has every place where a name can be, with brackets around each name.
@@ -383,46 +335,24 @@ test "the report depends on how names look, and not on how they were typed" (see
   )
 }
 
-const copay_plan = """
-  care office, hospital
-  plan Basic
-    premium $100 a month
-    premium $200 a month for 3 or more
-    counter copay: $30 per bill
-    for office
-      stage copay: family pays 100% toward copay
-      stage covered: plan pays 100%
-    for anything else
-      stage uncovered: family pays 100%
-
-  """
-
-const one_visit = """
-  family Lee
-    people Ann
-    year 2027
-      Mar 5 Ann office $100
-
-  """
-
 test "a kind of care that's declared again with other capitals is refused" with scenarios {
   advice = "only in upper and lower case, so spell them the same"
-  expect run_on(copay_plan, "care Office\n{one_visit.replace("office", "Office")}")
+  expect run_on(visit_plan, "care Office\n{one_visit.replace("office", "Office")}")
     == refusal(1, "families.txt:1:6: \"Office\" differs from \"office\" {advice}")
-  expect run_on(copay_plan, "{one_visit}care échographie, ÉCHOGRAPHIE\n", "--brief")
+  expect run_on(visit_plan, "{one_visit}care échographie, ÉCHOGRAPHIE\n", "--brief")
     == refusal(1, "families.txt:5:19: \"ÉCHOGRAPHIE\" differs from \"échographie\" {advice}")
 }
 
 const stray_hash = "a comment after other words needs a space on each side of its #"
 
 test "a # that wasn't meant as a comment is refused" with scenarios {
-  expect run_on(copay_plan, one_visit.replace("people Ann", "people Ann, Kid#1, Kid#2"))
+  expect run_on(visit_plan, one_visit.replace("people Ann", "people Ann, Kid#1, Kid#2"))
     == refusal(1, "families.txt:2:18: {stray_hash}")
-  expect run_on(copay_plan, one_visit.replace("people Ann", "people Ann, Kid #1, Kid #2"))
+  expect run_on(visit_plan, one_visit.replace("people Ann", "people Ann, Kid #1, Kid #2"))
     == refusal(1, "families.txt:2:19: {stray_hash}")
-  expect run_on(copay_plan, one_visit.replace("$100", "$100 #2 every month"))
+  expect run_on(visit_plan, one_visit.replace("$100", "$100 #2 every month"))
     == refusal(1, "families.txt:4:27: {stray_hash}")
-  expect run_on(copay_plan.replace("Basic", "Option #1"), one_visit)
+  expect run_on(visit_plan.replace("Visit", "Option #1"), one_visit)
     == refusal(1, "plans.txt:2:13: {stray_hash}")
 }
 
@@ -439,9 +369,9 @@ test "comments are dropped, and a # in a note is printed" with scenarios {
         Jun 9 bo dental $80 "tooth#2 # left"
 
     """
-  expect run_on(copay_plan, commented) == CommandResult {
+  expect run_on(visit_plan, commented) == CommandResult {
     stdout: """
-      Lee under Basic, 2027
+      Lee under Visit, 2027
       ---------------------
       Date   Who  Care                       Bill  Stage       Family    Plan  Limit reached
       Mar 5  Ann  office: room #4         $100.00  copay       $30.00   $0.00  copay (this bill)
@@ -452,7 +382,7 @@ test "comments are dropped, and a # in a note is printed" with scenarios {
       Lee: what each plan costs
       =========================
       Plan    Premiums  Share of bills  Cost to family  Plan paid
-      Basic  $2,400.00         $110.00       $2,510.00     $70.00
+      Visit  $2,400.00         $110.00       $2,510.00     $70.00
 
 
       """,
@@ -491,7 +421,7 @@ test "a # anywhere in a line is a comment, a part of a note or a mistake" with s
 
 test "a year that has lost a digit is refused" with scenarios {
   for year in ["27", "202", "0202"] {
-    expect run_on(copay_plan, one_visit.replace("2027", year))
+    expect run_on(visit_plan, one_visit.replace("2027", year))
       == refusal(1, "families.txt:3:8: a year has exactly four digits, from 1000 to 9999")
   }
 }
@@ -512,14 +442,6 @@ fn saver(account: [Str]) -> Text {
     """
 }
 
-const full = """
-
-  plan Full
-    premium $200 a month
-    for anything else
-      stage covered: plan pays 100%
-  """
-
 const three_bills = """
   family Lee
     people Ann
@@ -530,12 +452,16 @@ const three_bills = """
   """
 
 test "a mistake in an account is refused at its own line" with scenarios {
-  expect run_on(saver(["account carries over"]) + full, three_bills)
+  expect run_on(saver(["account carries over"]) + full_plan("$200"), three_bills)
     == refusal(1, `plans.txt:5:3: this account needs a deposit, such as "account $1,000 a year"`)
-  expect run_on(saver(["account $500 a year", "account $50 a month"]) + full, three_bills)
-    == refusal(1, "plans.txt:6:22: this plan already has an account deposit")
-  expect run_on(saver(["account $500 a year", "account only for hospitl"]) + full, three_bills)
-    == refusal(1, `plans.txt:6:20: "hospitl" isn't a kind of care (try office, hospital)`)
+  expect run_on(
+    saver(["account $500 a year", "account $50 a month"]) + full_plan("$200"),
+    three_bills,
+  ) == refusal(1, "plans.txt:6:22: this plan already has an account deposit")
+  expect run_on(
+    saver(["account $500 a year", "account only for hospitl"]) + full_plan("$200"),
+    three_bills,
+  ) == refusal(1, `plans.txt:6:20: "hospitl" isn't a kind of care (try office, hospital)`)
   expect run_on(saver(["account $90,000,000,000,000,000 a month"]), three_bills)
     == refusal(1, "the amounts for Lee under Saver are too large to add up")
 }
@@ -546,7 +472,7 @@ test "a plan's cost is less what its account paid, and not what's left in it" wi
     "account $600 a year for 2 or more",
     "account $100 a month for 3 or more",
     "account carries over",
-  ]) + full
+  ]) + full_plan("$200")
   families = """
     family One
       people Ann
@@ -616,7 +542,7 @@ test "a plan's cost is less what its account paid, and not what's left in it" wi
 }
 
 test "an account in a plan that the options leave out adds no columns" with scenarios {
-  description = saver(["account $1,000 a year"]) + full
+  description = saver(["account $1,000 a year"]) + full_plan("$200")
   expect run_on(description, three_bills, "--brief --plan Full") == CommandResult {
     stdout: """
       Lee: what each plan costs
@@ -630,7 +556,7 @@ test "an account in a plan that the options leave out adds no columns" with scen
 }
 
 test "a year's statement ends with what went through the account" with scenarios {
-  description = saver(["account $1,000 a year"]) + full
+  description = saver(["account $1,000 a year"]) + full_plan("$200")
   expect run_on(description, three_bills) == CommandResult {
     stdout: """
       Lee under Saver, 2027
@@ -747,7 +673,7 @@ test "the account's table shows what's lost, and what's carried over a gap in th
 }
 
 test "monthly deposits pay the family back, which can put a plan ahead" with scenarios {
-  description = saver(["account $150 a month"]) + full
+  description = saver(["account $150 a month"]) + full_plan("$200")
   families = """
     family Lee
       people Ann
@@ -813,21 +739,7 @@ test "monthly deposits pay the family back, which can put a plan ahead" with sce
   }
 }
 
-const basic = """
-  care office, hospital
-
-  plan Basic
-    premium $100 a month
-    counter deductible:    $1,000 per person, $1,500 per family
-    counter out-of-pocket: $2,000 per person
-    for anything else
-      stage deductible:  family pays 100% toward deductible, out-of-pocket
-      stage coinsurance: family pays 20% toward out-of-pocket; plan pays 80%
-      stage covered:     plan pays 100%
-
-  """
-
-const copay = """
+const copay_plan = """
 
   plan Copay
     premium $150 a month
@@ -865,14 +777,14 @@ test "a mistake in a credit is refused at its own line" with scenarios {
     1,
     `families.txt:4:43: "deductable" isn't a counter of any plan (try deductible, out-of-pocket, copay)`,
   )
-  expect run_on(basic + copay, lee) == misspelled
-  expect run_on(basic + copay, "{lee}\nfamily Cy\npeople Cy\nyear 2027", "--family Cy")
+  expect run_on(basic_plan + copay_plan, lee) == misspelled
+  expect run_on(basic_plan + copay_plan, "{lee}\nfamily Cy\npeople Cy\nyear 2027", "--family Cy")
     == misspelled
-  expect run_on(basic + copay, lee.replace("deductable", "out-of-pocket"))
+  expect run_on(basic_plan + copay_plan, lee.replace("deductable", "out-of-pocket"))
     == refusal(1, `families.txt:4:43: "out-of-pocket" is listed twice`)
-  expect run_on(basic + copay, early)
+  expect run_on(basic_plan + copay_plan, early)
     == refusal(1, `families.txt:3:3: a credit goes below a "year" line`)
-  expect run_on(basic + copay, stranger)
+  expect run_on(basic_plan + copay_plan, stranger)
     == refusal(1, `families.txt:5:12: "Bo" isn't a person in this family (try Ann)`)
 }
 
@@ -885,7 +797,7 @@ test "a credit is shown under the heading, and leaves the bills less room" with 
         Mar 5  Ann  hospital  $10,000
         Jun 9  Bo   office    $600
     """
-  expect run_on(basic, families) == CommandResult {
+  expect run_on(basic_plan, families) == CommandResult {
     stdout: """
       Lee under Basic, 2027
       ---------------------
@@ -927,7 +839,7 @@ test "credits add up, and each plan shows just its own counters" with scenarios 
       year 2028
         Jan 1  Ann  office  $200
     """
-  expect run_on(basic + copay, families) == CommandResult {
+  expect run_on(basic_plan + copay_plan, families) == CommandResult {
     stdout: """
       Lee under Basic, 2027
       ---------------------
@@ -1082,7 +994,7 @@ test "a credit goes on counting under a limit for life, and leaves a limit per b
 
 test "the account doesn't pay a credit, and --brief doesn't show one" with scenarios {
   description =
-    basic.replace("a month", "a month\naccount $500 a year\naccount carries over") + copay
+    basic_plan.replace("a month", "a month\naccount $500 a year\naccount carries over") + copay_plan
   families = """
     family Plain
       people Ann
@@ -1136,7 +1048,7 @@ test "a credit may be toward a counter of a plan that the options leave out" wit
         credit Ann $400 toward deductible
         Mar 5  Ann  office  $200
     """
-  expect run_on(basic + copay, families, "--plan Copay") == CommandResult {
+  expect run_on(basic_plan + copay_plan, families, "--plan Copay") == CommandResult {
     stdout: """
       Lee under Copay, 2027
       ---------------------
@@ -1158,26 +1070,9 @@ test "a credit may be toward a counter of a plan that the options leave out" wit
   }
 }
 
-// With `basic`, these two make README.md's first example.
-const full_cover = """
-  plan Full
-    premium $300 a month
-    for anything else
-      stage covered: plan pays 100%
-
-  """
-
-const two_bills = """
-  family Lee
-    people Ann, Bo
-    year 2027
-      Mar 5  Ann  hospital  $10,000
-      Jun 9  Bo   office    $600
-
-  """
-
 test "a credit beyond Ann's deductible doesn't lower Bo's" with scenarios {
-  report = run_on(basic + full_cover, "{two_bills}credit Ann $1,200 toward deductible").stdout
+  report =
+    run_on(basic_plan + full_plan("$300"), "{two_bills}credit Ann $1,200 toward deductible").stdout
   expect report.contains("Credit for Ann: $1,200.00 toward deductible\n")
   expect report.contains("Basic  $1,200.00       $2,520.00       $3,720.00")
   expect report.contains("Full costs the least, $120.00 less than Basic.")
@@ -1394,8 +1289,8 @@ const after_deductible =
   `no money gets here, since this stage names every counter that ends the stage "deductible"`
 
 test "a stage that repeats the counters of the one above is refused" with scenarios {
-  repeated = basic.replace("20% toward out", "20% toward deductible, out")
-  expect run_on(repeated + full_cover, two_bills, each("", "--plan Full"))
+  repeated = basic_plan.replace("20% toward out", "20% toward deductible, out")
+  expect run_on(repeated + full_plan("$300"), two_bills, each("", "--plan Full"))
     == refusal(1, "plans.txt:9:5: {after_deductible}")
 }
 
@@ -1403,7 +1298,7 @@ test "a stage that repeats an earlier one's counters across its two clauses is r
     with scenarios {
   repeated = """
     care hospital
-    plan Basic
+    plan Repeated
       premium $100 a month
       counter deductible:    $1,000 per person
       counter copay:         $250 per bill
@@ -1430,7 +1325,6 @@ const two_spellings = """
 
   plan B
     premium $110 a month
-    premium $200 a month for 5 or more
     counter deductible: $1,000 per person
     for anything else
       stage deductible: family pays 100% toward deductible
@@ -1458,7 +1352,7 @@ test "a mistyped comma on a people line is refused" with scenarios {
   (comma, code) = each((".", "002E"), ("，", "FF0C"))
   by_size = """
     care hospital
-    plan Full
+    plan Tiered
       premium $330 a month
       premium $450 a month for 3 or more
       for anything else
@@ -1481,13 +1375,30 @@ test "a mistyped comma on a people line is refused" with scenarios {
 
 test "people may have names in any alphabet, and a family's name may have a full stop"
     with scenarios {
+  // B's premium shows that there are at least five people.
+  by_size = """
+    care hospital
+    plan A
+      premium $100 a month
+      counter deductible: $1,000 per person
+      for anything else
+        stage deductible: family pays 100% toward deductible
+        stage covered:    plan pays 100%
+    plan B
+      premium $110 a month
+      premium $200 a month for 5 or more
+      counter deductible: $1,000 per person
+      for anything else
+        stage deductible: family pays 100% toward deductible
+        stage covered:    plan pays 100%
+    """
   families = """
     family St. John
       people Mary-Jo, O'Neil, D’Arcy, José, Kid_2, प्रिया, 美咲
       year 2027
         Mar 5  O'Neil  hospital  $2,000
     """
-  expect run_on(two_spellings, families, "--brief") == CommandResult {
+  expect run_on(by_size, families, "--brief") == CommandResult {
     stdout: """
       St. John: what each plan costs
       ==============================
