@@ -1,6 +1,5 @@
-import ./descriptions { Source }
 import ./large_amounts { TooLarge }
-import ./statements
+import ./runs
 
 // Returns each year's entries, under a plan that leaves the family half of every bill. The plan's
 // account lines and the family's lines from 2027 on are given with | between them.
@@ -17,8 +16,7 @@ fn entries(account: Str, years: Str) -> List<List<Text>> {
       year 2027
       {years}
     """
-  description = descriptions.read([Source { name: "test", text: text.replace("|", "\n") }])
-  statement = statements.run(description.plans[0], description.families[0])
+  statement = runs.of(text.replace("|", "\n")).statements[0]
   statement.years.map(year => year.account.map(summary))
 }
 

@@ -1,18 +1,12 @@
-import ./descriptions { Source }
+import ./runs
 
 const low = "plan Low\npremium $10 a month\nfor office\nstage all: family pays 100%\n"
 const high = "plan High\npremium $50 a month\nfor office\nstage all: family pays 20%\n"
 
 // Compares the plans for a family of one, whose lines from 2027 on are given.
 fn compare(plans: Str, years: Str) -> Text {
-  source = Source {
-    name: "test",
-    text: "care office\n{plans}family Lee\npeople Ann\nyear 2027\n{years}",
-  }
-
-  description = descriptions.read([source])
-  family = description.families[0]
-  text(family, description.plans.map(plan => statements.run(plan, family)))
+  run = runs.of("care office\n{plans}family Lee\npeople Ann\nyear 2027\n{years}")
+  text(run.family, run.statements)
 }
 
 test "the plans are ranked, and each overtake says what was paid that day" {

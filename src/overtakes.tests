@@ -1,4 +1,4 @@
-import ./descriptions { Source }
+import ./runs
 
 expect overtaking_days([], []).is_empty()
 expect overtaking_days([2, 2, 9, 9], [1, 3, 3, 10]) == [1, 3]
@@ -40,8 +40,7 @@ fn found_in(bills: [DrawnBill]) -> List<Text> {
     }
   }
 
-  description = descriptions.read([Source { name: "test", text }])
-  find(description.plans.map(plan => statements.run(plan, description.families[0]))).map(o => {
+  find(runs.of(text).statements).map(o => {
     "{o.date} {o.cheaper.plan} {o.cheaper.cost_so_far} {o.dearer.plan} {o.dearer.cost_so_far}"
   })
 }

@@ -1,4 +1,4 @@
-import ./descriptions { Source }
+import ./runs
 
 test "a year that isn't listed costs nothing, and a day's payments are added together" {
   text = """
@@ -19,8 +19,7 @@ test "a year that isn't listed costs nothing, and a day's payments are added tog
       year 9999
         Dec 31 Ann office $8
     """
-  description = descriptions.read([Source { name: "test", text }])
-  running = of(description.plans.map(plan => statements.run(plan, description.families[0])))
+  running = of(runs.of(text).statements)
   expect running.days.size == 25
   expect [0, 11, 12, 24].map(at => "{running.days[at]} {running.costs[0][at]}")
     == ["1000-01-01 13.00", "1000-12-01 123.00", "9999-01-01 133.00", "9999-12-31 247.00"]
@@ -40,8 +39,7 @@ test "each of an account's payments counts on its own date, so a cost so far can
       year 2027
         Jan 2 Ann office $25
     """
-  description = descriptions.read([Source { name: "test", text }])
-  running = of([statements.run(description.plans[0], description.families[0])])
+  running = of(runs.of(text).statements)
   expect running.costs[0][..5] == [1, 16, 7, 3, 4]
   expect running.costs[0].last() == 12
 }

@@ -1,6 +1,6 @@
 import ./costs { Totals, totals_in, totals_of }
-import ./descriptions { Source }
 import ./large_amounts { TooLarge }
+import ./runs
 
 // The statement of a plan with this one limit, up to which the family pays, for two $60 bills a
 // year for Ann and one for Bo. `credits` are lines at the end of the first year.
@@ -33,8 +33,7 @@ fn statement(
       year 2028
       {bills}
     """
-  description = descriptions.read([Source { name: "test", text }])
-  run(description.plans[0], description.families[0])
+  runs.of(text).statements[0]
 }
 
 // What the family paid of each bill, in whole dollars.
