@@ -1,4 +1,5 @@
-// These tests run the real main on a simulated machine.
+// Runs the real main on a simulated machine, and tests its options and exit codes. The tests of
+// what it prints are in end_to_end/, by subject.
 import server/scenarios { CommandResult, run_command }
 import ./end_to_end/samples { four_bills, full_plan, mixed_plan, no_bills }
 
@@ -41,6 +42,12 @@ test "a run that can't be made prints no numbers" with scenarios {
       expect run_command("").exit_code == 2
     },
   )
+}
+
+test "a file that's missing is named, even after one that's fine" with scenarios {
+  with_files([("plans.txt", "care office\n\n{full_plan("$300")}")], () => {
+    expect run_command("plans.txt lost.txt") == refusal(2, `"lost.txt": no such file or folder`)
+  })
 }
 
 test "the largest total is reported, and a cent more is refused" with scenarios {

@@ -284,6 +284,73 @@ test "a credit for life leaves this year's limit alone" with scenarios {
   }
 }
 
+test "a credit for life is shown, and moves nothing, under a plan with no limit for life"
+    with scenarios {
+  plans = """
+    care braces
+
+    plan Yearly
+      premium $10 a month
+      counter cap: $1,000 per person
+      for braces
+        stage covered:     plan pays 100% toward cap
+        stage not-covered: family pays 100%
+
+    plan Lifetime
+      premium $5 a month
+      counter cap: $3,500 per person for life
+      for braces
+        stage covered:     plan pays 100% toward cap
+        stage not-covered: family pays 100%
+    """
+  families = """
+    family Lee
+      people Ann
+      year 2027
+        credit Ann $3,000 toward cap for life
+        Mar 5  Ann  braces  $800
+    """
+  expect run_on(plans, families) == CommandResult {
+    stdout: """
+      Lee under Yearly, 2027
+      ----------------------
+      Credit for Ann: $3,000.00 toward cap for life
+
+      Date   Who  Care       Bill  Stage    Family     Plan  Limit reached
+      Mar 5  Ann  braces  $800.00  covered   $0.00  $800.00
+      Total               $800.00            $0.00  $800.00
+
+      Counter      Limit              At the end of 2027
+      cap      $1,000.00  per person  Ann $800.00
+
+      Lee under Lifetime, 2027
+      ------------------------
+      Credit for Ann: $3,000.00 toward cap for life
+
+      Date   Who  Care       Bill  Stage         Family     Plan  Limit reached
+      Mar 5  Ann  braces  $800.00  covered        $0.00  $500.00  cap (Ann, for life)
+                                   not-covered  $300.00    $0.00
+      Total               $800.00               $300.00  $500.00
+
+      Counter      Limit                       At the end of 2027
+      cap      $3,500.00  per person for life  Ann $3,500.00 (full)
+
+      Lee: what each plan costs
+      =========================
+      Plan      Premiums  Share of bills  Cost to family  Plan paid
+      Yearly     $120.00           $0.00         $120.00    $800.00
+      Lifetime    $60.00         $300.00         $360.00    $500.00
+
+      Date         Became cheaper            Cost so far  Against  After
+      Mar 5, 2027  Yearly overtook Lifetime       $30.00  $315.00  Ann's $800.00 braces bill
+
+      Yearly costs the least, $240.00 less than Lifetime.
+
+
+      """,
+  }
+}
+
 test "a credit for life is refused if one of its counters has no limit for life" with scenarios {
   families = """
     family Lee

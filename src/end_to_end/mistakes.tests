@@ -6,6 +6,9 @@ import ./samples {
   basic_plan, every_form, four_bills, full_plan, mixed_plan, one_visit, two_bills, visit_plan,
 }
 
+const bad_percentage =
+  "expected a percentage from 0% to 100%, with at most two decimal places, such as 20% or 0.5%"
+
 const after_deductible =
   `no money gets here, since this stage names every counter that ends the stage "deductible"`
 
@@ -37,10 +40,24 @@ test "a slip in any word is refused with its file and line, and gives no numbers
 
 test "a mistake is reported even in a plan that the options leave out" with scenarios {
   wrong = full_plan("$150").replace("100%", "101%")
-  expect run_on(wrong + mixed_plan, four_bills, "--plan Mixed") == refusal(
-    1,
-    "plans.txt:4:30: expected a percentage from 0% to 100%, with at most two decimal places, such as 20% or 0.5%",
-  )
+  expect run_on(wrong + mixed_plan, four_bills, "--plan Mixed")
+    == refusal(1, "plans.txt:4:30: {bad_percentage}")
+}
+
+test "a credit's counters are checked after the plans, even those of a later file" with scenarios {
+  wrong = "care office\n\n{full_plan("$300").replace("100%", "101%")}"
+  families = "family Lee\n  people Ann\n  year 2027\n    credit Ann $400 toward deductible\n"
+  with_files([("families.txt", families), ("plans.txt", wrong)], () => {
+    expect run_command("families.txt plans.txt") == refusal(1, "plans.txt:6:30: {bad_percentage}")
+  })
+}
+
+test "a direction mark is refused as a control character, even in a note or a comment"
+    with scenarios {
+  mark = each("\u{200E}", "\u{200F}")
+  families = one_visit.replace("$100", each("$100 \"flu{mark}\"", "$100 # fl{mark}"))
+  expect run_on("care office\n\n{full_plan("$300")}", families)
+    == refusal(1, "families.txt:4:31: there's a control character here")
 }
 
 test "a year that has lost a digit is refused" with scenarios {

@@ -1,12 +1,11 @@
 // The statements, comparisons and overview that the command prints.
 import server/scenarios { CommandResult, run_command }
 import ../invented
-import ../main { with_files }
+import ../main { run_on, with_files }
 import ../model
 import ./samples { four_bills, full_plan, mixed_plan, no_bills }
 
 const example_plans: [u8] = embed "../../examples/plans.txt"
-
 const example_families: [u8] = embed "../../examples/families.txt"
 
 test "it prints who pays each part" with scenarios {
@@ -53,6 +52,53 @@ test "it prints who pays each part" with scenarios {
         """,
     }
   })
+}
+
+test "plans that tie for the least are all named, and a dearer one isn't" with scenarios {
+  plans = """
+    care office
+
+    plan Dear
+      premium $70 a month
+      for office
+        stage covered: plan pays 100%
+
+    plan Low
+      premium $10 a month
+      for office
+        stage all: family pays 100%
+
+    plan High
+      premium $50 a month
+      for office
+        stage shared: family pays 20%
+    """
+  families = """
+    family Diaz
+      people Cy
+      year 2027
+
+    family The Lees
+      people Ann
+      year 2027
+        Dec 31  Ann  office  $600
+    """
+  expect run_on(plans, families, "--brief --family 'The Lees'") == CommandResult {
+    stdout: """
+      The Lees: what each plan costs
+      ==============================
+      Plan  Premiums  Share of bills  Cost to family  Plan paid
+      Low    $120.00         $600.00         $720.00      $0.00
+      High   $600.00         $120.00         $720.00    $480.00
+      Dear   $840.00           $0.00         $840.00    $600.00
+
+      No plan overtook another.
+
+      Low and High tie for the least, at $720.00.
+
+
+      """,
+  }
 }
 
 test "several families end with an overview" with scenarios {
