@@ -243,6 +243,6 @@ The proofs begin with the plans and families as they've been read, and end with 
 - Choosing plans and families by the options, and running each chosen family under each chosen plan.
 - All that's printed: putting each amount and name in its cell, the "After" column, which columns the cost table has, and the exit codes.
 
-The tests invent plans and families, write them down, run the command, and compare every word that it prints with a slow model that pays a cent at a time (src/model.tests). Those descriptions have small amounts, and no mistakes, comments or bills that repeat. Such things have tests of their own, as do `--plan`, `--family` and the exit codes. test/large.sh checks that each of 264,000 printed bills adds up, test/large_accounts.sh that 9,000 years of deposits do, test/large_credits.sh that 90,000 credits are counted, and test/large_family_credits.sh that a family's readings follow its people's for 9,000 years.
+The tests invent plans and families, write them down, run the command, and compare every word that it prints with a slow model that pays a cent at a time (src/model.tests). Those descriptions have small amounts, and no mistakes, comments or bills that repeat. Such things have tests of their own, as do `--plan`, `--family` and the exit codes. test/bills_add_up.sh checks that each of 264,000 printed bills adds up, test/deposits_are_accounted_for.sh that 9,000 years of deposits do, test/credits_count_up_to_limits.sh that 90,000 credits are counted, and test/family_readings_follow_people.sh that a family's readings follow its people's for 9,000 years.
 
 **Checked on each run:** a run is refused if a family's premiums and bills under a plan come to more than about $92 quadrillion, or if its deposits alone do. It's proved that this check refuses those totals and no smaller ones.

@@ -3,6 +3,7 @@
 # and checks from the printed page that each reading is the credits and bills so far, up to its
 # limit, and that the family pays for no credit.
 set -eu
+. "$(dirname "$0")/helpers.sh"
 
 cat > plans <<'END'
 care drugs
@@ -25,10 +26,7 @@ awk 'BEGIN {
 
 "$PROGRAM" plans families > report
 
-awk '
-  function cents(amount) { gsub(/[$,.]/, "", amount); return amount + 0 }
-  function least(a, b) { return a < b ? a : b }
-  function check(holds, what) { if (!holds) { print what ", at line " NR; failed = 1; exit 1 } }
+check_report '
   function count(amount) {
     yearly = least(yearly + amount, 10000)
     life = least(life + amount, 50000000)
@@ -45,9 +43,8 @@ awk '
   /for life +\$/ { readings++; check(cents($7) == life, "the reading for life is wrong") }
   /^Deductible +\$/ { cost = cents($4) }
   END {
-    if (failed) exit 1
     check(credits == 90000 && readings == 18000, "some lines are missing")
     check(life == 50000000, "the limit for life never filled")
     check(shares > 0 && cost == shares, "the cost is not the share of the bills")
   }
-' report
+' < report

@@ -2,6 +2,7 @@
 # Runs the built program, $PROGRAM, on one family with every year that can be written, and checks
 # from the printed page that every cent deposited in its account is paid out, lost or left.
 set -eu
+. "$(dirname "$0")/helpers.sh"
 
 cat > plans <<'END'
 care drugs, hospital
@@ -29,9 +30,7 @@ awk 'BEGIN {
 
 "$PROGRAM" plans families > report
 
-awk '
-  function cents(amount) { gsub(/[$,.]/, "", amount); return amount + 0 }
-  function check(holds, what) { if (!holds) { print what ", at line " NR; failed = 1; exit 1 } }
+check_report '
   /^Date +Account/ { in_account = 1; kept = balance; balance = 0; next }
   /^$/ { in_account = 0 }
   in_account {
@@ -45,9 +44,8 @@ awk '
   }
   /^Saver +\$/ { table_paid = cents($4); left = cents($7) }
   END {
-    if (failed) exit 1
     check(deposited == 9000 * 12 * 15001, "a deposit is missing")
     check(paid > 0 && lost > 0 && table_paid == paid, "the cost table disagrees")
     check(deposited == paid + lost + left, "some cents are missing")
   }
-' report
+' < report

@@ -3,6 +3,7 @@
 # half of them for life. It checks from the printed page that each person's readings are their own
 # credits, up to each limit, and that the family's are just its people's added up.
 set -eu
+. "$(dirname "$0")/helpers.sh"
 
 cat > plans <<'END'
 care drugs
@@ -28,10 +29,7 @@ awk 'BEGIN {
 
 "$PROGRAM" plans families > report
 
-sed 's/ (full)//g' report | awk '
-  function cents(amount) { gsub(/[$,.]/, "", amount); return amount + 0 }
-  function least(a, b) { return a < b ? a : b }
-  function check(holds, what) { if (!holds) { print what ", at line " NR; failed = 1; exit 1 } }
+sed 's/ (full)//g' report | check_report '
   function check_people(totals) {
     sum = 0
     for (at = NF - 5; at < NF; at += 2) {
@@ -52,7 +50,6 @@ sed 's/ (full)//g' report | awk '
     check(last == least(sum, cents($2)), "a reading for the family is wrong")
   }
   END {
-    if (failed) exit 1
     check(credits == 72000 && readings == 18000, "some lines are missing")
     check(last == 44000000, "the limit for life never filled")
   }

@@ -2,6 +2,7 @@
 # Runs the built program, $PROGRAM, on a large workforce, and checks from the printed page that
 # the parts of every bill add up to it.
 set -eu
+. "$(dirname "$0")/helpers.sh"
 
 cat > plans <<'END'
 care drugs, hospital
@@ -32,18 +33,18 @@ awk 'BEGIN {
 
 "$PROGRAM" plans families > report
 
-awk '
-  function cents(amount) { gsub(/[$,.]/, "", amount); return amount + 0 }
-  function end_bill() {
-    if (unpaid != 0) { print "a bill is " unpaid " cents out, above line " NR; exit 1 }
-  }
+check_report '
+  function end_bill() { check(unpaid == 0, "the bill above is " unpaid " cents out") }
+  { last_line = $0 }
+  /Thirds overtook Halves/ { overtakes++ }
   /^Date +Who/ { in_bills = 1; next }
   !in_bills { next }
   /^Total/ { end_bill(); in_bills = 0; next }
   /^ / { unpaid -= cents($2) + cents($3); next }
   { end_bill(); bills++; unpaid = cents($5) - cents($7) - cents($8) }
-  END { if (bills != 2 * 2000 * 66) { print "checked " bills " bills"; exit 1 } }
-' report
-
-grep -q 'Thirds overtook Halves' report
-tail -n 1 report | grep -q '^F2000 '
+  END {
+    check(bills == 2 * 2000 * 66, "checked " bills " bills")
+    check(overtakes > 0, "Thirds never overtook Halves")
+    check(last_line ~ /^F2000 /, "the overview does not end with the last family")
+  }
+' < report
