@@ -1,15 +1,12 @@
 # Who Pays Which Part
 
-`whopays` compares health plans over made-up years. You describe each plan as stages that split a bill, and each family as a list of invented bills. Nothing is drawn at random. It prints who paid each part of each bill, what each plan cost each family, and when one plan overtook another.
+`whopays` is a command for a benefits broker who has to tell an employer which health plan would cost different families less. In plain text files, you describe each plan as stages that split a bill, and each family as a list of bills that you make up. Nothing is drawn at random. The command prints who paid each part of each bill, what each plan cost each family, and when one plan overtook another.
 
-    stet build -o tmp/whopays
-    tmp/whopays examples/plans.txt examples/families.txt
-    tmp/whopays examples/*.txt --brief
-    tmp/whopays examples/*.txt --family Parks --plan Silver --plan Gold
+Its arithmetic is proved, while reading the files and printing the report are only tested. [What's proved, and what's tested](#whats-proved-and-whats-tested) says exactly what that covers.
 
-`--brief` leaves out the bill-by-bill statements, with their credits and their accounts' tables. The exit code is 1 for a mistake in a description or an unknown name in an option, 2 for a wrong command line or a file that can't be read, and 3 if the output couldn't be written. If a pipe's reader stops early, as `head` does, it ends quietly with 141.
+## A first example
 
-## An example
+The file examples/lee.txt describes two plans and one family:
 
 ```
 care office, hospital
@@ -35,7 +32,12 @@ family Lee
     Jun 9  Bo   office    $600
 ```
 
-Saved in a file and given to `whopays`, that prints these tables, among others:
+From the top of this project, build the command with Stet, and run it on that file:
+
+    stet build -o tmp/whopays
+    tmp/whopays examples/lee.txt
+
+It prints these tables, among others:
 
 ```
 Lee under Basic, 2027
@@ -59,6 +61,18 @@ Mar 5, 2027  Full overtook Basic      $900.00  $2,300.00  Ann's $10,000.00 hospi
 
 Full costs the least, $120.00 less than Basic.
 ```
+
+## Running it
+
+Give the command any number of files. It runs every family in them under every plan. The other two files in examples/ have three fuller plans and three families:
+
+    tmp/whopays examples/plans.txt examples/families.txt
+    tmp/whopays examples/plans.txt examples/families.txt --brief
+    tmp/whopays examples/plans.txt examples/families.txt --family Parks --plan Silver --plan Gold
+
+`--family` and `--plan` limit the report to those that you name. `--brief` leaves out the bill-by-bill statements, with their credits and their accounts' tables.
+
+The exit code is 1 for a mistake in a description or an unknown name in an option, 2 for a wrong command line or a file that can't be read, and 3 if the output couldn't be written. If a pipe's reader stops early, as `head` does, it ends quietly with 141.
 
 ## The language
 
@@ -85,6 +99,8 @@ Each line says one thing. Indentation is only for the reader. Plans, families an
 
 **Comments.** A `#` begins a comment where nothing but white space comes before it on its line. It also does where it stands alone, with white space just before it, and white space or the end of the line just after it. Inside a bill's quoted note, or a comment, it's ordinary text. Anywhere else it's a mistake, as in `Kid#1` or `plan Option #1`. It's never part of a name, so `plan Option # 1` is a plan called Option.
 
+**Control characters.** A control character other than a tab is a mistake anywhere on a line, even in a note or a comment. That includes the direction marks U+200E and U+200F, which pasted text can have. They aren't dropped as invisible.
+
 **People.** A person's name may have only letters of any alphabet with their accents and other marks, digits, `-`, `_`, `'` and `’`. Invisible characters are dropped first. Anything else is a mistake at the `people` line, so that `Bo.Cy` can't pass for one person and get a smaller family's premium. Two names that are run together, as in `BoCy` or `Bo-Cy`, can't be caught. The rule is for people's names alone.
 
 **Kinds of care.** The very same name may be declared on several lines. Two names that differ only in upper and lower case, such as `office` and `Office`, are a mistake, in any alphabet and even in different files. No other slip on a `care` line can be caught. If one file declares `drug` and the plans say `drugs`, those are two kinds, and the bills for `drug` go to `for anything else` with no warning.
@@ -95,7 +111,7 @@ Each line says one thing. Indentation is only for the reader. Plans, families an
 
 **Rounding.** In each part of a bill, the family's share is rounded to the nearest cent, and a half cent goes to that share. The plan pays the rest. A stage ends at the cent of the bill that's nearest to the exact point where a counter fills. With $100 of room at 20%, that's $500.00 of the bill, though rounding would already make the share of $499.98 come to $100.
 
-**Family sizes.** Later lines can give larger families other terms, as in `premium $260 a month for 2 or more`, `account $150 a month for 2 or more` and `counter deductible for 2 or more: $7,000 per family`. The largest size that fits replaces the others.
+**Family sizes.** Later lines can give larger families other terms, as in `premium $260 a month for 2 or more`, `account $150 a month for 2 or more` and `counter deductible for 2 or more: $7,000 per family`. The largest size that fits replaces the others. A counter's line for a larger family replaces *all* of that counter's limits, so a limit that is to stay has to be written again. If you add `counter out-of-pocket for 2 or more: $4,000 per family` to Basic, Ann loses her own limit of $2,000, unless that line also says `$2,000 per person`.
 
 **Overtaking.** A plan's cost is its premiums plus the family's share of the bills, less what its account paid. It overtakes another plan when its cost so far is the lower of the two at the end of a day, and was the higher the last time that they differed. So drawing level isn't overtaking, and nor is leading from the start.
 
@@ -103,7 +119,7 @@ NOTES.md has the rules that must always hold, and some smaller details.
 
 ## Health accounts
 
-An employer can pair a plan with an account that pays the family's share. Add these lines to Basic, in the example above:
+An employer can pair a plan with an account that pays the family's share. Add these lines to Basic, in examples/lee.txt:
 
 ```
   account $400 a month
@@ -155,7 +171,7 @@ Basic costs the least, $1,880.00 less than Full.
 
 ## Credits
 
-A new insurer may give credit for what a family paid toward its old deductible, and a family may have used part of a limit for life already. Add this line below `year 2027`, in the first example:
+A new insurer may give credit for what a family paid toward its old deductible, and a family may have used part of a limit for life already. Add this line below `year 2027`, in examples/lee.txt:
 
 ```
     credit Ann $400 toward deductible, out-of-pocket
@@ -198,7 +214,11 @@ out-of-pocket  $2,000.00  per person  Ann $2,000.00 (full), Bo $520.00
 
 ## What's proved, and what's tested
 
-The proofs begin with the plans and families as they've been read, and end with the amounts and names that are handed over to be printed. They cover the runs that finish, and don't rule out a crash.
+In short, the arithmetic is proved, for every plan and family. The two shares of a bill add up to it exactly, a limit takes effect at its cent, and no counter goes beyond its limit. An account loses track of no cent. The plan that's named as the cheapest is the cheapest, and no overtake is missed or made up.
+
+Reading your files, refusing their mistakes and laying out the report are only tested. So the proofs begin with the plans and families as they've been read, and end with the amounts and names that are handed over to be printed. They cover the runs that finish, and don't rule out a crash.
+
+`stet prove` checks the proofs, and `stet test --scripts` runs the tests. The lists below give the details.
 
 **Proved of each bill:**
 
@@ -213,7 +233,7 @@ The proofs begin with the plans and families as they've been read, and end with 
 - Every bill is paid once, in order of date, in its own year, and by the stages that the plan holds for its care.
 - A limit counts just the credits and bills that its words cover: one person's or the whole family's, for one year or for life. It stops when it's full. A limit per bill begins empty for each bill.
 - Where a counter has matching limits for a person and a family, the family's counts just what its people's have counted, until it's full. So its reading is never more than theirs added up.
-- A credit `for life` never moves a yearly limit.
+- A credit `for life` never moves a yearly limit, and no credit moves a limit per bill.
 - A bill finds each limit where the earlier bills and credits left it. A year's credits count before its first bill.
 - Each year ends with a reading of what every limit has counted, apart from limits per bill. The bills alone never put more toward a limit than it allows.
 - The premium, the deposit and the limits are those for the largest size that fits the family. No limit is there twice. At every size, each counter that a stage names has a limit.
@@ -243,6 +263,8 @@ The proofs begin with the plans and families as they've been read, and end with 
 - Choosing plans and families by the options, and running each chosen family under each chosen plan.
 - All that's printed: putting each amount and name in its cell, the "After" column, which columns the cost table has, and the exit codes.
 
-The tests invent plans and families, write them down, run the command, and compare every word that it prints with a slow model that pays a cent at a time (src/model.tests). Those descriptions have small amounts, and no mistakes, comments or bills that repeat. Such things have tests of their own, as do `--plan`, `--family` and the exit codes. test/bills_add_up.sh checks that each of 264,000 printed bills adds up, test/deposits_are_accounted_for.sh that 9,000 years of deposits do, test/credits_count_up_to_limits.sh that 90,000 credits are counted, and test/family_readings_follow_people.sh that a family's readings follow its people's for 9,000 years.
+The tests invent plans and families, write them down, run the command, and compare every word that it prints with a slow model that pays a cent at a time (src/model.tests). Those descriptions have small amounts, and no mistakes, comments or bills that repeat. Such things have tests of their own, as do `--plan`, `--family` and the exit codes. The tests of the whole command are in src/main.tests and, by subject, in src/end_to_end/.
+
+Four scripts run the built command on large inputs. test/bills_add_up.sh checks that each of 264,000 printed bills adds up, test/deposits_are_accounted_for.sh that 9,000 years of deposits do, test/credits_count_up_to_limits.sh that 90,000 credits are counted, and test/family_readings_follow_people.sh that a family's readings follow its people's for 9,000 years.
 
 **Checked on each run:** a run is refused if a family's premiums and bills under a plan come to more than about $92 quadrillion, or if its deposits alone do. It's proved that this check refuses those totals and no smaller ones.

@@ -5,6 +5,8 @@ import ../main { run_on, with_files }
 import ../model
 import ./samples { four_bills, full_plan, mixed_plan, no_bills }
 
+const readme: [u8] = embed "../../README.md"
+const first_example: [u8] = embed "../../examples/lee.txt"
 const example_plans: [u8] = embed "../../examples/plans.txt"
 const example_families: [u8] = embed "../../examples/families.txt"
 
@@ -128,6 +130,16 @@ test "the overview names every plan in a tie" with scenarios {
         """)
     },
   )
+}
+
+test "README.md shows its first example's file, and tables that the command prints for it"
+    with scenarios {
+  blocks = readme.utf8_lossy().split_text("```\n").map(block => Text(block))
+  expect blocks[1].bytes == first_example
+  with_files([("lee.txt", first_example)], () => {
+    printed = run_command("lee.txt").stdout
+    for shown in blocks[3].split_text("\n\n") { expect printed.contains(shown) }
+  })
 }
 
 // These costs were also worked out by hand.

@@ -1,6 +1,6 @@
 // The plans and families that the tests of several subjects share. Each plan has its own name.
 
-// With `full_plan("$300")` and `two_bills`, this makes README.md's first example.
+// With `full_plan("$300")` and `two_bills`, this makes examples/lee.txt.
 pub const basic_plan = """
   care office, hospital
 
