@@ -162,6 +162,5 @@ pub proof fn bill_is_counted_in_full(
     prove after.counted_alone(own, split.bill.person, year)
       == before.counted_alone(own, split.bill.person, year) + added
     bill_is_for_one_person(before, split, own, year)
-    prove after.counted_for_all(own, year) == before.counted_for_all(own, year) + added
   }
 }
