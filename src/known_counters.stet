@@ -4,15 +4,15 @@ import ./plans { Plan }
 import ./spellings { Spellings, case_clash }
 
 pub type KnownCounters {
-  names: List<Text>,
+  names: Set<Text>,
   other_spellings: Map<Text, Text>,
   with_limit_for_life: Set<Text>,
 }
 
 pub fn KnownCounters.new(all_plans: [Plan]) -> KnownCounters {
-  names = Set.of(all_plans.flat_map(plan => plan.counter_names())).keys()
+  names = Set.of(all_plans.flat_map(plan => plan.counter_names()))
   KnownCounters {
-    other_spellings: other_spellings(names),
+    other_spellings: other_spellings(names.keys()),
     with_limit_for_life: Set.of(all_plans.flat_map(plan => plan.counters_with_limit_for_life())),
     names,
   }
@@ -34,7 +34,10 @@ fn other_spellings(names: [Text]) -> Map<Text, Text> {
 // Checks one of a credit's counters, which is written at `place`. Each plan ignores a counter or a
 // limit that it doesn't have, so a slip in a credit would quietly do nothing.
 pub fn KnownCounters.check(self, counter: Str, is_for_life: Bool, place: Line) {
-  _ = place.position_of(counter, "a counter of any plan", @names)
+  if not @names.has(counter) {
+    fail place.unknown_name(counter, "a counter of any plan", @names.keys())
+  }
+
   if @other_spellings.get(counter) is some(other) { fail case_clash(place, counter, other) }
   if is_for_life and not @with_limit_for_life.has(counter) {
     fail place.mistake("\"{counter}\" has no limit for life in any plan")

@@ -140,14 +140,10 @@ pub fn Line.name(edit self, what: Str) -> Text {
   @as_name(typed, what)
 }
 
-// Returns the position in `known` of the name that was just read, which has to be there.
-pub fn Line.position_of(self, name: Str, what: Str, known: [Text]) -> Size {
-  claim if succeeds { result < known.size and known[result] == name }
-
-  known.find(name) else {
-    choices = if known.is_empty() { "none is declared" } else { "try {known.join(", ")}" }
-    fail @mistake("\"{name}\" isn't {what} ({choices})")
-  }
+// The mistake of a name that should have been one of `known`.
+pub fn Line.unknown_name(self, name: Str, what: Str, known: [Text]) -> Mistake {
+  choices = if known.is_empty() { "none is declared" } else { "try {known.join(", ")}" }
+  @mistake("\"{name}\" isn't {what} ({choices})")
 }
 
 // Reads a name that has to be one of `known`, and returns its position there.
@@ -155,7 +151,7 @@ pub fn Line.choice(edit self, what: Str, known: [Text]) -> Size {
   claim if succeeds { result < known.size }
 
   name = @name(what)
-  @position_of(name, what, known)
+  known.find(name) else fail @unknown_name(name, what, known)
 }
 
 // Reads names with commas between them, none of them twice. Before the next one is read, `visit`
@@ -180,7 +176,9 @@ pub fn Line.choices(edit self, what: Str, known: [Text]) -> List<Text> {
     every name in result { known.has(name) }
   }
 
-  @names(what, (name, place) => { _ = place.position_of(name, what, known) })
+  @names(what, (name, place) => {
+    if not known.has(name) { fail place.unknown_name(name, what, known) }
+  })
 }
 
 // Reads the rest of the line as a name, which may have spaces in it.
